@@ -1,0 +1,81 @@
+// Turns bytes into records and back.
+import ./fault { Fault }
+import ./layout { Kind }
+import ./record { Body, Record }
+
+pub const batch_magic = "RBAT"
+pub const return_magic = "RRET"
+
+const head_size = 6  // A tag and a length.
+
+// Reads the records that follow `magic`. Fails with the first Fault that makes the file unreadable.
+pub fn decode(file: [u8], magic: Str) -> List<Record> {
+  if not file.starts_with(magic) {
+    fail Fault { reason: :not_a_batch, path: "/", offset: 0, detail: "doesn't begin with {magic}" }
+  }
+
+  read_records(file[magic.size..], magic.size, layout.top_level) catch fault {
+    fail Fault { ..fault, path: if fault.path.is_empty() { "/" } else { fault.path } }
+  }
+}
+
+// Reads all of `bytes`, which were at `base` in the file, and looks into the records that are among
+// `members`. A Fault's path is relative, and each level adds its own step.
+fn read_records(bytes: [u8], base: Int, members: [Kind]) -> List<Record> fails Fault {
+  var records = List<Record>(), at = 0
+  while at < bytes.size {
+    offset = base + at
+    (some(tag), some(length)) = (bytes.be16(at), bytes.be32(at + 2))
+      else fail bad_length(offset, "a tag and a length need {head_size} bytes", bytes.size - at)
+
+    start = at + head_size
+    body = {
+      content = bytes.slice(start, start + length)
+        else fail bad_length(offset, "states a length of {length}", bytes.size - start)
+      read_body(tag, content, offset + head_size, members)
+    } catch fault {
+      step = layout.path_step(tag, records.count(earlier => earlier.tag() == tag))
+      fail Fault { ..fault, path: step + fault.path }
+    }
+
+    records.push(Record { body, offset })
+    at = start + length
+  }
+
+  records
+}
+
+fn read_body(tag: u16, content: [u8], base: Int, members: [Kind]) -> Body fails Fault {
+  kind = layout.find(members, tag) else return :raw(tag, copy content)
+  match kind.form {
+    :group => :group(kind, read_records(content, base, layout.members(kind)))
+    :text => :text(kind, copy content)
+    :int32 if content.size == 4 => :number(kind, i32.wrap(content.load_be32(0)))
+    :int64 if content.size == 8 => :number(kind, Int.wrap(content.load_be64(0)))
+    :int32 | :int64 => :raw(tag, copy content)
+  }
+}
+
+fn bad_length(offset: Int, needed: Str, left: Int) -> Fault {
+  Fault { reason: :bad_length, path: "", offset, detail: "{needed}, with only {left} left" }
+}
+
+pub fn encode(records: [Record], magic: Str) -> List<u8> {
+  var file = copy magic.bytes
+  for record in records { write_record(edit file, record) }
+  file
+}
+
+fn write_record(edit file: List<u8>, record: Record) {
+  file.put_be16(record.tag())
+  file.put_be32(0)  // The length is filled in below.
+  start = file.size
+  match record.body {
+    :group(_, children) => for child in children { write_record(edit file, child) }
+    :number(kind, value) if kind.form == :int32 => file.put_be32(u32.wrap(i32(value)))
+    :number(_, value) => file.put_be64(u64.wrap(value))
+    :text(_, bytes) | :raw(_, bytes) => file.extend(bytes)
+  }
+
+  file.store_be32(start - 4, u32(file.size - start))
+}
