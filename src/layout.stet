@@ -40,6 +40,8 @@ pub table Kind  | tag: u16 | form: Form | occurs: Occurs {
   total_tax     | 0x83     | :int64     | :once
 }
 
+pub const last_second = 253_402_300_799  // The end of the year 9999.
+
 pub const top_level: [Kind] = [:header, :call, :trailer]
 
 // No group holds itself, even by way of another, so records are never read more than four deep.
