@@ -30,3 +30,5 @@ pub fn Record.tag(self) -> u16 {
 pub fn Record.children(self) -> [Record] {
   if @body is :group(_, children) { children } else { [] }
 }
+
+pub fn Record.is_group(self, kind: Kind) -> Bool { @body is :group(found, _) and found == kind }

@@ -66,7 +66,7 @@ pub fn encode(records: [Record], magic: Str) -> List<u8> {
   file
 }
 
-fn write_record(edit file: List<u8>, record: Record) {
+pub fn write_record(edit file: List<u8>, record: Record) {
   file.put_be16(record.tag())
   file.put_be32(0)  // The length is filled in below.
   start = file.size

@@ -1,0 +1,57 @@
+// The control totals that a trailer states.
+import ./layout { Kind }
+import ./record { Record }
+
+pub data Totals { calls: Int, charges: Int, amount: Int, tax: Int }
+
+// The sum of every number of this kind in a record, at any depth.
+pub spec fn sum_in(record: Record, kind: Kind) -> Int {
+  match record.body {
+    :group(_, children) => children.sum(child => sum_in(child, kind))
+    :number(found, value) => if found == kind { value } else { 0 }
+    :text(_, _) | :raw(_, _) => 0
+  }
+}
+
+pub spec fn sum_over(calls: [Record], kind: Kind) -> Int { calls.sum(call => sum_in(call, kind)) }
+
+pub spec fn charge_count(calls: [Record]) -> Int {
+  calls.sum(call => call.children().count(child => child.is_group(:charge)))
+}
+
+pub fn of(calls: [Record]) -> Totals {
+  claim result.calls == calls.size and result.charges == charge_count(calls)
+  claim result.amount == sum_over(calls, :amount) and result.tax == sum_over(calls, :tax_amount)
+
+  Totals {
+    calls: calls.size,
+    charges: calls.sum(call => call.children().count(child => child.is_group(:charge))),
+    amount: add_up(calls, :amount),
+    tax: add_up(calls, :tax_amount),
+  }
+}
+
+// Amounts have 32 bits, so a sum can't overflow before there are four billion of them.
+fn add_up(records: [Record], kind: Kind) -> Int {
+  claim result == sum_over(records, kind)
+
+  var total = 0
+  for record in records {
+    total += match record.body {
+      :group(_, children) => add_up(children, kind)
+      :number(found, value) if found == kind => value
+      else => 0
+    }
+  }
+
+  total
+}
+
+pub fn Totals.trailer(self) -> Record {
+  record.group(:trailer, [
+    record.number(:call_count, @calls),
+    record.number(:charge_count, @charges),
+    record.number(:total_amount, @amount),
+    record.number(:total_tax, @tax),
+  ])
+}
