@@ -3,18 +3,31 @@ import cli
 import io
 import system
 import ./fault { Fault }
+import ./sample
 import ./show
 import ./wire
 
 // Checks batches of roaming charges, and splits them into accepted and returned calls.
 type Command =
-  | show(file: cli.File)  // list a file's records
+  | sample(file: cli.File, Sample)  // make up a batch, and save it as a new file
+  | show(file: cli.File)            // list a file's records
+
+data Sample {
+  calls: Size = 10,  // how many calls it has
+  seed: Int = 1,     // the same seed gives the same batch
+}
 
 Command is cli.Cli
+Sample is cli.Cli
 
 const exit_clean: u8 = 0
 const exit_trouble: u8 = 2  // The command line, or a file that can't be read or written.
 const exit_spoiled: u8 = 3
+
+fn save_sample(path: Path, options: Sample) -> u8 {
+  io.save_new(path, sample.build(options.calls, options.seed))
+  exit_clean
+}
 
 fn show_file(path: Path) -> u8 {
   records = wire.decode(io.read(path), wire.batch_magic) catch Fault(fault) {
@@ -36,6 +49,7 @@ fn main() -> u8 {
 
 fn run(command: Command) -> u8 {
   match command {
+    :sample(file, options) => save_sample(file.path(), options)
     :show(file) => show_file(file.path())
   }
 }

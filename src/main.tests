@@ -1,5 +1,5 @@
 // These tests run the real main on a simulated machine.
-import server/scenarios { CommandResult, run_command, write_file }
+import server/scenarios { CommandResult, read_file, run_command, write_file }
 import ./record { group, number, raw, text }
 
 fn with_tool(scene: fn()) { scenarios.run(main, autostart: false, scene) }
@@ -30,5 +30,16 @@ test "a missing file is trouble, and an unreadable one is spoiled" with scenario
     write_file("in", "hello")
     expect run_command("show in")
       == CommandResult { exit_code: 3, stderr: "roamsplit: / at byte 0: doesn't begin with RBAT\n" }
+  })
+}
+
+test "sample makes a new file, and never replaces one" with scenarios {
+  with_tool(() => {
+    expect run_command("sample in --calls 3") == CommandResult {}
+    expect run_command("show in").stdout.contains("call_count 3\n")
+    write_file("mine", "precious")
+    expect run_command("sample mine").exit_code == 2
+    expect read_file("mine") == "precious"
+    expect run_command("sample other --calls -1").exit_code == 2
   })
 }

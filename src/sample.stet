@@ -1,0 +1,99 @@
+// Makes up batches to try the other commands on.
+import random
+import ./batch { Batch }
+import ./pricing
+import ./record { Record, group, number, raw, text }
+import ./totals
+
+// The codes have gaps, so that renumbering shows.
+table Currency | code: Int | letters: Str | rate: Int {
+  dollar       | 10        | "USD"        | 921_500_000
+  pound        | 20        | "GBP"        | 1_172_300_000
+  yen          | 30        | "JPY"        | 618_400_000
+  franc        | 40        | "CHF"        | 1_064_000_000
+}
+
+table Tax  | code: Int | millionths: Int {
+  standard | 5         | 200_000
+  reduced  | 15        | 77_000
+  city     | 25        | 88_750
+}
+
+table Zone | code: Int | minutes: Int {
+  new_york | 7         | -300
+  london   | 8         | 0
+  tokyo    | 9         | 540
+}
+
+const cutoff = 1_798_761_600  // The start of 2027.
+const week = 7 * 86_400
+
+// The same seed always gives the same batch.
+pub fn build(call_count: Size, seed: Int) -> List<u8> {
+  var rng = random.new(seed), calls = List<Record>()
+  for _ in 0..call_count { calls.push(make_call(edit rng)) }
+  trailer = totals.of(calls).trailer()
+  Batch { header: make_header(), calls, trailer }.bytes()
+}
+
+fn make_header() -> Record {
+  var fields: List<Record> = [
+    text(:sender, "VISIT"),
+    text(:recipient, "HOME1"),
+    number(:sequence, 1),
+    text(:currency, "EUR"),
+    number(:cutoff, cutoff),
+  ]
+  for currency in Currency.all {
+    fields.push(group(:exchange_rate, [
+      number(:rate_code, currency.code),
+      text(:currency, currency.letters),
+      number(:rate, currency.rate),
+    ]))
+  }
+
+  for tax in Tax.all {
+    fields.push(group(:tax_rate, [
+      number(:tax_code, tax.code),
+      number(:millionths, tax.millionths),
+    ]))
+  }
+
+  for zone in Zone.all {
+    fields.push(group(:time_offset, [
+      number(:offset_code, zone.code),
+      number(:minutes, zone.minutes),
+    ]))
+  }
+
+  group(:header, fields)
+}
+
+fn make_call(edit rng: random.Rng) -> Record {
+  zone = pick(edit rng, Zone.all)
+  currency = pick(edit rng, Currency.all)
+  var fields: List<Record> = [
+    text(:subscriber, "00101{rng.below(10_000_000_000).zero_pad(10)}"),
+    number(:start, cutoff - rng.below(week) + zone.minutes * 60),
+    number(:offset_code, zone.code),
+    number(:duration, rng.below(1800)),
+  ]
+  if rng.below(4) == 0 { fields.push(raw(0x7f01, rng.bytes(4))) }
+  for _ in 0..rng.between(1, 2) { fields.push(make_charge(edit rng, currency)) }
+  group(:call, fields)
+}
+
+fn make_charge(edit rng: random.Rng, currency: Currency) -> Record {
+  tax = pick(edit rng, Tax.all)
+  local_amount = rng.between(1, 2000)
+  amount = pricing.converted(local_amount, currency.rate) else panic("the rate is in range")
+  tax_amount = pricing.tax_on(amount, tax.millionths) else panic("the tax rate is in range")
+  group(:charge, [
+    number(:local_amount, local_amount),
+    number(:rate_code, currency.code),
+    number(:amount, amount),
+    group(:tax, [number(:tax_code, tax.code), number(:tax_amount, tax_amount)]),
+  ])
+}
+
+fn pick<T: Copy>(edit rng: random.Rng, choices: [T]) -> T { choices[rng.below(choices.size)] }
