@@ -31,7 +31,7 @@ fn save_sample(path: Path, options: Sample) -> u8 {
 
 fn show_file(path: Path) -> u8 {
   records = wire.decode(io.read(path), wire.batch_magic) catch Fault(fault) {
-    return complain(exit_spoiled, "{fault.path} at byte {fault.offset}: {fault.detail}")
+    return complain(exit_spoiled, fault.line())
   }
 
   io.with_stdout(add => show.list_records(records, add))

@@ -28,8 +28,10 @@ test "a missing file is trouble, and an unreadable one is spoiled" with scenario
     expect run_command("show in")
       == CommandResult { exit_code: 2, stderr: "roamsplit: \"in\": no such file or folder\n" }
     write_file("in", "hello")
-    expect run_command("show in")
-      == CommandResult { exit_code: 3, stderr: "roamsplit: / at byte 0: doesn't begin with RBAT\n" }
+    expect run_command("show in") == CommandResult {
+      exit_code: 3,
+      stderr: "roamsplit: / at byte 0: not_a_batch: doesn't begin with RBAT\n",
+    }
   })
 }
 
