@@ -2,7 +2,15 @@
 import ./layout
 import ./record { Record }
 
-pub type Reason = not_a_batch | bad_length | missing | misplaced | repeated | wrong_size | bad_value
+pub type Reason =
+  | not_a_batch
+  | bad_length
+  | missing
+  | misplaced
+  | repeated
+  | wrong_size
+  | bad_value
+  | duplicate_code
 
 // `path` and `offset` are those of the faulty record in the batch as it arrived. For a missing
 // record, the offset is that of the group that lacks it.

@@ -1,0 +1,42 @@
+// The codes by which calls refer to the header's tables.
+import ./layout { Kind }
+import ./record { Record }
+
+// The kinds of record that are a table's entries, its codes, and the values that those stand for.
+pub table Table  | entry: Kind    | code: Kind   | value: Kind {
+  exchange_rates | :exchange_rate | :rate_code   | :rate
+  tax_rates      | :tax_rate      | :tax_code    | :millionths
+  time_offsets   | :time_offset   | :offset_code | :minutes
+}
+
+pub data Code { table: Table, number: Int }
+
+pub table table_of(kind: Kind) -> Table? {
+  :rate_code   => :exchange_rates
+  :tax_code    => :tax_rates
+  :offset_code => :time_offsets
+  else         => none
+}
+
+// Returns the code that a record holds, if it's a code field.
+pub fn code_at(record: Record) -> Code? {
+  :number(kind, number) = record.body else return none
+  Code { table: try table_of(kind), number }
+}
+
+pub fn is_entry(record: Record) -> Bool {
+  record.body is :group(:exchange_rate | :tax_rate | :time_offset, _)
+}
+
+// Returns the code that a table entry defines. One with no readable code, or several, defines none.
+pub fn defined_by(record: Record) -> Code? {
+  if not is_entry(record) { return none }
+  found = record.children().filter_map(child => code_at(child))
+  if found.size == 1 { found[0] } else { none }
+}
+
+test "the two tables above agree" {
+  for table in Table.all {
+    expect table_of(table.code) == table and is_entry(record.group(table.entry, []))
+  }
+}
