@@ -11,6 +11,12 @@ pub type Reason =
   | wrong_size
   | bad_value
   | duplicate_code
+  | undefined_code
+  | bad_entry
+  | wrong_amount
+  | wrong_tax
+  | after_cutoff
+  | wrong_total
 
 // `path` and `offset` are those of the faulty record in the batch as it arrived. For a missing
 // record, the offset is that of the group that lacks it.

@@ -1,10 +1,7 @@
+import ./builders { tax_rate }
 import ./codes { Table }
 import ./record { group, number, raw, text }
 import ./wire
-
-fn tax_rate(code: Int, millionths: Int) -> Record {
-  group(:tax_rate, [number(:tax_code, code), number(:millionths, millionths)])
-}
 
 fn mixed_header() -> Record {
   header = group(:header, [

@@ -1,0 +1,56 @@
+// Finds all the faults in a batch, and sorts them by what they spoil.
+import ./batch { Batch }
+import ./calls
+import ./fault { Fault }
+import ./fields
+import ./layout { Kind }
+import ./record { Record }
+import ./tables { Tables }
+import ./totals
+
+pub data Report {
+  batch_faults: List<Fault>,       // These spoil the whole batch.
+  entry_faults: List<Fault>,       // These spoil nothing by themselves.
+  call_faults: List<List<Fault>>,  // One list for each call, which is empty if the call is sound.
+}
+
+pub fn report(batch: Batch) -> Report {
+  header_tables = Tables(batch.header)
+  cutoff = fields.sound_number(batch.header, :cutoff)?.value
+  var call_faults = List<List<Fault>>()
+  for index, call in batch.calls {
+    call_faults.push(fault.locate(calls.faults(call, header_tables, cutoff), call, index))
+  }
+
+  Report {
+    batch_faults: fault.locate(fields.faults(batch.header), batch.header)
+      + fault.locate(trailer_faults(batch.trailer, batch.calls), batch.trailer),
+    entry_faults: tables.entry_faults(batch.header),
+    call_faults,
+  }
+}
+
+fn trailer_faults(trailer: Record, all_calls: [Record]) -> List<Fault> {
+  actual = totals.of(all_calls)
+  var found = fields.faults(trailer)
+  checks: List<(Kind, Int)> = [
+    (:call_count, actual.calls),
+    (:charge_count, actual.charges),
+    (:total_amount, actual.amount),
+    (:total_tax, actual.tax),
+  ]
+  for (kind, due) in checks {
+    if fields.sound_number(trailer, kind) is some(stated) and stated.value != due {
+      detail = "is {stated.value}, but the calls come to {due}"
+      found.push(fault.at(stated.offset, :wrong_total, detail))
+    }
+  }
+
+  found
+}
+
+pub fn Report.is_spoiled(self) -> Bool { not @batch_faults.is_empty() }
+
+pub fn Report.returns_call(self, index: Int) -> Bool {
+  @is_spoiled() or not @call_faults[index].is_empty()
+}
