@@ -54,3 +54,12 @@ pub fn Report.is_spoiled(self) -> Bool { not @batch_faults.is_empty() }
 pub fn Report.returns_call(self, index: Int) -> Bool {
   @is_spoiled() or not @call_faults[index].is_empty()
 }
+
+// The report on a file that `batch.read` refused.
+pub fn unreadable(take fault: Fault) -> Report {
+  Report { batch_faults: [fault], entry_faults: [], call_faults: [] }
+}
+
+pub fn Report.fault_count(self) -> Int {
+  @batch_faults.size + @entry_faults.size + @call_faults.sum(faults => faults.size)
+}

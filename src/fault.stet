@@ -49,3 +49,6 @@ fn add_paths(edit paths: Map<Int, Text>, record: Record, path: Str) {
 }
 
 pub fn Fault.line(self) -> Text { "{@path} at byte {@offset}: {@reason}: {@detail}" }
+
+// What a fault is in, which decides what it spoils.
+pub type Scope = batch | entry | call

@@ -2,31 +2,48 @@
 import cli
 import io
 import system
-import ./fault { Fault }
+import ./batch
+import ./check { Report }
+import ./fault { Fault, Reason }
 import ./sample
 import ./show
+import ./summary
 import ./wire
 
 // Checks batches of roaming charges, and splits them into accepted and returned calls.
 type Command =
   | sample(file: cli.File, Sample)  // make up a batch, and save it as a new file
+  | check(file: cli.File)           // list a batch's faults
   | show(file: cli.File)            // list a file's records
 
 data Sample {
-  calls: Size = 10,  // how many calls it has
-  seed: Int = 1,     // the same seed gives the same batch
-}
+  calls: Size = 10,      // how many calls it has
+  seed: Int = 1,         // the same seed gives the same batch
+  faults: List<Reason>,  // plant a fault, each in a call of its own
+} where faults.size <= calls, "each --fault needs a call of its own"
 
 Command is cli.Cli
-Sample is cli.Cli
+Sample is cli.Cli { faults as "--fault" }
 
 const exit_clean: u8 = 0
+const exit_faults: u8 = 1
 const exit_trouble: u8 = 2  // The command line, or a file that can't be read or written.
 const exit_spoiled: u8 = 3
 
 fn save_sample(path: Path, options: Sample) -> u8 {
-  io.save_new(path, sample.build(options.calls, options.seed))
+  io.save_new(path, sample.build(options.calls, options.seed, options.faults))
   exit_clean
+}
+
+fn check_file(path: Path) -> u8 {
+  report = check.report(batch.read(io.read(path))) catch Fault(fault) { check.unreadable(fault) }
+  io.write_stdout(summary.of_report(report))
+  exit_code(report)
+}
+
+fn exit_code(report: Report) -> u8 {
+  if report.is_spoiled() { return exit_spoiled }
+  if report.fault_count() > 0 { exit_faults } else { exit_clean }
 }
 
 fn show_file(path: Path) -> u8 {
@@ -38,8 +55,8 @@ fn show_file(path: Path) -> u8 {
   exit_clean
 }
 
-fn complain(exit_code: u8, message: Str) -> u8 {
-  io.report(exit_code, "roamsplit: {system.unquoted_line(message)}")
+fn complain(code: u8, message: Str) -> u8 {
+  io.report(code, "roamsplit: {system.unquoted_line(message)}")
 }
 
 fn main() -> u8 {
@@ -50,6 +67,7 @@ fn main() -> u8 {
 fn run(command: Command) -> u8 {
   match command {
     :sample(file, options) => save_sample(file.path(), options)
+    :check(file) => check_file(file.path())
     :show(file) => show_file(file.path())
   }
 }

@@ -45,3 +45,43 @@ test "sample makes a new file, and never replaces one" with scenarios {
     expect run_command("sample other --calls -1").exit_code == 2
   })
 }
+
+test "check names each fault, and its exit code says how bad they are" with scenarios {
+  with_tool(() => {
+    _ = run_command("sample sound")
+    expect run_command("check sound")
+      == CommandResult { stdout: "0 faults, spoiling 0 of 10 calls\n" }
+
+    _ = run_command("sample faulty --fault missing --fault bad_entry")
+    faulty = run_command("check faulty")
+    expect faulty.exit_code == 1
+      and faulty.stdout.lines() == [
+        "entry /header/time_offset[4]/minutes at byte 393: bad_value: 1440 isn't from -720 to 840",
+        "call  /call[3]/duration at byte 659: missing: the call needs one",
+        "call  /call[8]/offset_code at byte 1491: bad_entry: the time_offset with code 115 is faulty",
+        "3 faults, spoiling 2 of 10 calls",
+      ]
+
+    write_file("empty", "")
+    expect run_command("check empty") == CommandResult {
+      exit_code: 3,
+      stdout: "batch / at byte 0: not_a_batch: doesn't begin with RBAT\n"
+        + "1 fault, and the whole batch is spoiled\n",
+    }
+  })
+}
+
+test "check finds each fault that sample plants" with scenarios {
+  reason = each(Reason.all)
+  with_tool(() => {
+    expect run_command("sample in --calls 0 --fault {reason}").exit_code == 2
+    expect run_command("sample in --fault {reason}") == CommandResult {}
+    checked = run_command("check in")
+    expect checked.stdout.contains(": {reason}: ")
+    if reason is :not_a_batch | :bad_length | :wrong_total {
+      expect checked.exit_code == 3
+    } else {
+      expect checked.exit_code == 1 and checked.stdout.ends_with("spoiling 1 of 10 calls\n")
+    }
+  })
+}

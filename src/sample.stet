@@ -1,6 +1,8 @@
 // Makes up batches to try the other commands on.
 import random
 import ./batch { Batch }
+import ./fault { Reason }
+import ./layout { Kind }
 import ./pricing
 import ./record { Record, group, number, raw, text }
 import ./totals
@@ -28,12 +30,67 @@ table Zone | code: Int | minutes: Int {
 const cutoff = 1_798_761_600  // The start of 2027.
 const week = 7 * 86_400
 
-// The same seed always gives the same batch.
-pub fn build(call_count: Size, seed: Int) -> List<u8> {
-  var rng = random.new(seed), calls = List<Record>()
+// The same seed always gives the same batch. The faults are spread evenly over the calls.
+pub fn build(call_count: Size, seed: Int, faults: [Reason] = []) -> List<u8> {
+  require faults.size <= call_count
+
+  var rng = random.new(seed), header = make_header(), calls = List<Record>()
   for _ in 0..call_count { calls.push(make_call(edit rng)) }
-  trailer = totals.of(calls).trailer()
-  Batch { header: make_header(), calls, trailer }.bytes()
+  for index, reason in faults {
+    plant(reason, edit calls[(2 * index + 1) * call_count / (2 * faults.size)], edit header)
+  }
+
+  var stated = totals.of(calls)
+  if faults.has(:wrong_total) { stated.amount += 1 }
+  var file = Batch { header, calls, trailer: stated.trailer() }.bytes()
+  if faults.has(:bad_length) { file.truncate(file.size - 1) }
+  if faults.has(:not_a_batch) { file[0] = '?' }
+  file
+}
+
+fn plant(reason: Reason, edit call: Record, edit header: Record) {
+  match reason {
+    :missing => remove_field(edit call, :duration)
+    :misplaced => add_field(edit call, number(:sequence, 1))
+    :repeated => add_field(edit call, number(:duration, 1))
+    :wrong_size => {
+      remove_field(edit call, :duration)
+      add_field(edit call, raw(Kind.duration.tag, [60]))
+    }
+    :bad_value => set(edit call, :duration, _ => -1)
+    :undefined_code => set(edit call, :offset_code, _ => 99)
+    :wrong_amount => set(edit call, :local_amount, amount => amount + 100)
+    :wrong_tax => set(edit call, :tax_amount, amount => amount + 1)
+    :after_cutoff => set(edit call, :start, start => start + 2 * week)
+    :bad_entry => {
+      code = header.children().size + 100
+      set(edit call, :offset_code, _ => code)
+      add_field(edit header, time_offset(code, 24 * 60))
+    }
+    :duplicate_code => {
+      code = header.children().size + 100
+      set(edit call, :offset_code, _ => code)
+      for minutes in [60, 120] { add_field(edit header, time_offset(code, minutes)) }
+    }
+    :wrong_total | :bad_length | :not_a_batch => {}  // These aren't in any one call.
+  }
+}
+
+// Changes every number of this kind, at any depth.
+fn set(edit record: Record, kind: Kind, change: fn(Int) -> Int) {
+  match edit record.body {
+    :group(_, children) => for edit child in children { set(edit child, kind, change) }
+    :number(found, value) if found == kind => value = change(value)
+    else => {}
+  }
+}
+
+fn add_field(edit record: Record, take field: Record) {
+  if edit record.body is :group(_, children) { children.push(field) }
+}
+
+fn remove_field(edit record: Record, kind: Kind) {
+  if edit record.body is :group(_, children) { children.retain(child => child.tag() != kind.tag) }
 }
 
 fn make_header() -> Record {
@@ -59,14 +116,12 @@ fn make_header() -> Record {
     ]))
   }
 
-  for zone in Zone.all {
-    fields.push(group(:time_offset, [
-      number(:offset_code, zone.code),
-      number(:minutes, zone.minutes),
-    ]))
-  }
-
+  for zone in Zone.all { fields.push(time_offset(zone.code, zone.minutes)) }
   group(:header, fields)
+}
+
+fn time_offset(code: Int, minutes: Int) -> Record {
+  group(:time_offset, [number(:offset_code, code), number(:minutes, minutes)])
 }
 
 fn make_call(edit rng: random.Rng) -> Record {
