@@ -24,6 +24,12 @@ pub fn code_at(record: Record) -> Code? {
   Code { table: try table_of(kind), number }
 }
 
+// Returns every code in a record, at any depth.
+pub fn all_in(record: Record) -> List<Code> {
+  if code_at(record) is some(code) { return [code] }
+  record.children().flat_map(child => all_in(child))
+}
+
 pub fn is_entry(record: Record) -> Bool {
   record.body is :group(:exchange_rate | :tax_rate | :time_offset, _)
 }
