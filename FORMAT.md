@@ -49,3 +49,56 @@ a credit. Each of the three tables has its own codes, and any int32 can be one.
 
 A tag that isn't on this page is an unknown field. It may be inside any group, and is never looked
 into. Tags from 0100 up will never be given a meaning.
+
+## A return file
+A return file is a `header`, the `fault`s, the returned `call`s and a `trailer`. Apart from the
+faults it's laid out as a batch is, and it's rebuilt as the accepted batch is:
+
+- The header keeps its own fields, and just the table entries that this file's calls use, good or bad.
+- Each table's codes are numbered from 1, in the table's order. Codes that had no entry come after
+  those, and so still have none.
+- The calls are the original bytes, in the original order, with only their codes changed.
+- The trailer is worked out afresh.
+
+It has two more kinds of record.
+
+    0004  fault *             group
+    0090    scope             text    batch, entry or call
+    0091    reason            text    one of the reasons below
+    0092    path              text    such as /call[3]/charge[1]/amount, counting from 1
+    0093    offset            int64   where the faulty record's tag is, counting bytes from 0
+    0094    detail            text    a sentence for people
+    0095    returned_call     int64   for a call's fault only: which of this file's calls, from 1
+    0005  original *          bytes   up to 1 MiB of a file that couldn't be read
+
+A path, an offset and any code in a detail are those of the original batch. For a missing record,
+the offset is that of the group that lacks it, or the end of the file for a header or a trailer.
+
+If a file can't be read as a header, calls and a trailer, its return file has just the first fault,
+and then the whole file, untouched, in `original` records.
+
+## Faults
+Where a fault is decides what it spoils.
+
+| Scope | The fault is in | It spoils |
+|-|-|-|
+| batch | the file's outline, any record's length, the header's own fields or the trailer | every call |
+| entry | an `exchange_rate`, a `tax_rate` or a `time_offset` | only the calls that use its code, each of which gets a `bad_entry` |
+| call | a call | that call |
+
+| Reason | Meaning |
+|-|-|
+| not_a_batch | The file doesn't begin with `RBAT` |
+| bad_length | A record runs past the end of its group or of the file |
+| missing | A record that's needed isn't there |
+| misplaced | A record is out of order at the top level, or a known one is in the wrong group. It isn't looked into |
+| repeated | A record that should come once comes again |
+| wrong_size | A number has the wrong length |
+| bad_value | A number is out of range, or a text has the wrong form |
+| duplicate_code | Several entries of a table have one code. All of them are bad, even if they agree |
+| undefined_code | No entry has this code. An entry without exactly one readable code defines none |
+| bad_entry | This code's entry is faulty |
+| wrong_amount | An amount isn't its local amount at its rate |
+| wrong_tax | A tax isn't its charge's amount at its tax rate |
+| after_cutoff | A call starts after the batch's cutoff |
+| wrong_total | One of the trailer's counts or totals doesn't match the calls |

@@ -77,7 +77,8 @@ fn field_fault(field: Record, parent: Kind) -> Fault? {
     }
     :text(kind, text) => {
       wanted = try text_problem(kind, text)
-      fault.at(field.offset, :bad_value, "{show.quoted(text)} isn't {wanted}")
+      excerpt = show.quoted(text.first_items(32)) + if text.size > 32 { "..." } else { "" }
+      fault.at(field.offset, :bad_value, "{excerpt} isn't {wanted}")
     }
     :raw(tag, bytes) => {
       kind = try layout.find(Kind.all, tag)

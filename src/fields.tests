@@ -78,3 +78,8 @@ test "a number is sound only if it's alone and in range" {
   expect sound_number(group(:call, [one, raw(Kind.duration.tag, [])]), :duration) is none
   expect sound_number(group(:call, [number(:duration, -1)]), :duration) is none
 }
+
+test "a fault quotes only the beginning of a long text" {
+  expect faults_in(group(:call, [text(:subscriber, "1".repeat(33))]))
+    .has("/call[1]/subscriber at byte 10: bad_value: \"{"1".repeat(32)}\"... isn't 6 to 15 digits")
+}

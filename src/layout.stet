@@ -12,6 +12,8 @@ pub table Kind  | tag: u16 | form: Form | occurs: Occurs {
   header        | 0x01     | :group     | :once
   call          | 0x02     | :group     | :many
   trailer       | 0x03     | :group     | :once
+  fault         | 0x04     | :group     | :many
+  original      | 0x05     | :text      | :many
   sender        | 0x10     | :text      | :once
   recipient     | 0x11     | :text      | :once
   sequence      | 0x12     | :int32     | :once
@@ -38,11 +40,17 @@ pub table Kind  | tag: u16 | form: Form | occurs: Occurs {
   charge_count  | 0x81     | :int64     | :once
   total_amount  | 0x82     | :int64     | :once
   total_tax     | 0x83     | :int64     | :once
+  scope         | 0x90     | :text      | :once
+  reason        | 0x91     | :text      | :once
+  path          | 0x92     | :text      | :once
+  offset        | 0x93     | :int64     | :once
+  detail        | 0x94     | :text      | :once
+  returned_call | 0x95     | :int64     | :once
 }
 
 pub const last_second = 253_402_300_799  // The end of the year 9999.
 
-pub const top_level: [Kind] = [:header, :call, :trailer]
+pub const top_level: [Kind] = [:header, :call, :trailer, :fault, :original]
 
 // No group holds itself, even by way of another, so records are never read more than four deep.
 pub table members(group: Kind) -> [Kind] {
@@ -54,6 +62,7 @@ pub table members(group: Kind) -> [Kind] {
   :charge        => [:local_amount, :rate_code, :amount, :tax]
   :tax           => [:tax_code, :tax_amount]
   :trailer       => [:call_count, :charge_count, :total_amount, :total_tax]
+  :fault         => [:scope, :reason, :path, :offset, :detail, :returned_call]
   else           => []
 }
 

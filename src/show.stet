@@ -17,6 +17,7 @@ fn value_of(record: Record) -> Text {
   match record.body {
     :group(_, _) => ""
     :number(kind, value) => " {value}{clock_reading(kind, value)}"
+    :text(:original, bytes) => " ({bytes.size.with_noun("byte", "bytes")})"
     :text(_, bytes) => " {quoted(bytes)}"
     :raw(_, bytes) => " <{codec.hex(bytes)}>"
   }
