@@ -1,5 +1,7 @@
 // The command line. This is the only module that touches files.
 import cli
+import error
+import file_trees
 import io
 import system
 import ./batch
@@ -7,14 +9,16 @@ import ./check { Report }
 import ./fault { Fault, Reason }
 import ./sample
 import ./show
+import ./split { Outcome }
 import ./summary
 import ./wire
 
 // Checks batches of roaming charges, and splits them into accepted and returned calls.
 type Command =
-  | sample(file: cli.File, Sample)  // make up a batch, and save it as a new file
-  | check(file: cli.File)           // list a batch's faults
-  | show(file: cli.File)            // list a file's records
+  | sample(file: cli.File, Sample)           // make up a batch, and save it as a new file
+  | check(file: cli.File)                    // list a batch's faults
+  | split(file: cli.File, folder: cli.File)  // save accepted.rbat and returned.rret in a new folder
+  | show(file: cli.File)                     // list a file's records
 
 data Sample {
   calls: Size = 10,      // how many calls it has
@@ -41,13 +45,36 @@ fn check_file(path: Path) -> u8 {
   exit_code(report)
 }
 
+fn split_file(path: Path, folder: Path) -> u8 {
+  outcome = split.run(io.read(path))
+  save_outcome(outcome, folder)
+  io.write_stdout(summary.of_report(outcome.report))
+  if outcome.balance is some(balance) { io.write_stdout(summary.of_balance(balance)) }
+  exit_code(outcome.report)
+}
+
+// The files go in a new folder, which appears whole or not at all. So nobody can pick up an
+// accepted batch whose returns were lost, or pair it with another run's.
+fn save_outcome(outcome: Outcome, folder: Path) {
+  options = system.TreeOptions { max_total_bytes: Size.largest(), mode: 0o666 }
+  file_trees.save_tree_with(folder, options, tree => {
+    if outcome.accepted_file is some(file) {
+      tree.add_file("accepted.rbat", fill: add => add(file))
+    }
+
+    tree.add_file("returned.rret", fill: add => add(outcome.return_file))
+  })
+}
+
 fn exit_code(report: Report) -> u8 {
   if report.is_spoiled() { return exit_spoiled }
   if report.fault_count() > 0 { exit_faults } else { exit_clean }
 }
 
 fn show_file(path: Path) -> u8 {
-  records = wire.decode(io.read(path), wire.batch_magic) catch Fault(fault) {
+  file = io.read(path)
+  magic = if file.starts_with(wire.return_magic) { wire.return_magic } else { wire.batch_magic }
+  records = wire.decode(file, magic) catch Fault(fault) {
     return complain(exit_spoiled, fault.line())
   }
 
@@ -61,13 +88,19 @@ fn complain(code: u8, message: Str) -> u8 {
 
 fn main() -> u8 {
   command = cli.read<Command>("roamsplit") catch e { return cli.report(e) }
-  run(command) catch e { complain(exit_trouble, "{e}") }
+  run(command) catch failure {
+    complain(exit_trouble, match failure {
+      io.Error(e) => "{e}"
+      error.Error(e) => e.operator_message()  // Its plain text leaves out the folder's name.
+    })
+  }
 }
 
 fn run(command: Command) -> u8 {
   match command {
     :sample(file, options) => save_sample(file.path(), options)
     :check(file) => check_file(file.path())
+    :split(file, folder) => split_file(file.path(), folder.path())
     :show(file) => show_file(file.path())
   }
 }

@@ -1,5 +1,8 @@
 // These tests run the real main on a simulated machine.
-import server/scenarios { CommandResult, read_file, run_command, write_file }
+import server/scenarios {
+  CommandResult, check_all_or_nothing, check_concurrent, read_file, read_file_bytes, run_command,
+  write_file,
+}
 import ./record { group, number, raw, text }
 
 fn with_tool(scene: fn()) { scenarios.run(main, autostart: false, scene) }
@@ -83,5 +86,68 @@ test "check finds each fault that sample plants" with scenarios {
     } else {
       expect checked.exit_code == 1 and checked.stdout.ends_with("spoiling 1 of 10 calls\n")
     }
+  })
+}
+
+test "split saves both files, and shows that they add up" with scenarios {
+  with_tool(() => {
+    _ = run_command("sample in --fault wrong-tax")
+    done = run_command("split in out")
+    expect done.exit_code == 1
+    expect done.stdout.lines()[2..] == [
+      "2 faults, spoiling 1 of 10 calls",
+      "                calls      charges       amount          tax",
+      "accepted            9           13        12881         1248",
+      "returned            1            2         2844          570",
+      "original           10           15        15725         1818",
+    ]
+    expect run_command("check out/accepted.rbat")
+      == CommandResult { stdout: "0 faults, spoiling 0 of 9 calls\n" }
+    expect run_command("show out/returned.rret").stdout
+      .contains("path \"/call[6]/charge[1]/tax[1]/tax_amount\"")
+  })
+}
+
+test "a spoiled batch leaves only a return file" with scenarios {
+  reason = each("wrong-total", "bad-length")
+  with_tool(() => {
+    _ = run_command("sample in --fault {reason}")
+    expect run_command("split in out").exit_code == 3
+    expect read_file_bytes("out/accepted.rbat") is none
+    expect run_command("show out/returned.rret").stdout.contains("scope \"batch\"")
+  })
+}
+
+test "split never replaces its input or an earlier split" with scenarios {
+  with_tool(() => {
+    _ = run_command("sample in --fault missing")
+    _ = run_command("split in out")
+    names = ["in", "out/accepted.rbat", "out/returned.rret"]
+    before = names.map(name => read_file_bytes(name))
+    expect run_command("split in in").exit_code == 2
+    expect run_command("split out/accepted.rbat out")
+      == CommandResult { exit_code: 2, stderr: "roamsplit: out: it already exists\n" }
+    expect names.map(name => read_file_bytes(name)) == before
+  })
+}
+
+test "whatever fails, there are both files or neither" with scenarios {
+  with_tool(() => {
+    _ = run_command("sample in --calls 2")
+    check_all_or_nothing("split in out", reads: [
+      "show out/accepted.rbat",
+      "show out/returned.rret",
+    ])
+  })
+}
+
+test "two splits into one folder don't mix their files" with scenarios {
+  with_tool(() => {
+    _ = run_command("sample first --calls 2")
+    _ = run_command("sample second --calls 3 --fault missing")
+    check_concurrent("split first out", "split second out", reads: [
+      "show out/accepted.rbat",
+      "show out/returned.rret",
+    ])
   })
 }

@@ -1,6 +1,8 @@
 // What check and split print.
 import ./check { Report }
 import ./fault { Fault, Scope }
+import ./split { Balance }
+import ./totals { Totals }
 
 // Returns a line for each fault, and then the verdict.
 pub fn of_report(report: Report) -> Text {
@@ -18,4 +20,19 @@ fn verdict(report: Report) -> Text {
   if report.is_spoiled() { return "{faults}, and the whole batch is spoiled" }
   faulty = report.call_faults.count(found => not found.is_empty())
   "{faults}, spoiling {faulty} of {report.call_faults.size.with_noun("call", "calls")}"
+}
+
+pub fn of_balance(balance: Balance) -> Text {
+  row("", ["calls", "charges", "amount", "tax"])
+    + totals_row("accepted", balance.accepted)
+    + totals_row("returned", balance.returned)
+    + totals_row("original", balance.original)
+}
+
+fn totals_row(label: Str, totals: Totals) -> Text {
+  row(label, ["{totals.calls}", "{totals.charges}", "{totals.amount}", "{totals.tax}"])
+}
+
+fn row(label: Str, cells: [Text]) -> Text {
+  "{label.pad_end(8)} {cells.map(cell => cell.pad_start(12)).join(" ")}\n"
 }
