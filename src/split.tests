@@ -1,5 +1,7 @@
 import ./builders { batch_of, call, charge, exchange_rate, time_offset }
+import ./model
 import ./record { group, number, text }
+import ./sample
 import ./wire
 
 fn fault_of(
@@ -88,4 +90,102 @@ test "a batch with no calls is accepted, and nothing is returned" {
   outcome = run(batch_of([time_offset(1, 0)], []).bytes())
   expect outcome.accepted_file == batch_of([], []).bytes()
   expect outcome.return_file == return_file_of(batch_of([], []), [])
+}
+
+// Checks NOTES.md's rules on the bytes of a split, given which calls it should have accepted.
+fn expect_rules(file: [u8], outcome: Outcome, is_accepted: [Bool]) {
+  var accepted = List<Text>(), returned = List<Text>()
+  for index, call in model.meanings(file) {
+    if is_accepted[index] { accepted.push(call) } else { returned.push(call) }
+  }
+
+  expect model.meanings(outcome.return_file) == returned
+  var sum = model.true_totals(outcome.return_file)
+  expect model.stated_totals(outcome.return_file) == sum
+  if outcome.accepted_file is some(passed_on) {
+    expect model.meanings(passed_on) == accepted
+    expect model.stated_totals(passed_on) == model.true_totals(passed_on)
+    for index, total in model.true_totals(passed_on) { sum[index] += total }
+    again = run(passed_on)
+    expect again.report.fault_count() == 0 and again.accepted_file == passed_on
+  }
+
+  expect sum == model.true_totals(file)
+}
+
+// Checks that each returned call, and no other, is named by a fault that lies inside it.
+fn expect_faults_point_at(file: [u8], return_file: [u8], is_accepted: [Bool]) {
+  faults =
+    model.top(return_file, 0x04).filter(fault => fault.tagged(0x90)[0].content == "call".bytes)
+  var position = 0, named = 0
+  for index, call in model.top(file, 0x02) {
+    if is_accepted[index] { continue }
+    position += 1
+    own = faults.filter(fault => fault.tagged(0x95)[0].number() == position)
+    expect not own.is_empty()
+    named += own.size
+    for fault in own {
+      expect fault.tagged(0x92)[0].content.starts_with("/call[{index + 1}]/")
+      expect 0 <= fault.tagged(0x93)[0].number() - call.offset < 6 + call.content.size
+    }
+  }
+
+  expect named == faults.size
+}
+
+test "a split agrees with the model" (seed: Int) {
+  made = model.make(seed)
+  outcome = run(made.file)
+  expect outcome.accepted_file is not none
+  expect_rules(made.file, outcome, made.is_sound)
+  expect_faults_point_at(made.file, outcome.return_file, made.is_sound)
+}
+
+test "the model makes both sound and faulty calls" {
+  var verdicts = List<Bool>()
+  for seed in 0..30 { verdicts += model.make(seed).is_sound }
+  expect verdicts.count(is_sound => is_sound) > 20 and verdicts.count(is_sound => not is_sound) > 20
+}
+
+fn expect_rules_after_damage(file: [u8]) {
+  outcome = run(file)
+  if outcome.balance is none {
+    expect outcome.accepted_file is none
+    expect model.top(outcome.return_file, 0x05).flat_map(piece => piece.content) == file
+    return
+  }
+
+  is_accepted = outcome.report.call_faults.map(
+    faults => faults.is_empty() and outcome.accepted_file is not none
+  )
+  expect_rules(file, outcome, is_accepted)
+}
+
+test "the rules hold whichever bytes are damaged" (seed: Int, changes: List<(u16, u8)>) {
+  var file = model.make(seed).file
+  for (position, byte) in changes {
+    file[Int(position) % file.size] = byte
+    expect_rules_after_damage(file)
+  }
+}
+
+test "a batch that's cut short anywhere is spoiled" {
+  file = model.make(1).file
+  for size in 0..file.size {
+    expect run(file[..size]).accepted_file is none
+    expect_rules_after_damage(file[..size])
+  }
+}
+
+// These changes turn a tag or a code into a neighboring one, which random bytes seldom do.
+test "the rules hold with any one byte of a sample changed a little" {
+  set_time_limit(120s)
+  original = sample.build(2, 1)
+  for position, byte in original {
+    for changed in [byte +% 1, byte -% 1, byte +% 10, byte ^ 0x10] {
+      var file = copy original
+      file[position] = changed
+      expect_rules_after_damage(file)
+    }
+  }
 }

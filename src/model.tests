@@ -1,0 +1,203 @@
+// A second, plain reading of FORMAT.md, for the tests to compare with. It works on bytes and tag
+// numbers, and must call none of the program's own code.
+import codec
+import random
+
+pub data Node { tag: Int, offset: Int, content: List<u8> }
+
+fn parse(bytes: [u8], base: Int) -> List<Node> {
+  var nodes = List<Node>(), at = 0
+  while at < bytes.size {
+    end = at + 6 + Int(bytes.load_be32(at + 2))
+    nodes.push(Node {
+      tag: bytes.load_be16(at),
+      offset: base + at,
+      content: copy bytes[at + 6..end],
+    })
+
+    at = end
+  }
+
+  nodes
+}
+
+pub fn top(file: [u8], tag: Int) -> List<Node> {
+  parse(file[4..], 4).filter(node => node.tag == tag)
+}
+
+pub fn Node.all(self) -> List<Node> { parse(@content, @offset + 6) }
+pub fn Node.tagged(self, tag: Int) -> List<Node> { @all().filter(node => node.tag == tag) }
+
+pub fn Node.number(self) -> Int {
+  if @content.size == 4 { i32.wrap(@content.load_be32(0)) } else { Int.wrap(@content.load_be64(0)) }
+}
+
+fn Node.int32s(self, tag: Int) -> List<Int> {
+  @tagged(tag).filter(node => node.content.size == 4).map(node => node.number())
+}
+
+// The four numbers that a trailer should state.
+pub fn true_totals(file: [u8]) -> List<Int> {
+  calls = top(file, 0x02)
+  charges = calls.flat_map(call => call.tagged(0x60))
+  amount = charges.sum(charge => charge.int32s(0x62).sum())
+  tax = charges.flat_map(charge => charge.tagged(0x70)).sum(tax => tax.int32s(0x71).sum())
+  [calls.size, charges.size, amount, tax]
+}
+
+pub fn stated_totals(file: [u8]) -> List<Int> {
+  top(file, 0x03)[0].all().map(node => node.number())
+}
+
+// Spells out each call of a file, with every code replaced by the entries that it points to.
+pub fn meanings(file: [u8]) -> List<Text> {
+  header = top(file, 0x01)[0]
+  top(file, 0x02).map(call => spelled_out(call, header))
+}
+
+fn spelled_out(group: Node, header: Node) -> Text {
+  parts = group.all().map(node => match (group.tag, node.tag) {
+    (0x02, 0x60) | (0x60, 0x70) => spelled_out(node, header)
+    (0x02, 0x41) | (0x60, 0x21) | (0x70, 0x31) if node.content.size == 4 => {
+      // An entry's tag is one less than its code's.
+      entries =
+        header.tagged(node.tag - 1).filter(entry => entry.int32s(node.tag) == [node.number()])
+      "{node.tag}->{entries.map(entry => entry.all().map(field => without_code(field, node.tag)))}"
+    }
+    else => "{node.tag}:{codec.hex(node.content)}"
+  })
+
+  "{group.tag}({parts.join(" ")})"
+}
+
+fn without_code(field: Node, code_tag: Int) -> Text {
+  if field.tag == code_tag and field.content.size == 4 {
+    "code"
+  } else {
+    "{field.tag}:{codec.hex(field.content)}"
+  }
+}
+
+fn wrap(tag: u16, content: [u8]) -> List<u8> {
+  concat([tag.be_bytes(), u32(content.size).be_bytes(), content])
+}
+
+fn int32(tag: u16, value: Int) -> List<u8> { wrap(tag, u32.wrap(value).be_bytes()) }
+fn int64(tag: u16, value: Int) -> List<u8> { wrap(tag, u64.wrap(value).be_bytes()) }
+
+fn scaled(value: Int, by: Int, over: Int) -> Int {
+  value.sign() * ((value.abs() * by + over / 2) / over)
+}
+
+// `value` is none unless the code has one entry, and that's good.
+data Choice { code: Int, value: Int? }
+
+pub data Made { file: List<u8>, is_sound: List<Bool> }
+
+type Maker { rng: random.Rng, entries: List<List<u8>> = [], is_sound: Bool = true }
+
+// Makes a batch with a sound header and trailer, in which any entry or call may be faulty.
+pub fn make(seed: Int) -> Made {
+  var maker = Maker { rng: random.new(seed) }
+  rates = maker.table(0x20, 1, 3_000_000_000)
+  taxes = maker.table(0x30, 0, 1_000_000)
+  offsets = maker.table(0x40, -720, 840)
+  own = [
+    wrap(0x10, "AAAA1"),
+    wrap(0x11, "BBBB2"),
+    int32(0x12, 1),
+    wrap(0x13, "EUR"),
+    int64(0x14, 100_000),
+  ]
+  var file = concat(["RBAT", maker.group(0x01, maker.entries + own)]), is_sound = List<Bool>()
+  for _ in 0..maker.rng.below(8) {
+    maker.is_sound = true
+    file.extend(maker.call(rates, taxes, offsets))
+    is_sound.push(maker.is_sound)
+  }
+
+  due = true_totals(file)
+  file.extend(maker.group(0x03, [
+    int64(0x80, due[0]),
+    int64(0x81, due[1]),
+    int64(0x82, due[2]),
+    int64(0x83, due[3]),
+  ]))
+  Made { file, is_sound }
+}
+
+// Shuffles the fields, and sometimes adds an unknown one.
+fn Maker.group(edit self, tag: u16, take fields: List<List<u8>>) -> List<u8> {
+  if @rng.below(4) == 0 { fields.push(wrap(0x7f00, int32(0x21, @rng.below(4)))) }
+  @rng.shuffle(edit fields)
+  wrap(tag, fields.flat_map(field => field))
+}
+
+// The codes overlap with those that renumbering gives out.
+fn Maker.table(edit self, tag: u16, low: Int, high: Int) -> List<Choice> {
+  var choices = List<Choice>()
+  for code in [3, 1, -9, 2, 700] {
+    value = @rng.between(low, high)
+    luck = @rng.below(24)
+    values: List<Int> = match luck {
+      0 => []
+      1 => [low - 1]
+      2 => [value, high]
+      else => [value]
+    }
+
+    for each_value in values {
+      var fields: List<List<u8>> = [int32(tag + 1, code)]
+      if tag == 0x20 {
+        fields += [wrap(0x13, "USD"), int64(0x22, each_value)]
+      } else {
+        fields.push(int32(tag + 2, each_value))
+      }
+
+      entry = @group(tag, fields)
+      @entries.push(entry)
+    }
+
+    choices.push(Choice { code, value: if luck > 2 { some(value) } else { none } })
+  }
+
+  choices
+}
+
+// Returns a code and its value, or for a code that spoils the call, any value.
+fn Maker.choose(edit self, choices: [Choice]) -> (Int, Int) {
+  choice = choices[@rng.below(choices.size)]
+  if choice.value is none { @is_sound = false }
+  (choice.code, choice.value else 1)
+}
+
+// Returns 0, or now and then 1, which spoils the call.
+fn Maker.slip(edit self) -> Int {
+  if @rng.below(40) > 0 { return 0 }
+  @is_sound = false
+  1
+}
+
+fn Maker.call(edit self, rates: [Choice], taxes: [Choice], offsets: [Choice]) -> List<u8> {
+  (code, minutes) = @choose(offsets)
+  start = 100_000 + minutes * 60 + @slip()
+  var fields: List<List<u8>> = [wrap(0x50, "123456"), int64(0x51, start), int32(0x41, code)]
+  if @slip() == 0 { fields.push(int32(0x52, 0)) }
+  for _ in 0..@rng.between(1, 2) { fields.push(@charge(rates, taxes)) }
+  @group(0x02, fields)
+}
+
+fn Maker.charge(edit self, rates: [Choice], taxes: [Choice]) -> List<u8> {
+  (rate_code, rate) = @choose(rates)
+  local = @rng.between(-100_000, 700_000_000)
+  amount = scaled(local, rate, 1_000_000_000) + @slip()
+  var fields: List<List<u8>> = [int32(0x61, local), int32(0x21, rate_code), int32(0x62, amount)]
+  if @slip() == 1 { fields.push(int32(0x62, -amount)) }
+  for _ in 0..@rng.below(3) {
+    (tax_code, millionths) = @choose(taxes)
+    tax = scaled(amount, millionths, 1_000_000) - @slip()
+    fields.push(@group(0x70, [int32(0x31, tax_code), int32(0x71, tax)]))
+  }
+
+  @group(0x60, fields)
+}
