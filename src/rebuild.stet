@@ -7,13 +7,15 @@ import ./totals
 
 // The new header has just the table entries that these calls use, whether good or bad. A code with
 // no entry is numbered after those, so it still has none.
-pub fn with_calls(header: Record, calls: [Record]) -> Batch {
+pub fn with_calls(header: Record, take calls: List<Record>) -> Batch {
   used = Set.of(calls.flat_map(call => codes.all_in(call)))
   kept = record.group(:header, header.children().filter(field => is_kept(field, used)))
   numbering = Numbering(codes.all_in(kept) + used.keys())
-  renumbered = calls.map(call => numbering.apply(call))
-  trailer = totals.of(renumbered).trailer()
-  Batch { header: numbering.apply(kept), calls: renumbered, trailer }
+
+  // Each call is replaced in turn, so that a large batch isn't held twice.
+  for edit call in calls { call = numbering.apply(call) }
+  trailer = totals.of(calls).trailer()
+  Batch { header: numbering.apply(kept), calls, trailer }
 }
 
 fn is_kept(field: Record, used: Set<Code>) -> Bool {

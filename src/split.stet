@@ -8,11 +8,11 @@ import ./totals { Totals }
 
 pub data Parts { accepted: Batch, returned: Batch }
 
-pub fn divide(original: Batch, report: Report) -> Parts {
+pub fn divide(take original: Batch, report: Report) -> Parts {
   require report.call_faults.size == original.calls.size
 
   var accepted = List<Record>(), returned = List<Record>()
-  for index, call in original.calls {
+  for index, call in take original.calls {
     if report.returns_call(index) { returned.push(call) } else { accepted.push(call) }
   }
 
@@ -43,9 +43,10 @@ pub fn run(file: [u8]) -> Outcome {
   }
 
   report = check.report(original)
-  parts = divide(original, report)
+  original_totals = totals.of(original.calls)
+  parts = divide(take original, report)
   balance = Balance {
-    original: totals.of(original.calls),
+    original: original_totals,
     accepted: totals.of(parts.accepted.calls),
     returned: totals.of(parts.returned.calls),
   }
