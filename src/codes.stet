@@ -30,6 +30,24 @@ pub fn all_in(record: Record) -> List<Code> {
   record.children().flat_map(child => all_in(child))
 }
 
+// Whether two records are the same in everything but the numbers in their code fields.
+pub spec fn differ_only_in_codes(before: Record, after: Record) -> Bool {
+  match before.body {
+    :group(kind, fields) => after.body is :group(new_kind, new_fields)
+      and new_kind == kind
+      and new_fields.size == fields.size
+      and every i in 0..fields.size { differ_only_in_codes(fields[i], new_fields[i]) }
+    :number(kind, _) if kind is :rate_code | :tax_code | :offset_code =>
+      after.body is :number(new_kind, _) and new_kind == kind
+    else => after.body == before.body
+  }
+}
+
+pub spec fn each_differs_only_in_codes(before: [Record], after: [Record]) -> Bool {
+  after.size == before.size
+    and every i in 0..before.size { differ_only_in_codes(before[i], after[i]) }
+}
+
 pub fn is_entry(record: Record) -> Bool {
   record.body is :group(:exchange_rate | :tax_rate | :time_offset, _)
 }

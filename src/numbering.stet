@@ -1,6 +1,7 @@
 // Gives the codes that one file uses new numbers, from 1 in each table.
 import ./codes { Code, Table }
 import ./record { Record }
+import ./totals
 
 pub type Numbering { numbers: Map<Code, Int> = Map(), highest: Map<Table, Int> = Map() }
 
@@ -20,6 +21,10 @@ fn Numbering.add(edit self, code: Code) {
 
 // Returns a record with the new number in each of its code fields, at any depth.
 pub fn Numbering.apply(self, record: Record) -> Record {
+  claim codes.differ_only_in_codes(record, result)
+  claim totals.sum_in(result, :amount) == totals.sum_in(record, :amount)
+  claim totals.sum_in(result, :tax_amount) == totals.sum_in(record, :tax_amount)
+
   match record.body {
     :group(kind, children) => Record {
       body: :group(kind, children.map(child => @apply(child))),

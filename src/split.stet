@@ -1,18 +1,54 @@
 // Separates a batch into the calls that are accepted and those that are returned.
 import ./batch { Batch }
 import ./check { Report }
+import ./codes { each_differs_only_in_codes }
 import ./rebuild
 import ./record { Record }
 import ./returns
-import ./totals { Totals }
+import ./totals { Totals, states_totals_of, sum_over }
 
 pub data Parts { accepted: Batch, returned: Batch }
+
+// The calls that a report sends back, or those that it doesn't, in their order.
+spec fn calls_where(calls: [Record], report: Report, is_returned: Bool) -> [Record] {
+  last = calls.last() else return []
+  is_faulty = report.call_faults.get(calls.size - 1) is some(faults) and faults.size > 0
+  earlier = calls_where(calls[..calls.size - 1], report, is_returned)
+  if (is_faulty or report.batch_faults.size > 0) == is_returned {
+    earlier + [last]
+  } else {
+    earlier
+  }
+}
 
 pub fn divide(take original: Batch, report: Report) -> Parts {
   require report.call_faults.size == original.calls.size
 
+  // No money appears or vanishes.
+  claim sum_over(result.accepted.calls, :amount) + sum_over(result.returned.calls, :amount)
+    == sum_over(old original.calls, :amount)
+  claim sum_over(result.accepted.calls, :tax_amount) + sum_over(result.returned.calls, :tax_amount)
+    == sum_over(old original.calls, :tax_amount)
+
+  // Every call is in exactly one part, in order, and changed in nothing but its codes.
+  claim result.accepted.calls.size + result.returned.calls.size == (old original.calls).size
+  claim each_differs_only_in_codes(
+    calls_where(old original.calls, report, false),
+    result.accepted.calls,
+  )
+  claim each_differs_only_in_codes(
+    calls_where(old original.calls, report, true),
+    result.returned.calls,
+  )
+
+  claim states_totals_of(result.accepted.trailer, result.accepted.calls)
+  claim states_totals_of(result.returned.trailer, result.returned.calls)
+
   var accepted = List<Record>(), returned = List<Record>()
   for index, call in take original.calls {
+    invariant accepted == calls_where((old original.calls)[..index], report, false)
+    invariant returned == calls_where((old original.calls)[..index], report, true)
+
     if report.returns_call(index) { returned.push(call) } else { accepted.push(call) }
   }
 

@@ -19,6 +19,19 @@ pub spec fn charge_count(calls: [Record]) -> Int {
   calls.sum(call => call.children().count(child => child.is_group(:charge)))
 }
 
+// Whether a trailer has the counts and totals of these calls, and nothing else.
+pub spec fn states_totals_of(trailer: Record, calls: [Record]) -> Bool {
+  trailer.body is :group(:trailer, [first, second, third, fourth])
+    and first.body is :number(:call_count, call_count)
+    and call_count == calls.size
+    and second.body is :number(:charge_count, charges)
+    and charges == charge_count(calls)
+    and third.body is :number(:total_amount, amount)
+    and amount == sum_over(calls, :amount)
+    and fourth.body is :number(:total_tax, tax)
+    and tax == sum_over(calls, :tax_amount)
+}
+
 pub fn of(calls: [Record]) -> Totals {
   claim result.calls == calls.size and result.charges == charge_count(calls)
   claim result.amount == sum_over(calls, :amount) and result.tax == sum_over(calls, :tax_amount)
