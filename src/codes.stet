@@ -48,6 +48,45 @@ pub spec fn each_differs_only_in_codes(before: [Record], after: [Record]) -> Boo
     and every i in 0..before.size { differ_only_in_codes(before[i], after[i]) }
 }
 
+pub spec fn entries_for(header_fields: [Record], code: Code) -> [Record] {
+  header_fields.filter(field => defined_by(field) == code)
+}
+
+// Whether each code in `after` finds the same entries in its header as the code in that place of
+// `before` did in its own. That's none, if there were none.
+pub spec fn point_to_the_same(
+  before: Record,
+  old_header: Record,
+  after: Record,
+  new_header: Record,
+) -> Bool {
+  if code_at(before) is some(code) {
+    return code_at(after) is some(new_code)
+      and each_differs_only_in_codes(
+        entries_for(old_header.children(), code),
+        entries_for(new_header.children(), new_code),
+      )
+  }
+
+  :group(_, fields) = before.body else return true
+  after.body is :group(_, new_fields)
+    and new_fields.size == fields.size
+    and every i in 0..fields.size {
+      point_to_the_same(fields[i], old_header, new_fields[i], new_header)
+    }
+}
+
+pub spec fn each_points_to_the_same(
+  before: [Record],
+  old_header: Record,
+  after: [Record],
+  new_header: Record,
+) -> Bool {
+  after.size == before.size and every i in 0..before.size {
+    point_to_the_same(before[i], old_header, after[i], new_header)
+  }
+}
+
 pub fn is_entry(record: Record) -> Bool {
   record.body is :group(:exchange_rate | :tax_rate | :time_offset, _)
 }

@@ -1,9 +1,19 @@
 // Gives the codes that one file uses new numbers, from 1 in each table.
+part proofs/numbering
+
 import ./codes { Code, Table }
 import ./record { Record }
 import ./totals
 
 pub type Numbering { numbers: Map<Code, Int> = Map(), highest: Map<Table, Int> = Map() }
+  claim every code, number in @numbers { number <= (@highest.get(code.table) else 0) }
+
+  // Two codes of one table never get the same number.
+  claim every first, a in @numbers {
+    every second, b in @numbers {
+      if first.table == second.table and a == b { first == second }
+    }
+  }
 
 // Numbers the codes in the order of their first appearance.
 pub fn Numbering.new(used: [Code]) -> Numbering {
@@ -19,8 +29,26 @@ fn Numbering.add(edit self, code: Code) {
   @numbers[code] = next
 }
 
+// Whether `after` is `before` with each code replaced by its new number.
+pub spec fn Numbering.turns(self, before: Record, after: Record) -> Bool {
+  if codes.code_at(before) is some(code) {
+    return codes.code_at(after) is some(new_code) and @gives(code, new_code)
+  }
+
+  :group(kind, fields) = before.body else return after.body == before.body
+  after.body is :group(new_kind, new_fields)
+    and new_kind == kind
+    and new_fields.size == fields.size
+    and every i in 0..fields.size { @turns(fields[i], new_fields[i]) }
+}
+
+spec fn Numbering.gives(self, code: Code, new_code: Code) -> Bool {
+  new_code.table == code.table and @numbers.get(code) == new_code.number
+}
+
 // Returns a record with the new number in each of its code fields, at any depth.
 pub fn Numbering.apply(self, record: Record) -> Record {
+  claim @turns(record, result)
   claim codes.differ_only_in_codes(record, result)
   claim totals.sum_in(result, :amount) == totals.sum_in(record, :amount)
   claim totals.sum_in(result, :tax_amount) == totals.sum_in(record, :tax_amount)
@@ -35,5 +63,38 @@ pub fn Numbering.apply(self, record: Record) -> Record {
       Record { body: :number(kind, number), offset: record.offset }
     }
     else => record
+  }
+}
+
+// Returns a header with just the entries whose codes are numbered here, under their new numbers.
+pub fn Numbering.apply_to_header(self, header: Record) -> Record {
+  claim @keeps_entries(header, result)
+
+  kept = header.children().filter(field => @keeps(field))
+  renumbered = kept.map(field => @apply(field))
+  prove every code, number in @numbers {
+    codes.each_differs_only_in_codes(
+      codes.entries_for(header.children(), code),
+      codes.entries_for(renumbered, Code { table: code.table, number }),
+    )
+  } by {
+    filtering_keeps_entries(self, header.children(), code)
+    renumbering_keeps_entries(self, kept, renumbered, code, Code { table: code.table, number })
+  }
+
+  record.group(:header, renumbered)
+}
+
+fn Numbering.keeps(self, field: Record) -> Bool {
+  not codes.is_entry(field) or (codes.defined_by(field) is some(code) and @numbers.has(code))
+}
+
+// Whether each new number finds the entries that its code found.
+pub spec fn Numbering.keeps_entries(self, old_header: Record, new_header: Record) -> Bool {
+  every code, number in @numbers {
+    codes.each_differs_only_in_codes(
+      codes.entries_for(old_header.children(), code),
+      codes.entries_for(new_header.children(), Code { table: code.table, number }),
+    )
   }
 }

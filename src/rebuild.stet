@@ -1,6 +1,6 @@
 // Makes a batch of its own out of some of a batch's calls.
 import ./batch { Batch }
-import ./codes { Code }
+import ./codes
 import ./numbering { Numbering }
 import ./record { Record }
 import ./totals { sum_over }
@@ -9,20 +9,24 @@ import ./totals { sum_over }
 // no entry is numbered after those, so it still has none.
 pub fn with_calls(header: Record, take calls: List<Record>) -> Batch {
   claim codes.each_differs_only_in_codes(old calls, result.calls)
+  claim codes.each_points_to_the_same(old calls, header, result.calls, result.header)
   claim sum_over(result.calls, :amount) == sum_over(old calls, :amount)
   claim sum_over(result.calls, :tax_amount) == sum_over(old calls, :tax_amount)
   claim totals.states_totals_of(result.trailer, result.calls)
 
   used = Set.of(calls.flat_map(call => codes.all_in(call)))
-  kept = record.group(:header, header.children().filter(field => is_kept(field, used)))
-  numbering = Numbering(codes.all_in(kept) + used.keys())
+  defined = header.children().filter_map(field => codes.defined_by(field))
+  numbering = Numbering(defined.filter(code => used.has(code)) + used.keys())
+  new_header = numbering.apply_to_header(header)
 
   // Each call is replaced in turn, so that a large batch isn't held twice.
   for edit call in calls { call = numbering.apply(call) }
-  trailer = totals.of(calls).trailer()
-  Batch { header: numbering.apply(kept), calls, trailer }
-}
+  prove every i in 0..calls.size {
+    codes.point_to_the_same((old calls)[i], header, calls[i], new_header)
+  } by {
+    numbering.keeps_meanings((old calls)[i], header, calls[i], new_header)
+  }
 
-fn is_kept(field: Record, used: Set<Code>) -> Bool {
-  not codes.is_entry(field) or (codes.defined_by(field) is some(code) and used.has(code))
+  trailer = totals.of(calls).trailer()
+  Batch { header: new_header, calls, trailer }
 }

@@ -1,7 +1,7 @@
 // Separates a batch into the calls that are accepted and those that are returned.
 import ./batch { Batch }
 import ./check { Report }
-import ./codes { each_differs_only_in_codes }
+import ./codes { each_differs_only_in_codes, each_points_to_the_same }
 import ./rebuild
 import ./record { Record }
 import ./returns
@@ -39,6 +39,20 @@ pub fn divide(take original: Batch, report: Report) -> Parts {
   claim each_differs_only_in_codes(
     calls_where(old original.calls, report, true),
     result.returned.calls,
+  )
+
+  // Every code finds the same entries in its part's header as it did in the original.
+  claim each_points_to_the_same(
+    calls_where(old original.calls, report, false),
+    old original.header,
+    result.accepted.calls,
+    result.accepted.header,
+  )
+  claim each_points_to_the_same(
+    calls_where(old original.calls, report, true),
+    old original.header,
+    result.returned.calls,
+    result.returned.header,
   )
 
   claim states_totals_of(result.accepted.trailer, result.accepted.calls)

@@ -1,0 +1,80 @@
+// Why a renumbered code still finds the same entries.
+part of numbering
+
+// Renumbering a list of fields renumbers the codes among them, one for one.
+proof fn codes_follow(numbering: Numbering, before: [Record], after: [Record]) {
+  require after.size == before.size
+  require every i in 0..before.size { numbering.turns(before[i], after[i]) }
+
+  spec old_codes = before.filter_map(field => codes.code_at(field))
+  spec new_codes = after.filter_map(field => codes.code_at(field))
+  claim new_codes.size == old_codes.size
+  claim every i in 0..old_codes.size { numbering.gives(old_codes[i], new_codes[i]) }
+
+  if before.size > 0 {
+    last = before.size - 1
+    codes_follow(numbering, before[..last], after[..last])
+    prove before == before[..last] + [before[last]] and after == after[..last] + [after[last]]
+  }
+}
+
+// A renumbered entry defines a new code exactly if it defined the old one.
+proof fn definition_follows(
+  numbering: Numbering,
+  before: Record,
+  after: Record,
+  code: Code,
+  new_code: Code,
+) {
+  require numbering.turns(before, after), numbering.gives(code, new_code)
+  claim (codes.defined_by(before) == code) == (codes.defined_by(after) == new_code)
+
+  codes_follow(numbering, before.children(), after.children())
+}
+
+proof fn renumbering_keeps_entries(
+  numbering: Numbering,
+  before: [Record],
+  after: [Record],
+  code: Code,
+  new_code: Code,
+) {
+  require numbering.gives(code, new_code), codes.each_differs_only_in_codes(before, after)
+  require every i in 0..before.size { numbering.turns(before[i], after[i]) }
+  claim codes.each_differs_only_in_codes(
+    codes.entries_for(before, code),
+    codes.entries_for(after, new_code),
+  )
+
+  if before.size > 0 {
+    last = before.size - 1
+    renumbering_keeps_entries(numbering, before[..last], after[..last], code, new_code)
+    definition_follows(numbering, before[last], after[last], code, new_code)
+    prove before == before[..last] + [before[last]] and after == after[..last] + [after[last]]
+  }
+}
+
+proof fn filtering_keeps_entries(numbering: Numbering, fields: [Record], code: Code) {
+  require numbering.numbers.has(code)
+  claim codes.entries_for(fields.filter(field => numbering.keeps(field)), code)
+    == codes.entries_for(fields, code)
+}
+
+pub proof fn Numbering.keeps_meanings(
+  self,
+  before: Record,
+  old_header: Record,
+  after: Record,
+  new_header: Record,
+) {
+  require @turns(before, after), @keeps_entries(old_header, new_header)
+  claim codes.point_to_the_same(before, old_header, after, new_header)
+
+  if before.body is :group(_, fields) and after.body is :group(_, new_fields) {
+    prove every i in 0..fields.size {
+      codes.point_to_the_same(fields[i], old_header, new_fields[i], new_header)
+    } by {
+      @keeps_meanings(fields[i], old_header, new_fields[i], new_header)
+    }
+  }
+}
