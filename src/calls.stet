@@ -1,4 +1,6 @@
 // The faults that spoil one call.
+part proofs/calls
+
 import ./codes { Code, Table }
 import ./fault { Fault }
 import ./fields
@@ -8,19 +10,25 @@ import ./tables { Tables }
 
 // Returns a call's faults, for `fault.locate`. `cutoff` is none if the header has no sound one.
 pub fn faults(call: Record, tables: Tables, cutoff: Int?) -> List<Fault> {
+  claim result.is_empty()
+    == (fields.deep_faults(call).is_empty() and agrees_with_tables(call, tables, cutoff))
+
   var found = fields.deep_faults(call) + code_faults(call, tables)
   if cutoff is some(latest) and time_fault(call, tables, latest) is some(late) { found.push(late) }
-  for charge in call.children() {
-    if amount_fault(charge, tables) is some(wrong) { found.push(wrong) }
-    for tax in charge.children() {
-      if tax_fault(tax, charge, tables) is some(wrong) { found.push(wrong) }
-    }
-  }
+  found + call.children().flat_map(charge => charge_faults(charge, tables))
+}
 
+fn charge_faults(charge: Record, tables: Tables) -> List<Fault> {
+  claim result.is_empty() == is_priced_right(charge, tables)
+
+  var found = charge.children().filter_map(tax => tax_fault(tax, charge, tables))
+  if amount_fault(charge, tables) is some(wrong) { found.push(wrong) }
   found
 }
 
 fn code_faults(record: Record, tables: Tables) -> List<Fault> {
+  claim result.is_empty() == has_only_good_codes(record, tables)
+
   code = codes.code_at(record)
     else return record.children().flat_map(child => code_faults(child, tables))
   entry = code.table.entry
@@ -38,6 +46,8 @@ fn value_for(group: Record, table: Table, tables: Tables) -> Int? {
 }
 
 fn time_fault(call: Record, tables: Tables, cutoff: Int) -> Fault? {
+  claim (result is none) == is_in_time(call, tables, cutoff)
+
   start = try fields.sound_number(call, :start)
   minutes = try value_for(call, :time_offsets, tables)
   seconds_late = start.value - minutes * 60 - cutoff
@@ -46,6 +56,8 @@ fn time_fault(call: Record, tables: Tables, cutoff: Int) -> Fault? {
 }
 
 fn amount_fault(charge: Record, tables: Tables) -> Fault? {
+  claim (result is none) == has_right_amount(charge, tables)
+
   amount = try fields.sound_number(charge, :amount)
   local = try fields.sound_number(charge, :local_amount)
   rate = try value_for(charge, :exchange_rates, tables)
@@ -55,10 +67,83 @@ fn amount_fault(charge: Record, tables: Tables) -> Fault? {
 }
 
 fn tax_fault(tax: Record, charge: Record, tables: Tables) -> Fault? {
+  claim (result is none) == has_right_tax(tax, charge, tables)
+
   stated = try fields.sound_number(tax, :tax_amount)
   amount = try fields.sound_number(charge, :amount)
   millionths = try value_for(tax, :tax_rates, tables)
   due = pricing.tax_on(amount.value, millionths) else panic("a good entry's tax rate is in range")
   if stated.value == due { return none }
   fault.at(stated.offset, :wrong_tax, "is {stated.value}, but the tax rate gives {due}")
+}
+
+pub spec fn agrees_with_tables(call: Record, tables: Tables, cutoff: Int?) -> Bool {
+  has_only_good_codes(call, tables)
+    and is_in_time(call, tables, cutoff)
+    and every charge in call.children() { is_priced_right(charge, tables) }
+}
+
+spec fn is_priced_right(charge: Record, tables: Tables) -> Bool {
+  has_right_amount(charge, tables)
+    and every tax in charge.children() { has_right_tax(tax, charge, tables) }
+}
+
+spec fn has_only_good_codes(record: Record, tables: Tables) -> Bool {
+  if codes.code_at(record) is some(code) { return tables.look_up(code) is :good(_) }
+  :group(_, children) = record.body else return true
+  every child in children { has_only_good_codes(child, tables) }
+}
+
+spec fn is_in_time(call: Record, tables: Tables, cutoff: Int?) -> Bool {
+  latest = cutoff else return true
+  start = fields.sound_number(call, :start) else return true
+  minutes = value_for(call, :time_offsets, tables) else return true
+  start.value <= latest + 60 * minutes
+}
+
+spec fn has_right_amount(charge: Record, tables: Tables) -> Bool {
+  amount = fields.sound_number(charge, :amount) else return true
+  local = fields.sound_number(charge, :local_amount) else return true
+  rate = value_for(charge, :exchange_rates, tables) else return true
+  pricing.converted(local.value, rate) == amount.value
+}
+
+spec fn has_right_tax(tax: Record, charge: Record, tables: Tables) -> Bool {
+  stated = fields.sound_number(tax, :tax_amount) else return true
+  amount = fields.sound_number(charge, :amount) else return true
+  millionths = value_for(tax, :tax_rates, tables) else return true
+  pricing.tax_on(amount.value, millionths) == stated.value
+}
+
+// Whatever happens to the entries that a call doesn't use, its verdict stays the same.
+pub proof fn other_entries_spoil_nothing(
+  call: Record,
+  header: Record,
+  other_header: Record,
+  cutoff: Int?,
+) {
+  require every code: Code {
+    if codes.is_used_in(call, code) {
+      codes.entries_for(header.children(), code) == codes.entries_for(other_header.children(), code)
+    }
+  }
+
+  claim if Tables(header) returns tables and Tables(other_header) returns other_tables {
+    if faults(call, tables, cutoff) returns found
+        and faults(call, other_tables, cutoff) returns other_found {
+      found.is_empty() == other_found.is_empty()
+    }
+  }
+
+  if Tables(header) returns tables and Tables(other_header) returns other_tables {
+    verdicts_agree(call, tables, other_tables, cutoff)
+  }
+}
+
+// A call that uses a bad entry, or a code with no entry, is never taken for sound.
+pub proof fn a_bad_code_spoils_its_call(call: Record, tables: Tables, cutoff: Int?, code: Code) {
+  require codes.is_used_in(call, code), tables.look_up(code) is :bad | :undefined
+  claim if faults(call, tables, cutoff) returns found { not found.is_empty() }
+
+  bad_code_is_found(call, tables, code)
 }

@@ -15,6 +15,16 @@ pub data Report {
 }
 
 pub fn report(batch: Batch) -> Report {
+  claim result.call_faults.size == batch.calls.size
+  claim every index, call in batch.calls {
+    result.call_faults[index].size
+      == calls.faults(
+        call,
+        Tables(batch.header),
+        fields.sound_number(batch.header, :cutoff)?.value,
+      ).size
+  }
+
   header_tables = Tables(batch.header)
   cutoff = fields.sound_number(batch.header, :cutoff)?.value
   var call_faults = List<List<Fault>>()

@@ -30,6 +30,11 @@ pub fn all_in(record: Record) -> List<Code> {
   record.children().flat_map(child => all_in(child))
 }
 
+pub spec fn is_used_in(record: Record, code: Code) -> Bool {
+  :group(_, fields) = record.body else return code_at(record) == code
+  any field in fields { is_used_in(field, code) }
+}
+
 // Whether two records are the same in everything but the numbers in their code fields.
 pub spec fn differ_only_in_codes(before: Record, after: Record) -> Bool {
   match before.body {

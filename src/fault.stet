@@ -30,6 +30,8 @@ pub fn at(offset: Int, reason: Reason, detail: Str) -> Fault {
 // Completes the paths of faults that were found in `record`, and puts them in the file's order.
 // `earlier` counts the records with its tag that come before it.
 pub fn locate(take faults: List<Fault>, record: Record, earlier: Int = 0) -> List<Fault> {
+  claim result.size == (old faults).size
+
   if faults.is_empty() { return faults }
   var paths = Map<Int, Text>()
   add_paths(edit paths, record, layout.path_step(record.tag(), earlier))

@@ -96,6 +96,10 @@ pub data Number { value: Int, offset: Int }
 // Returns a group's number of this kind, unless `faults` objects to it. So a rule that compares
 // fields is only tried on sound ones, and one mistake makes one fault.
 pub fn sound_number(group: Record, kind: Kind) -> Number? {
+  claim if result is some(number) {
+    any field in group.children() { field.body == :number(kind, number.value) }
+  }
+
   if group.children().count(child => child.tag() == kind.tag) != 1 { return none }
   field = try group.children().first_where(child => child.tag() == kind.tag)
   :number(found, value) = field.body else return none

@@ -9,13 +9,32 @@ pub type Meaning = good(Int) | bad | undefined
 pub type Tables { meanings: Map<Code, Meaning> }
 
 pub fn Tables.new(header: Record) -> Tables {
+  // What a code means depends on the entries that have that code, and on no others.
+  claim every code: Code {
+    result.look_up(code) == meaning_of_all(codes.entries_for(header.children(), code), code)
+  }
+
   var meanings = Map<Code, Meaning>()
-  for entry in header.children() {
+  for index, entry in header.children() {
+    invariant every code: Code {
+      (meanings.get(code) else :undefined)
+        == meaning_of_all(codes.entries_for(header.children()[..index], code), code)
+    }
+
+    invariant every code: Code {
+      meanings.has(code) == (codes.entries_for(header.children()[..index], code).size > 0)
+    }
+
     code = codes.defined_by(entry) else continue
     meanings[code] = if meanings.has(code) { :bad } else { meaning_of(entry, code) }
   }
 
   Tables { meanings }
+}
+
+spec fn meaning_of_all(entries: [Record], code: Code) -> Meaning {
+  if entries.size == 0 { return :undefined }
+  if entries.size == 1 { meaning_of(entries[0], code) } else { :bad }
 }
 
 fn meaning_of(entry: Record, code: Code) -> Meaning {

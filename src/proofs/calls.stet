@@ -1,0 +1,66 @@
+// Why a call's verdict depends only on the entries that it uses.
+part of calls
+
+spec fn agree_on(record: Record, first: Tables, second: Tables) -> Bool {
+  every code: Code {
+    if codes.is_used_in(record, code) { first.look_up(code) == second.look_up(code) }
+  }
+}
+
+proof fn codes_agree(record: Record, first: Tables, second: Tables) {
+  require agree_on(record, first, second)
+  claim has_only_good_codes(record, first) == has_only_good_codes(record, second)
+
+  if codes.code_at(record) is some(code) { prove codes.is_used_in(record, code) }
+  if record.body is :group(_, children) {
+    prove every child in children {
+      has_only_good_codes(child, first) == has_only_good_codes(child, second)
+    } by {
+      codes_agree(child, first, second)
+    }
+  }
+}
+
+proof fn values_agree(group: Record, table: Table, first: Tables, second: Tables) {
+  require agree_on(group, first, second)
+  claim value_for(group, table, first) == value_for(group, table, second)
+
+  if fields.sound_number(group, table.code) is some(code) {
+    prove codes.is_used_in(group, Code { table, number: code.value })
+  }
+}
+
+proof fn verdicts_agree(call: Record, first: Tables, second: Tables, cutoff: Int?) {
+  require agree_on(call, first, second)
+  claim agrees_with_tables(call, first, cutoff) == agrees_with_tables(call, second, cutoff)
+
+  codes_agree(call, first, second)
+  values_agree(call, :time_offsets, first, second)
+  prove every charge in call.children() {
+    has_right_amount(charge, first) == has_right_amount(charge, second)
+  } by {
+    values_agree(charge, :exchange_rates, first, second)
+  }
+
+  prove every charge in call.children() {
+    every tax in charge.children() {
+      has_right_tax(tax, charge, first) == has_right_tax(tax, charge, second)
+    }
+  } by {
+    prove agree_on(charge, first, second)
+    values_agree(tax, :tax_rates, first, second)
+  }
+}
+
+proof fn bad_code_is_found(record: Record, tables: Tables, code: Code) {
+  require tables.look_up(code) is :bad | :undefined
+  claim not (codes.is_used_in(record, code) and has_only_good_codes(record, tables))
+
+  if record.body is :group(_, children) {
+    prove every child in children {
+      not (codes.is_used_in(child, code) and has_only_good_codes(child, tables))
+    } by {
+      bad_code_is_found(child, tables, code)
+    }
+  }
+}
