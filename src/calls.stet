@@ -21,7 +21,8 @@ pub fn faults(call: Record, tables: Tables, cutoff: Int?) -> List<Fault> {
 fn charge_faults(charge: Record, tables: Tables) -> List<Fault> {
   claim result.is_empty() == is_priced_right(charge, tables)
 
-  var found = charge.children().filter_map(tax => tax_fault(tax, charge, tables))
+  amount = fields.sound_number(charge, :amount) else return []
+  var found = charge.children().filter_map(tax => tax_fault(tax, amount.value, tables))
   if amount_fault(charge, tables) is some(wrong) { found.push(wrong) }
   found
 }
@@ -66,13 +67,12 @@ fn amount_fault(charge: Record, tables: Tables) -> Fault? {
   fault.at(amount.offset, :wrong_amount, "is {amount.value}, but the rate gives {due}")
 }
 
-fn tax_fault(tax: Record, charge: Record, tables: Tables) -> Fault? {
-  claim (result is none) == has_right_tax(tax, charge, tables)
+fn tax_fault(tax: Record, amount: Int, tables: Tables) -> Fault? {
+  claim (result is none) == has_right_tax(tax, amount, tables)
 
   stated = try fields.sound_number(tax, :tax_amount)
-  amount = try fields.sound_number(charge, :amount)
   millionths = try value_for(tax, :tax_rates, tables)
-  due = pricing.tax_on(amount.value, millionths) else panic("a good entry's tax rate is in range")
+  due = pricing.tax_on(amount, millionths) else panic("a good entry's tax rate is in range")
   if stated.value == due { return none }
   fault.at(stated.offset, :wrong_tax, "is {stated.value}, but the tax rate gives {due}")
 }
@@ -84,8 +84,9 @@ pub spec fn agrees_with_tables(call: Record, tables: Tables, cutoff: Int?) -> Bo
 }
 
 spec fn is_priced_right(charge: Record, tables: Tables) -> Bool {
+  amount = fields.sound_number(charge, :amount) else return true
   has_right_amount(charge, tables)
-    and every tax in charge.children() { has_right_tax(tax, charge, tables) }
+    and every tax in charge.children() { has_right_tax(tax, amount.value, tables) }
 }
 
 spec fn has_only_good_codes(record: Record, tables: Tables) -> Bool {
@@ -108,11 +109,10 @@ spec fn has_right_amount(charge: Record, tables: Tables) -> Bool {
   pricing.converted(local.value, rate) == amount.value
 }
 
-spec fn has_right_tax(tax: Record, charge: Record, tables: Tables) -> Bool {
+spec fn has_right_tax(tax: Record, amount: Int, tables: Tables) -> Bool {
   stated = fields.sound_number(tax, :tax_amount) else return true
-  amount = fields.sound_number(charge, :amount) else return true
   millionths = value_for(tax, :tax_rates, tables) else return true
-  pricing.tax_on(amount.value, millionths) == stated.value
+  pricing.tax_on(amount, millionths) == stated.value
 }
 
 // Whatever happens to the entries that a call doesn't use, its verdict stays the same.

@@ -19,7 +19,7 @@ fn verdict(report: Report) -> Text {
   faults = report.fault_count().with_noun("fault", "faults")
   if report.is_spoiled() { return "{faults}, and the whole batch is spoiled" }
   faulty = report.call_faults.count(found => not found.is_empty())
-  "{faults}, spoiling {faulty} of {report.call_faults.size.with_noun("call", "calls")}"
+  "{faults}, spoiling {faulty.with_commas()} of {report.call_faults.size.with_noun("call", "calls")}"
 }
 
 pub fn of_balance(balance: Balance) -> Text {

@@ -18,6 +18,20 @@ expect_text() {
   grep -qF -- "$2" "$1" || { echo "expected '$2' in $1, but got: $(cat "$1")"; exit 1; }
 }
 
+expect_exit 0 "$PROGRAM" sample day.rbat --fault bad-entry --fault wrong-tax
+expect_exit 1 "$PROGRAM" check day.rbat
+expect_exit 1 "$PROGRAM" split day.rbat day
+expect_text out 'spoiling 2 of 10 calls'
+expect_exit 0 "$PROGRAM" check day/accepted.rbat
+expect_exit 0 "$PROGRAM" show day/returned.rret
+expect_text out 'reason "bad_entry"'
+expect_exit 2 "$PROGRAM" split day.rbat day
+expect_text err 'day: it already exists'
+
+head -c 500 day.rbat > cut.rbat
+expect_exit 3 "$PROGRAM" split cut.rbat cut
+[ "$(ls cut)" = returned.rret ]
+
 expect_exit 2 "$PROGRAM" show missing
 expect_text err 'no such file or folder'
 

@@ -37,17 +37,20 @@ proof fn verdicts_agree(call: Record, first: Tables, second: Tables, cutoff: Int
   codes_agree(call, first, second)
   values_agree(call, :time_offsets, first, second)
   prove every charge in call.children() {
-    has_right_amount(charge, first) == has_right_amount(charge, second)
+    is_priced_right(charge, first) == is_priced_right(charge, second)
   } by {
-    values_agree(charge, :exchange_rates, first, second)
+    prices_agree(charge, first, second)
   }
+}
 
-  prove every charge in call.children() {
-    every tax in charge.children() {
-      has_right_tax(tax, charge, first) == has_right_tax(tax, charge, second)
-    }
+proof fn prices_agree(charge: Record, first: Tables, second: Tables) {
+  require agree_on(charge, first, second)
+  claim is_priced_right(charge, first) == is_priced_right(charge, second)
+
+  values_agree(charge, :exchange_rates, first, second)
+  prove every tax in charge.children() {
+    value_for(tax, :tax_rates, first) == value_for(tax, :tax_rates, second)
   } by {
-    prove agree_on(charge, first, second)
     values_agree(tax, :tax_rates, first, second)
   }
 }
