@@ -15,3 +15,13 @@ SPEC.md is a brief, so FORMAT.md's layout is ours. These choices are the ones mo
 5. **A renumbered code means what it meant before,** and a code that pointed to nothing still points to nothing.
 6. **I can pass the accepted batch straight on:** it has no faults, and each file's trailer matches its calls.
 7. **I get all of a split's files or none,** and nothing that I already have is overwritten.
+
+## Other rules
+- A bad entry that no call uses is reported, and makes the exit code 1, though every call is accepted.
+- `split` always writes a return file, even one with no faults, and writes an accepted batch with no calls if each call is faulty.
+- `split` saves before it prints, so its files are there even if its report can't be written.
+- Unknown fields in the header are copied to both files, and those in a table entry go with the entry. An unknown record at the top level spoils the batch, since it might hold charges.
+- The totals count every readable amount and tax in a call's charges, even a repeated one. A misplaced one isn't counted, and a misplaced code isn't renumbered.
+- A rule that compares fields is skipped if one of them is already faulty.
+- Two identical calls are both accepted.
+- `show` doesn't check a file. It exits with 3 only if the file's beginning or a length is wrong.
