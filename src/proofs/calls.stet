@@ -11,7 +11,6 @@ proof fn codes_agree(record: Record, first: Tables, second: Tables) {
   require agree_on(record, first, second)
   claim has_only_good_codes(record, first) == has_only_good_codes(record, second)
 
-  if codes.code_at(record) is some(code) { prove codes.is_used_in(record, code) }
   if record.body is :group(_, children) {
     prove every child in children {
       has_only_good_codes(child, first) == has_only_good_codes(child, second)
@@ -24,10 +23,6 @@ proof fn codes_agree(record: Record, first: Tables, second: Tables) {
 proof fn values_agree(group: Record, table: Table, first: Tables, second: Tables) {
   require agree_on(group, first, second)
   claim value_for(group, table, first) == value_for(group, table, second)
-
-  if fields.sound_number(group, table.code) is some(code) {
-    prove codes.is_used_in(group, Code { table, number: code.value })
-  }
 }
 
 proof fn verdicts_agree(call: Record, first: Tables, second: Tables, cutoff: Int?) {
@@ -47,7 +42,6 @@ proof fn prices_agree(charge: Record, first: Tables, second: Tables) {
   require agree_on(charge, first, second)
   claim is_priced_right(charge, first) == is_priced_right(charge, second)
 
-  values_agree(charge, :exchange_rates, first, second)
   prove every tax in charge.children() {
     value_for(tax, :tax_rates, first) == value_for(tax, :tax_rates, second)
   } by {

@@ -50,7 +50,6 @@ proof fn renumbering_keeps_entries(
     last = before.size - 1
     renumbering_keeps_entries(numbering, before[..last], after[..last], code, new_code)
     definition_follows(numbering, before[last], after[last], code, new_code)
-    prove before == before[..last] + [before[last]] and after == after[..last] + [after[last]]
   }
 }
 
