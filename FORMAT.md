@@ -82,14 +82,14 @@ Where a fault is decides what it spoils.
 
 | Scope | The fault is in | It spoils |
 |-|-|-|
-| batch | the file's outline, any record's length, the header's own fields or the trailer | every call |
-| entry | an `exchange_rate`, a `tax_rate` or a `time_offset` | only the calls that use its code, each of which gets a `bad_entry` |
+| batch | the file's outline, any length that isn't inside an entry, the header's own fields or the trailer | every call |
+| entry | an `exchange_rate`, a `tax_rate` or a `time_offset` | only the calls that use its code, each of which gets a `bad_entry`, or an `undefined_code` if the code can't be read |
 | call | a call | that call |
 
 | Reason | Meaning |
 |-|-|
 | not_a_batch | The file doesn't begin with `RBAT` |
-| bad_length | A record runs past the end of its group or of the file |
+| bad_length | A record runs past the end of its group or of the file. An entry that holds one isn't looked into |
 | missing | A record that's needed isn't there |
 | misplaced | A record is out of order at the top level, or a known one is in the wrong group. It isn't looked into |
 | repeated | A record that should come once comes again |

@@ -24,4 +24,4 @@ SPEC.md is a brief, so FORMAT.md's layout is ours. These choices are the ones mo
 - The totals count every readable amount and tax in a call's charges, even a repeated one. A misplaced one isn't counted, and a misplaced code isn't renumbered.
 - A rule that compares fields is skipped if one of them is already faulty.
 - Two identical calls are both accepted.
-- `show` doesn't check a file. It exits with 3 only if the file's beginning or a length is wrong.
+- `show` doesn't check a file. It exits with 3 only if the file's beginning is wrong, or a length that isn't inside a table entry.

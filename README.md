@@ -44,7 +44,7 @@ These hold for any batch, once its bytes have been read into records and until t
   a bad entry, or a code with no entry, always has one.
 
 ## What's only tested
-- Reading and writing the bytes, and that a file that can't be read is returned whole.
+- Reading the bytes, writing each part to its file, and that a file that can't be read is returned whole.
 - That the check finds the faults that FORMAT.md lists, with the right paths and offsets. That includes
   which entries are bad, and that a bad entry never spoils the whole batch.
 - That an accepted batch has no faults when it's checked again, that unused entries are dropped, and

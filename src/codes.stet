@@ -92,9 +92,7 @@ pub spec fn each_points_to_the_same(
   }
 }
 
-pub fn is_entry(record: Record) -> Bool {
-  record.body is :group(:exchange_rate | :tax_rate | :time_offset, _)
-}
+pub fn is_entry(record: Record) -> Bool { layout.is_entry_tag(record.tag()) }
 
 // Returns the code that a table entry defines. One with no readable code, or several, defines none.
 pub fn defined_by(record: Record) -> Code? {

@@ -82,6 +82,9 @@ fn field_fault(field: Record, parent: Kind) -> Fault? {
     }
     :raw(tag, bytes) => {
       kind = try layout.find(Kind.all, tag)
+
+      // That's the entry's fault.
+      if parent == :header and layout.is_entry_tag(tag) { return none }
       if layout.members(parent).has(kind) {
         fault.at(field.offset, :wrong_size, "an {kind.form} can't have a length of {bytes.size}")
       } else {

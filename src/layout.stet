@@ -66,6 +66,10 @@ pub table members(group: Kind) -> [Kind] {
   else           => []
 }
 
+pub fn is_entry_tag(tag: u16) -> Bool {
+  tag == Kind.exchange_rate.tag or tag == Kind.tax_rate.tag or tag == Kind.time_offset.tag
+}
+
 pub fn find(kinds: [Kind], tag: u16) -> Kind? { kinds.first_where(kind => kind.tag == tag) }
 
 // Returns a tag's name in FORMAT.md, or one such as unknown_7f01.

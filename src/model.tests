@@ -21,6 +21,12 @@ fn parse(bytes: [u8], base: Int) -> List<Node> {
   nodes
 }
 
+fn is_whole(bytes: [u8]) -> Bool {
+  if bytes.size < 6 { return bytes.is_empty() }
+  end = 6 + Int(bytes.load_be32(2))
+  end <= bytes.size and is_whole(bytes[end..])
+}
+
 pub fn top(file: [u8], tag: Int) -> List<Node> {
   parse(file[4..], 4).filter(node => node.tag == tag)
 }
@@ -60,8 +66,8 @@ fn spelled_out(group: Node, header: Node) -> Text {
     (0x02, 0x60) | (0x60, 0x70) => spelled_out(node, header)
     (0x02, 0x41) | (0x60, 0x21) | (0x70, 0x31) if node.content.size == 4 => {
       // An entry's tag is one less than its code's.
-      entries =
-        header.tagged(node.tag - 1).filter(entry => entry.int32s(node.tag) == [node.number()])
+      entries = header.tagged(node.tag - 1)
+        .filter(entry => is_whole(entry.content) and entry.int32s(node.tag) == [node.number()])
       "{node.tag}->{entries.map(entry => entry.all().map(field => without_code(field, node.tag)))}"
     }
     else => "{node.tag}:{codec.hex(node.content)}"

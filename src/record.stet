@@ -9,7 +9,7 @@ pub type Body =
   | number(Kind, Int)
   | text(Kind, List<u8>)
   // A record that isn't looked into: its tag is unknown, it's in a group where it doesn't belong,
-  // or it's a number of the wrong size.
+  // it's a number of the wrong size, or it's a table entry with a bad length inside.
   | raw(u16, List<u8>)
 
 pub fn group(kind: Kind, take children: List<Record>) -> Record {

@@ -189,3 +189,14 @@ test "the rules hold with any one byte of a sample changed a little" {
     }
   }
 }
+
+test "a bad length inside an entry returns just the call that uses it" {
+  broken = record.raw(0x20, [0, 0x21, 0, 0, 0, 5, 0, 0, 0, 10])
+  sound = [exchange_rate(1, 1_000_000_000), time_offset(1, 0)]
+  calls = [call(1, [charge(1, 1, 1)]), call(1, [charge(5, 10, 7)])]
+  outcome = run(batch_of([broken, sound[0], sound[1]], calls).bytes())
+  expect outcome.accepted_file == batch_of(sound, calls[..1]).bytes()
+  expect outcome.report.entry_faults.map(fault => fault.line())
+    == ["/header/exchange_rate[1] at byte 65: bad_length: a field runs past the end of the entry"]
+  expect outcome.report.call_faults[1].map(fault => fault.reason) == [:undefined_code]
+}

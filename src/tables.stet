@@ -53,6 +53,10 @@ pub fn entry_faults(header: Record) -> List<Fault> {
 
   for entry in header.children() {
     found.append(fields.faults(entry))
+    if codes.is_entry(entry) and entry.body is :raw(_, _) {
+      found.push(fault.at(entry.offset, :bad_length, "a field runs past the end of the entry"))
+    }
+
     if codes.defined_by(entry) is some(code) and definitions[code] > 1 {
       detail = "{definitions[code]} entries have the code {code.number}"
       found.push(fault.at(entry.offset, :duplicate_code, detail))

@@ -48,7 +48,10 @@ fn read_records(bytes: [u8], base: Int, members: [Kind]) -> List<Record> fails F
 fn read_body(tag: u16, content: [u8], base: Int, members: [Kind]) -> Body fails Fault {
   kind = layout.find(members, tag) else return :raw(tag, copy content)
   match kind.form {
-    :group => :group(kind, read_records(content, base, layout.members(kind)))
+    :group => Body.group(kind, read_records(content, base, layout.members(kind))) catch fault {
+      // A table entry holds no money, so the batch can be read without it. It's reported later.
+      if layout.is_entry_tag(tag) { Body.raw(tag, copy content) } else { fail fault }
+    }
     :text => :text(kind, copy content)
     :int32 if content.size == 4 => :number(kind, i32.wrap(content.load_be32(0)))
     :int64 if content.size == 8 => :number(kind, Int.wrap(content.load_be64(0)))
