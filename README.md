@@ -47,6 +47,7 @@ These hold for any batch, once its bytes have been read into records and until t
 - Reading the bytes, writing each part to its file, and that a file that can't be read is returned whole.
 - That the check finds the faults that FORMAT.md lists, with the right paths and offsets. That includes
   which entries are bad, and that a bad entry never spoils the whole batch.
+- Telling which fields are codes and which code an entry defines, which the proofs take from the code.
 - That an accepted batch has no faults when it's checked again, that unused entries are dropped, and
   that codes are numbered from 1.
 - That a split saves all of its files or none, despite a kill, a power cut, a failing disk or a second
