@@ -3,18 +3,19 @@ import server/scenarios {
   CommandResult, check_all_or_nothing, check_concurrent, read_file, read_file_bytes, run_command,
   write_file,
 }
+import ./builders { batch_of, call, charge, exchange_rate, time_offset }
 import ./record { group, number, raw, text }
 
 fn with_tool(scene: fn()) { scenarios.run(main, autostart: false, scene) }
 
 test "show lists each record at its offset" with scenarios {
-  call = group(:call, [
+  shown = group(:call, [
     text(:subscriber, "123456"),
     number(:start, 86_461),
     group(:charge, [number(:amount, -5), raw(0x7f01, [1, 0xab])]),
   ])
   with_tool(() => {
-    write_file("in", wire.encode([call], wire.batch_magic))
+    write_file("in", wire.encode([shown], wire.batch_magic))
     expect run_command("show in").stdout.lines() == [
       "       4  call",
       "      10    subscriber \"123456\"",
@@ -105,6 +106,22 @@ test "split saves both files, and shows that they add up" with scenarios {
       == CommandResult { stdout: "0 faults, spoiling 0 of 9 calls\n" }
     expect run_command("show out/returned.rret").stdout
       .contains("path \"/call[6]/charge[1]/tax[1]/tax_amount\"")
+  })
+}
+
+test "a bad entry that no call uses makes the exit code 1, and every call is accepted"
+    with scenarios {
+  sound = [exchange_rate(1, 1_000_000_000), time_offset(1, 0)]
+  calls = [call(1, [charge(5, 1, 5)])]
+  with_tool(() => {
+    write_file("in", batch_of([sound[0], exchange_rate(2, 0), sound[1]], calls).bytes())
+    for command in ["check in", "split in out"] {
+      done = run_command(command)
+      expect done.exit_code == 1 and done.stdout.lines()[1] == "1 fault, spoiling 0 of 1 call"
+    }
+
+    expect read_file_bytes("out/accepted.rbat") == batch_of(sound, calls).bytes()
+    expect run_command("show out/returned.rret").stdout.contains("scope \"entry\"")
   })
 }
 

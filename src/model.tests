@@ -55,6 +55,19 @@ pub fn stated_totals(file: [u8]) -> List<Int> {
   top(file, 0x03)[0].all().map(node => node.number())
 }
 
+// A fault, as a return file lists it.
+pub data Listed { scope: Text, reason: Text, path: Text, offset: Int, returned_call: Int? }
+
+pub fn faults(return_file: [u8]) -> List<Listed> {
+  top(return_file, 0x04).map(fault => Listed {
+    scope: fault.tagged(0x90)[0].content.utf8_lossy(),
+    reason: fault.tagged(0x91)[0].content.utf8_lossy(),
+    path: fault.tagged(0x92)[0].content.utf8_lossy(),
+    offset: fault.tagged(0x93)[0].number(),
+    returned_call: fault.tagged(0x95).first()?.number(),
+  })
+}
+
 // Spells out each call of a file, with every code replaced by the entries that it points to.
 pub fn meanings(file: [u8]) -> List<Text> {
   header = top(file, 0x01)[0]

@@ -72,6 +72,31 @@ test "a wrong trailer returns every call, with the true totals" {
   ])
 }
 
+test "a spoiled batch's return file has every fault, and counts its sound calls too" {
+  entries = [exchange_rate(1, 1_000_000_000), exchange_rate(2, 0), time_offset(1, 0)]
+  calls = [call(1, [charge(5, 1, 5)]), call(1, [charge(5, 1, 6)])]
+  trailer = Totals { calls: 3, charges: 2, amount: 11, tax: 0 }.trailer()
+  outcome = run(Batch { ..batch_of(entries, calls), trailer }.bytes())
+  expect outcome.return_file == return_file_of(batch_of([entries[0], entries[2]], calls), [
+    fault_of("batch", "wrong_total", "/trailer/call_count", 351, "is 3, but the calls come to 2"),
+    fault_of(
+      "entry",
+      "bad_value",
+      "/header/exchange_rate[2]/rate",
+      129,
+      "0 isn't from 1 to 1000000000000000",
+    ),
+    fault_of(
+      "call",
+      "wrong_amount",
+      "/call[2]/charge[1]/amount",
+      335,
+      "is 6, but the rate gives 5",
+      [number(:returned_call, 2)],
+    ),
+  ])
+}
+
 test "a file that can't be read goes back whole, in pieces" {
   file = List.filled(1 << 20, u8(7)) + [8]
   outcome = run(file)
@@ -139,6 +164,24 @@ test "a split agrees with the model" (seed: Int) {
   expect outcome.accepted_file is not none
   expect_rules(made.file, outcome, made.is_sound)
   expect_faults_point_at(made.file, outcome.return_file, made.is_sound)
+}
+
+test "spoiling a batch returns every call, and loses none of its other faults" (seed: Int) {
+  made = model.make(seed)
+  var file = copy made.file
+  file[model.top(file, 0x03)[0].tagged(0x82)[0].offset + 6] ^= 1  // Makes total_amount wrong.
+  outcome = run(file)
+  expect outcome.accepted_file is none
+  expect_rules(file, outcome, made.is_sound.map(_ => false))
+
+  listed = model.faults(outcome.return_file)
+  expect listed[0].scope == "batch" and listed[0].path == "/trailer/total_amount"
+  expect listed[1..].map(fault => model.Listed { ..fault, returned_call: none })
+    == model.faults(run(made.file).return_file)
+      .map(fault => model.Listed { ..fault, returned_call: none })
+  for fault in listed.filter(fault => fault.scope == "call") {
+    expect fault.returned_call is some(position) and fault.path.starts_with("/call[{position}]/")
+  }
 }
 
 test "the model makes both sound and faulty calls" {
