@@ -68,6 +68,33 @@ pub fn faults(return_file: [u8]) -> List<Listed> {
   })
 }
 
+const named_tags = """
+  01=header 02=call 03=trailer 04=fault 05=original
+  10=sender 11=recipient 12=sequence 13=currency 14=cutoff
+  20=exchange_rate 21=rate_code 22=rate 30=tax_rate 31=tax_code 32=millionths
+  40=time_offset 41=offset_code 42=minutes 50=subscriber 51=start 52=duration
+  60=charge 61=local_amount 62=amount 70=tax 71=tax_amount
+  80=call_count 81=charge_count 82=total_amount 83=total_tax
+  90=scope 91=reason 92=path 93=offset 94=detail 95=returned_call
+  """
+
+fn tag_named(name: Str) -> Int? {
+  named = try named_tags.words().first_where(word => word[3..] == name)
+  try named[..2].parse_digits(16)
+}
+
+// Follows a path such as /call[3]/duration, and returns none if there's no such record.
+pub fn offset_at(file: [u8], path: Str) -> Int? {
+  var node = Node { tag: 0, offset: -2, content: copy file[4..] }
+  for step in path.trim_prefix("/").split('/') {
+    (name, rest) = step.cut('[')
+    position = try (rest else "1]").trim_suffix("]").to_int()
+    node = copy try node.tagged(try tag_named(name)).get(position - 1)
+  }
+
+  node.offset
+}
+
 // Spells out each call of a file, with every code replaced by the entries that it points to.
 pub fn meanings(file: [u8]) -> List<Text> {
   header = top(file, 0x01)[0]

@@ -136,26 +136,38 @@ fn expect_rules(file: [u8], outcome: Outcome, is_accepted: [Bool]) {
   }
 
   expect sum == model.true_totals(file)
+  expect_faults_point_at(file, outcome, is_accepted)
 }
 
-// Checks that each returned call, and no other, is named by a fault that lies inside it.
-fn expect_faults_point_at(file: [u8], return_file: [u8], is_accepted: [Bool]) {
-  faults =
-    model.top(return_file, 0x04).filter(fault => fault.tagged(0x90)[0].content == "call".bytes)
-  var position = 0, named = 0
-  for index, call in model.top(file, 0x02) {
-    if is_accepted[index] { continue }
-    position += 1
-    own = faults.filter(fault => fault.tagged(0x95)[0].number() == position)
-    expect not own.is_empty()
-    named += own.size
-    for fault in own {
-      expect fault.tagged(0x92)[0].content.starts_with("/call[{index + 1}]/")
-      expect 0 <= fault.tagged(0x93)[0].number() - call.offset < 6 + call.content.size
+// Checks that each fault's path leads to its offset, and that its scope and its returned_call agree
+// with that path. In a batch that isn't spoiled, each returned call has to be named.
+fn expect_faults_point_at(file: [u8], outcome: Outcome, is_accepted: [Bool]) {
+  faults = model.faults(outcome.return_file)
+  expect faults.size == outcome.report.fault_count()
+  expect faults.any(fault => fault.scope == "batch") == (outcome.accepted_file is none)
+  for fault in faults {
+    if fault.reason == "missing" {
+      expect model.offset_at(file, fault.path) is none
+      expect model.offset_at(file, fault.path.cut_last('/').0) == fault.offset
+    } else {
+      expect model.offset_at(file, fault.path) == fault.offset
     }
+
+    is_in_entry = ["exchange_rate", "tax_rate", "time_offset"].any(
+      entry => fault.path.starts_with("/header/{entry}[")
+    )
+    expect (fault.scope == "entry") == is_in_entry
+    expect (fault.scope == "call") == fault.path.starts_with("/call[")
+    expect (fault.scope == "call") == (fault.returned_call is not none)
   }
 
-  expect named == faults.size
+  var position = 0
+  for index, is_passed_on in is_accepted {
+    own = faults.filter(fault => fault.path.starts_with("/call[{index + 1}]/"))
+    if not is_passed_on { position += 1 }
+    if outcome.accepted_file is not none { expect own.is_empty() == is_passed_on }
+    expect own.all(fault => fault.returned_call == position)
+  }
 }
 
 test "a split agrees with the model" (seed: Int) {
@@ -163,7 +175,6 @@ test "a split agrees with the model" (seed: Int) {
   outcome = run(made.file)
   expect outcome.accepted_file is not none
   expect_rules(made.file, outcome, made.is_sound)
-  expect_faults_point_at(made.file, outcome.return_file, made.is_sound)
 }
 
 test "spoiling a batch returns every call, and loses none of its other faults" (seed: Int) {
@@ -179,9 +190,6 @@ test "spoiling a batch returns every call, and loses none of its other faults" (
   expect listed[1..].map(fault => model.Listed { ..fault, returned_call: none })
     == model.faults(run(made.file).return_file)
       .map(fault => model.Listed { ..fault, returned_call: none })
-  for fault in listed.filter(fault => fault.scope == "call") {
-    expect fault.returned_call is some(position) and fault.path.starts_with("/call[{position}]/")
-  }
 }
 
 test "the model makes both sound and faulty calls" {
