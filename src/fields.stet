@@ -30,31 +30,50 @@ fn text_problem(kind: Kind, text: [u8]) -> Str? {
   }
 }
 
+// Whether each of a group's members comes as often as it should, and each field is valid.
+pub spec fn are_sound(fields: [Record], group: Kind) -> Bool {
+  opaque
+  (every member in layout.members(group) { comes_as_it_should(member, fields) })
+    and every field in fields { is_valid(field, group) }
+}
+
+pub spec fn comes_as_it_should(member: Kind, fields: [Record]) -> Bool {
+  times = fields.count(field => field.tag() == member.tag)
+  match member.occurs {
+    :once => times == 1
+    :at_least_once => times >= 1
+    :many => true
+  }
+}
+
+// A record that wasn't looked into has to be unknown, or an entry, whose faults are its own.
+pub spec fn is_valid(field: Record, group: Kind) -> Bool {
+  match field.body {
+    :group(_, _) => true
+    :number(kind, value) => is_in_range(kind, value)
+    :text(kind, text) => text_problem(kind, text) is none
+    :raw(tag, _) =>
+      layout.find(Kind.all, tag) is none or (group == :header and layout.is_entry_tag(tag))
+  }
+}
+
+pub spec fn is_sound(record: Record) -> Bool {
+  :group(kind, fields) = record.body else return true
+  are_sound(fields, kind)
+}
+
+pub spec fn is_deeply_sound(record: Record) -> Bool {
+  :group(_, fields) = record.body else return true
+  is_sound(record) and every field in fields { is_deeply_sound(field) }
+}
+
 // Returns the faults in a group's own fields, and not those inside the groups that it holds.
 pub fn faults(group: Record) -> List<Fault> {
+  claim result.is_empty() == is_sound(group)
+
   :group(kind, children) = group.body else return []
   var found = List<Fault>()
-  for member in layout.members(kind) {
-    var count = 0
-    for child in children {
-      if child.tag() != member.tag { continue }
-      count += 1
-      if count > 1 and not member.occurs.may_repeat {
-        found.push(fault.at(child.offset, :repeated, "the {kind} has one already"))
-      }
-    }
-
-    if count == 0 and member.occurs.is_required {
-      path = layout.path_step(member.tag, 0)
-      found.push(Fault {
-        reason: :missing,
-        path,
-        offset: group.offset,
-        detail: "the {kind} needs one",
-      })
-    }
-  }
-
+  for member in layout.members(kind) { add_count_faults(edit found, group, kind, member) }
   for child in children {
     if field_fault(child, kind) is some(problem) { found.push(problem) }
   }
@@ -62,12 +81,53 @@ pub fn faults(group: Record) -> List<Fault> {
   found
 }
 
+fn add_count_faults(edit found: List<Fault>, group: Record, kind: Kind, member: Kind) {
+  claim found.is_empty()
+    == ((old found).is_empty() and comes_as_it_should(member, group.children()))
+
+  var count = 0
+  for index, child in group.children() {
+    invariant count == group.children()[..index].count(field => field.tag() == member.tag)
+    invariant found.is_empty()
+      == ((old found).is_empty() and (count <= 1 or member.occurs.may_repeat))
+
+    if child.tag() != member.tag { continue }
+    count += 1
+    if count > 1 and not member.occurs.may_repeat {
+      found.push(fault.at(child.offset, :repeated, "the {kind} has one already"))
+    }
+  }
+
+  if count == 0 and member.occurs.is_required {
+    path = layout.path_step(member.tag, 0)
+    found.push(Fault {
+      reason: :missing,
+      path,
+      offset: group.offset,
+      detail: "the {kind} needs one",
+    })
+  }
+}
+
 // Returns the faults in a group's fields, at any depth.
 pub fn deep_faults(group: Record) -> List<Fault> {
-  faults(group) + group.children().flat_map(child => deep_faults(child))
+  claim result.is_empty() == is_deeply_sound(group)
+
+  var found = faults(group)
+  for index, child in group.children() {
+    invariant found.is_empty()
+      == (is_sound(group)
+        and every earlier in group.children()[..index] { is_deeply_sound(earlier) })
+
+    found.append(deep_faults(child))
+  }
+
+  found
 }
 
 fn field_fault(field: Record, parent: Kind) -> Fault? {
+  claim (result is none) == is_valid(field, parent)
+
   match field.body {
     :group(_, _) => none
     :number(kind, value) => {
@@ -96,9 +156,24 @@ fn field_fault(field: Record, parent: Kind) -> Fault? {
 
 pub data Number { value: Int, offset: Int }
 
+// The number of this kind among some fields, if it's the only field with its tag, and is in range.
+pub spec fn number_in(fields: [Record], kind: Kind) -> Int? {
+  claim if result is some(value) {
+    any field in fields { field.body == :number(kind, value) }
+  }
+
+  [field] = fields.filter(field => field.tag() == kind.tag) else return none
+  if field.body is :number(found, value) and found == kind and is_in_range(kind, value) {
+    value
+  } else {
+    none
+  }
+}
+
 // Returns a group's number of this kind, unless `faults` objects to it. So a rule that compares
 // fields is only tried on sound ones, and one mistake makes one fault.
 pub fn sound_number(group: Record, kind: Kind) -> Number? {
+  claim result?.value == number_in(group.children(), kind)
   claim if result is some(number) {
     any field in group.children() { field.body == :number(kind, number.value) }
   }
