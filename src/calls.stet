@@ -6,12 +6,12 @@ import ./fault { Fault }
 import ./fields
 import ./pricing
 import ./record { Record }
-import ./tables { Tables }
+import ./tables { Tables, meaning_in }
 
 // Returns a call's faults, for `fault.locate`. `cutoff` is none if the header has no sound one.
 pub fn faults(call: Record, tables: Tables, cutoff: Int?) -> List<Fault> {
   claim result.is_empty()
-    == (fields.deep_faults(call).is_empty() and agrees_with_tables(call, tables, cutoff))
+    == (fields.is_deeply_sound(call) and agrees_with_tables(call, tables.header, cutoff))
 
   var found = fields.deep_faults(call) + code_faults(call, tables)
   if cutoff is some(latest) and time_fault(call, tables, latest) is some(late) { found.push(late) }
@@ -19,7 +19,7 @@ pub fn faults(call: Record, tables: Tables, cutoff: Int?) -> List<Fault> {
 }
 
 fn charge_faults(charge: Record, tables: Tables) -> List<Fault> {
-  claim result.is_empty() == is_priced_right(charge, tables)
+  claim result.is_empty() == is_priced_right(charge, tables.header)
 
   amount = fields.sound_number(charge, :amount) else return []
   var found = charge.children().filter_map(tax => tax_fault(tax, amount.value, tables))
@@ -28,7 +28,7 @@ fn charge_faults(charge: Record, tables: Tables) -> List<Fault> {
 }
 
 fn code_faults(record: Record, tables: Tables) -> List<Fault> {
-  claim result.is_empty() == has_only_good_codes(record, tables)
+  claim result.is_empty() == has_only_good_codes(record, tables.header)
 
   code = codes.code_at(record)
     else return record.children().flat_map(child => code_faults(child, tables))
@@ -42,12 +42,14 @@ fn code_faults(record: Record, tables: Tables) -> List<Fault> {
 
 // Returns the value that a group's code stands for, if both the code and its entry are sound.
 fn value_for(group: Record, table: Table, tables: Tables) -> Int? {
+  claim result == value_of_code(group, table, tables.header)
+
   code = try fields.sound_number(group, table.code)
   if tables.look_up(Code { table, number: code.value }) is :good(value) { value } else { none }
 }
 
 fn time_fault(call: Record, tables: Tables, cutoff: Int) -> Fault? {
-  claim (result is none) == is_in_time(call, tables, cutoff)
+  claim (result is none) == is_in_time(call, tables.header, cutoff)
 
   start = try fields.sound_number(call, :start)
   minutes = try value_for(call, :time_offsets, tables)
@@ -57,7 +59,7 @@ fn time_fault(call: Record, tables: Tables, cutoff: Int) -> Fault? {
 }
 
 fn amount_fault(charge: Record, tables: Tables) -> Fault? {
-  claim (result is none) == has_right_amount(charge, tables)
+  claim (result is none) == has_right_amount(charge, tables.header)
 
   amount = try fields.sound_number(charge, :amount)
   local = try fields.sound_number(charge, :local_amount)
@@ -68,7 +70,7 @@ fn amount_fault(charge: Record, tables: Tables) -> Fault? {
 }
 
 fn tax_fault(tax: Record, amount: Int, tables: Tables) -> Fault? {
-  claim (result is none) == has_right_tax(tax, amount, tables)
+  claim (result is none) == has_right_tax(tax, amount, tables.header)
 
   stated = try fields.sound_number(tax, :tax_amount)
   millionths = try value_for(tax, :tax_rates, tables)
@@ -77,42 +79,53 @@ fn tax_fault(tax: Record, amount: Int, tables: Tables) -> Fault? {
   fault.at(stated.offset, :wrong_tax, "is {stated.value}, but the tax rate gives {due}")
 }
 
-pub spec fn agrees_with_tables(call: Record, tables: Tables, cutoff: Int?) -> Bool {
-  has_only_good_codes(call, tables)
-    and is_in_time(call, tables, cutoff)
-    and every charge in call.children() { is_priced_right(charge, tables) }
+// Whether a call has none of the faults that FORMAT.md lists, in a batch with this header.
+pub spec fn is_sound(call: Record, header: Record) -> Bool {
+  fields.is_deeply_sound(call)
+    and agrees_with_tables(call, header, fields.number_in(header.children(), :cutoff))
 }
 
-spec fn is_priced_right(charge: Record, tables: Tables) -> Bool {
-  amount = fields.sound_number(charge, :amount) else return true
-  has_right_amount(charge, tables)
-    and every tax in charge.children() { has_right_tax(tax, amount.value, tables) }
+pub spec fn agrees_with_tables(call: Record, header: Record, cutoff: Int?) -> Bool {
+  has_only_good_codes(call, header)
+    and is_in_time(call, header, cutoff)
+    and every charge in call.children() { is_priced_right(charge, header) }
 }
 
-spec fn has_only_good_codes(record: Record, tables: Tables) -> Bool {
-  if codes.code_at(record) is some(code) { return tables.look_up(code) is :good(_) }
+spec fn is_priced_right(charge: Record, header: Record) -> Bool {
+  amount = fields.number_in(charge.children(), :amount) else return true
+  has_right_amount(charge, header)
+    and every tax in charge.children() { has_right_tax(tax, amount, header) }
+}
+
+spec fn has_only_good_codes(record: Record, header: Record) -> Bool {
+  if codes.code_at(record) is some(code) { return meaning_in(header, code) is :good(_) }
   :group(_, children) = record.body else return true
-  every child in children { has_only_good_codes(child, tables) }
+  every child in children { has_only_good_codes(child, header) }
 }
 
-spec fn is_in_time(call: Record, tables: Tables, cutoff: Int?) -> Bool {
+spec fn is_in_time(call: Record, header: Record, cutoff: Int?) -> Bool {
   latest = cutoff else return true
-  start = fields.sound_number(call, :start) else return true
-  minutes = value_for(call, :time_offsets, tables) else return true
-  start.value <= latest + 60 * minutes
+  start = fields.number_in(call.children(), :start) else return true
+  minutes = value_of_code(call, :time_offsets, header) else return true
+  start <= latest + 60 * minutes
 }
 
-spec fn has_right_amount(charge: Record, tables: Tables) -> Bool {
-  amount = fields.sound_number(charge, :amount) else return true
-  local = fields.sound_number(charge, :local_amount) else return true
-  rate = value_for(charge, :exchange_rates, tables) else return true
-  pricing.converted(local.value, rate) == amount.value
+spec fn has_right_amount(charge: Record, header: Record) -> Bool {
+  amount = fields.number_in(charge.children(), :amount) else return true
+  local = fields.number_in(charge.children(), :local_amount) else return true
+  rate = value_of_code(charge, :exchange_rates, header) else return true
+  pricing.is_rounded(amount, local * rate, 1_000_000_000)
 }
 
-spec fn has_right_tax(tax: Record, amount: Int, tables: Tables) -> Bool {
-  stated = fields.sound_number(tax, :tax_amount) else return true
-  millionths = value_for(tax, :tax_rates, tables) else return true
-  pricing.tax_on(amount, millionths) == stated.value
+spec fn has_right_tax(tax: Record, amount: Int, header: Record) -> Bool {
+  stated = fields.number_in(tax.children(), :tax_amount) else return true
+  millionths = value_of_code(tax, :tax_rates, header) else return true
+  pricing.is_rounded(stated, amount * millionths, 1_000_000)
+}
+
+spec fn value_of_code(group: Record, table: Table, header: Record) -> Int? {
+  number = try fields.number_in(group.children(), table.code)
+  if meaning_in(header, Code { table, number }) is :good(value) { value } else { none }
 }
 
 // Whatever happens to the entries that a call doesn't use, its verdict stays the same.
@@ -135,9 +148,7 @@ pub proof fn other_entries_spoil_nothing(
     }
   }
 
-  if Tables(header) returns tables and Tables(other_header) returns other_tables {
-    verdicts_agree(call, tables, other_tables, cutoff)
-  }
+  verdicts_agree(call, header, other_header, cutoff)
 }
 
 // A call that uses a bad entry, or a code with no entry, is never taken for sound.
@@ -145,5 +156,5 @@ pub proof fn a_bad_code_spoils_its_call(call: Record, tables: Tables, cutoff: In
   require codes.is_used_in(call, code), tables.look_up(code) is :bad | :undefined
   claim if faults(call, tables, cutoff) returns found { not found.is_empty() }
 
-  bad_code_is_found(call, tables, code)
+  bad_code_is_found(call, tables.header, code)
 }

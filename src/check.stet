@@ -14,7 +14,37 @@ pub data Report {
   call_faults: List<List<Fault>>,  // One list for each call, which is empty if the call is sound.
 }
 
+// Whether a batch has none of the faults that spoil all of it.
+pub spec fn is_usable(batch: Batch) -> Bool {
+  fields.is_sound(batch.header) and is_right_trailer(batch.trailer, batch.calls)
+}
+
+pub spec fn is_right_trailer(trailer: Record, all_calls: [Record]) -> Bool {
+  fields.is_sound(trailer)
+    and agrees(trailer, :call_count, all_calls.size)
+    and agrees(trailer, :charge_count, totals.charge_count(all_calls))
+    and agrees(trailer, :total_amount, totals.sum_over(all_calls, :amount))
+    and agrees(trailer, :total_tax, totals.sum_over(all_calls, :tax_amount))
+}
+
+spec fn agrees(trailer: Record, kind: Kind, due: Int) -> Bool {
+  stated = fields.number_in(trailer.children(), kind) else return true
+  stated == due
+}
+
+// Whether a report has faults for just the parts of a batch that aren't sound.
+pub spec fn Report.judges(self, batch: Batch) -> Bool {
+  (@batch_faults.size == 0) == is_usable(batch)
+    and (@entry_faults.size == 0)
+      == (every entry in batch.header.children() { tables.is_sound_entry(entry, batch.header) })
+    and @call_faults.size == batch.calls.size
+    and every index, call in batch.calls {
+      (@call_faults[index].size == 0) == calls.is_sound(call, batch.header)
+    }
+}
+
 pub fn report(batch: Batch) -> Report {
+  claim result.judges(batch)
   claim result.call_faults.size == batch.calls.size
   claim every index, call in batch.calls {
     result.call_faults[index].size
@@ -41,6 +71,8 @@ pub fn report(batch: Batch) -> Report {
 }
 
 fn trailer_faults(trailer: Record, all_calls: [Record]) -> List<Fault> {
+  claim result.is_empty() == is_right_trailer(trailer, all_calls)
+
   actual = totals.of(all_calls)
   var found = fields.faults(trailer)
   checks: List<(Kind, Int)> = [

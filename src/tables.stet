@@ -6,13 +6,25 @@ import ./record { Record }
 
 pub type Meaning = good(Int) | bad | undefined
 
-pub type Tables { meanings: Map<Code, Meaning> }
+// What a code means depends on the entries that have that code, and on no others.
+pub spec fn meaning_in(header: Record, code: Code) -> Meaning {
+  meaning_of_all(codes.entries_for(header.children(), code), code)
+}
+
+spec fn meaning_of_all(entries: [Record], code: Code) -> Meaning {
+  if entries.size == 0 { return :undefined }
+  if entries.size > 1 or not fields.is_sound(entries[0]) { return :bad }
+  value = fields.number_in(entries[0].children(), code.table.value) else return :bad
+  :good(value)
+}
+
+pub type Tables { meanings: Map<Code, Meaning>, pub readonly header: ProofOnly<Record> }
+  claim every code: Code {
+    (@meanings.get(code) else :undefined) == meaning_in(@header, code)
+  }
 
 pub fn Tables.new(header: Record) -> Tables {
-  // What a code means depends on the entries that have that code, and on no others.
-  claim every code: Code {
-    result.look_up(code) == meaning_of_all(codes.entries_for(header.children(), code), code)
-  }
+  claim result.header == header
 
   var meanings = Map<Code, Meaning>()
   for index, entry in header.children() {
@@ -29,12 +41,7 @@ pub fn Tables.new(header: Record) -> Tables {
     meanings[code] = if meanings.has(code) { :bad } else { meaning_of(entry, code) }
   }
 
-  Tables { meanings }
-}
-
-spec fn meaning_of_all(entries: [Record], code: Code) -> Meaning {
-  if entries.size == 0 { return :undefined }
-  if entries.size == 1 { meaning_of(entries[0], code) } else { :bad }
+  Tables { meanings, header: proof_only(header) }
 }
 
 fn meaning_of(entry: Record, code: Code) -> Meaning {
@@ -42,16 +49,40 @@ fn meaning_of(entry: Record, code: Code) -> Meaning {
   if fields.faults(entry).is_empty() { :good(value.value) } else { :bad }
 }
 
-pub fn Tables.look_up(self, code: Code) -> Meaning { @meanings.get(code) else :undefined }
+pub fn Tables.look_up(self, code: Code) -> Meaning {
+  claim result == meaning_in(@header, code)
+
+  @meanings.get(code) else :undefined
+}
+
+// Whether a field of the header is free of the faults that an entry can have.
+pub spec fn is_sound_entry(entry: Record, header: Record) -> Bool {
+  fields.is_sound(entry)
+    and not (codes.is_entry(entry) and entry.body is :raw(_, _))
+    and if codes.defined_by(entry) is some(code) {
+      codes.entries_for(header.children(), code).size == 1
+    } else {
+      true
+    }
+}
 
 // Returns the faults in the header's table entries, with their paths.
 pub fn entry_faults(header: Record) -> List<Fault> {
+  claim result.is_empty() == every entry in header.children() { is_sound_entry(entry, header) }
+
   var found = List<Fault>(), definitions = Map<Code, Int>()
-  for code in header.children().filter_map(entry => codes.defined_by(entry)) {
-    definitions.increment(code)
+  for index, entry in header.children() {
+    invariant every code: Code {
+      (definitions.get(code) else 0) == codes.entries_for(header.children()[..index], code).size
+    }
+
+    if codes.defined_by(entry) is some(code) { definitions.increment(code) }
   }
 
-  for entry in header.children() {
+  for index, entry in header.children() {
+    invariant found.is_empty()
+      == every earlier in header.children()[..index] { is_sound_entry(earlier, header) }
+
     found.append(fields.faults(entry))
     if codes.is_entry(entry) and entry.body is :raw(_, _) {
       found.push(fault.at(entry.offset, :bad_length, "a field runs past the end of the entry"))
