@@ -1,4 +1,5 @@
 // A batch whose outline is sound: a header, calls and a trailer.
+import ./encoding
 import ./fault { Fault }
 import ./layout { Kind }
 import ./record { Record }
@@ -6,8 +7,20 @@ import ./wire
 
 pub data Batch { header: Record, calls: List<Record>, trailer: Record }
 
+pub spec fn Batch.records(self) -> [Record] { [@header] + @calls + [@trailer] }
+
+pub spec fn Batch.has_outline(self) -> Bool {
+  @header.is_group(:header)
+    and (every call in @calls { call.is_group(:call) })
+    and @trailer.is_group(:trailer)
+}
+
 // Fails with a Fault if the file can't be taken apart into those three.
 pub fn read(file: [u8]) -> Batch {
+  claim if succeeds {
+    result.has_outline() and encoding.spells(file, wire.batch_magic.bytes, result.records())
+  }
+
   var records = wire.decode(file, wire.batch_magic)
   if records.is_empty() { fail missing(:header, file.size) }
   for index, record in records {
@@ -39,8 +52,10 @@ fn misplaced(records: [Record], index: Int, detail: Str) -> Fault {
 }
 
 pub fn Batch.bytes(self) -> List<u8> {
+  claim encoding.spells(result, wire.batch_magic.bytes, @records())
+
   var file = wire.encode([@header], wire.batch_magic)
-  for call in @calls { wire.write_record(edit file, call) }
+  wire.write_records(edit file, @calls)
   wire.write_record(edit file, @trailer)
   file
 }

@@ -1,4 +1,5 @@
 // Turns bytes into records and back.
+import ./encoding { bytes_of, bytes_of_all, content_of, fits, spells }
 import ./fault { Fault }
 import ./layout { Kind }
 import ./record { Body, Record }
@@ -10,6 +11,8 @@ const head_size = 6  // A tag and a length.
 
 // Reads the records that follow `magic`. Fails with the first Fault that makes the file unreadable.
 pub fn decode(file: [u8], magic: Str) -> List<Record> {
+  claim if succeeds { spells(file, magic.bytes, result) }
+
   if not file.starts_with(magic) {
     fail Fault { reason: :not_a_batch, path: "/", offset: 0, detail: "doesn't begin with {magic}" }
   }
@@ -22,8 +25,15 @@ pub fn decode(file: [u8], magic: Str) -> List<Record> {
 // Reads all of `bytes`, which were at `base` in the file, and looks into the records that are among
 // `members`. A Fault's path is relative, and each level adds its own step.
 fn read_records(bytes: [u8], base: Int, members: [Kind]) -> List<Record> fails Fault {
+  claim if succeeds {
+    bytes == bytes_of_all(result) and every record in result { fits(record) }
+  }
+
   var records = List<Record>(), at = 0
   while at < bytes.size {
+    invariant 0 <= at <= bytes.size and bytes[..at] == bytes_of_all(records)
+    invariant every record in records { fits(record) }
+
     offset = base + at
     (some(tag), some(length)) = (bytes.be16(at), bytes.be32(at + 2))
       else fail bad_length(offset, "a tag and a length need {head_size} bytes", bytes.size - at)
@@ -46,6 +56,12 @@ fn read_records(bytes: [u8], base: Int, members: [Kind]) -> List<Record> fails F
 }
 
 fn read_body(tag: u16, content: [u8], base: Int, members: [Kind]) -> Body fails Fault {
+  claim if succeeds {
+    Record { body: result }.tag() == tag and content_of(Record { body: result }) == content
+  }
+
+  claim if succeeds and content.size < 1 << 32 { fits(Record { body: result }) }
+
   kind = layout.find(members, tag) else return :raw(tag, copy content)
   match kind.form {
     :group => Body.group(kind, read_records(content, base, layout.members(kind))) catch fault {
@@ -64,21 +80,37 @@ fn bad_length(offset: Int, needed: Str, left: Int) -> Fault {
 }
 
 pub fn encode(records: [Record], magic: Str) -> List<u8> {
+  claim spells(result, magic.bytes, records)
+
   var file = copy magic.bytes
-  for record in records { write_record(edit file, record) }
+  write_records(edit file, records)
   file
 }
 
+pub fn write_records(edit file: List<u8>, records: [Record]) {
+  claim file == old file + bytes_of_all(records) and every record in records { fits(record) }
+
+  for record in records { write_record(edit file, record) }
+}
+
 pub fn write_record(edit file: List<u8>, record: Record) {
+  claim file == old file + bytes_of(record) and fits(record)
+
   file.put_be16(record.tag())
   file.put_be32(0)  // The length is filled in below.
   start = file.size
+  write_content(edit file, record)
+  file.store_be32(start - 4, u32(file.size - start))
+}
+
+fn write_content(edit file: List<u8>, record: Record) {
+  claim file == old file + content_of(record)
+  claim if content_of(record).size < 1 << 32 { fits(record) }
+
   match record.body {
-    :group(_, children) => for child in children { write_record(edit file, child) }
+    :group(_, children) => write_records(edit file, children)
     :number(kind, value) if kind.form == :int32 => file.put_be32(u32.wrap(i32(value)))
     :number(_, value) => file.put_be64(u64.wrap(value))
     :text(_, bytes) | :raw(_, bytes) => file.extend(bytes)
   }
-
-  file.store_be32(start - 4, u32(file.size - start))
 }
