@@ -1,4 +1,6 @@
 // A batch whose outline is sound: a header, calls and a trailer.
+part proofs/batch
+
 import ./encoding
 import ./fault { Fault }
 import ./layout { Kind }
@@ -15,13 +17,44 @@ pub spec fn Batch.has_outline(self) -> Bool {
     and @trailer.is_group(:trailer)
 }
 
+pub spec fn Batch.is_parsed(self) -> Bool {
+  @has_outline()
+    and encoding.is_parsed(@header, layout.top_level)
+    and encoding.are_parsed(@calls, layout.top_level)
+    and encoding.is_parsed(@trailer, layout.top_level)
+}
+
+pub spec fn Batch.is_written_as(self, file: [u8]) -> Bool {
+  encoding.spells(file, wire.batch_magic.bytes, @records())
+}
+
+// Whether a file is a header, calls and a trailer, with no bad length outside its table entries.
+pub spec fn is_readable_as(file: [u8], written: Batch) -> Bool {
+  written.has_outline()
+    and written.is_written_as(file)
+    and encoding.is_readable(file[wire.batch_magic.size..], layout.top_level)
+}
+
+pub spec fn Batch.is_like(self, other: Batch) -> Bool {
+  encoding.is_alike(@header, other.header)
+    and encoding.are_alike(@calls, other.calls)
+    and encoding.is_alike(@trailer, other.trailer)
+}
+
 // Fails with a Fault if the file can't be taken apart into those three.
 pub fn read(file: [u8]) -> Batch {
-  claim if succeeds {
-    result.has_outline() and encoding.spells(file, wire.batch_magic.bytes, result.records())
+  claim if succeeds { result.is_written_as(file) and result.is_parsed() }
+  claim every written: Batch {
+    if is_readable_as(file, written) { succeeds }
   }
 
   var records = wire.decode(file, wire.batch_magic)
+  prove every written: Batch {
+    if is_readable_as(file, written) { is_outline(records) }
+  } by {
+    outline_is_found(file, written, records)
+  }
+
   if records.is_empty() { fail missing(:header, file.size) }
   for index, record in records {
     is_last = index == records.size - 1
@@ -52,10 +85,31 @@ fn misplaced(records: [Record], index: Int, detail: Str) -> Fault {
 }
 
 pub fn Batch.bytes(self) -> List<u8> {
-  claim encoding.spells(result, wire.batch_magic.bytes, @records())
+  claim @is_written_as(result)
 
   var file = wire.encode([@header], wire.batch_magic)
   wire.write_records(edit file, @calls)
   wire.write_record(edit file, @trailer)
   file
+}
+
+// A batch that was written is read back the same.
+pub proof fn reads_back(file: [u8], written: Batch) {
+  require written.is_written_as(file), written.is_parsed()
+  claim read(file) never fails
+  claim if read(file) returns found { written.is_like(found) }
+
+  prove file[wire.batch_magic.size..] == encoding.bytes_of_all(written.records())
+
+  encoding.all_parsed_are_readable(written.records(), layout.top_level)
+  if read(file) returns found {
+    prove file[wire.batch_magic.size..] == encoding.bytes_of_all(found.records())
+    encoding.all_readings_agree(written.records(), found.records(), layout.top_level)
+    prove every i in 0..written.calls.size {
+      encoding.is_alike(written.calls[i], found.calls[i])
+    } by {
+      prove written.records()[i + 1] == written.calls[i]
+        and found.records()[i + 1] == found.calls[i]
+    }
+  }
 }

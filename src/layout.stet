@@ -72,6 +72,11 @@ pub fn is_entry_tag(tag: u16) -> Bool {
 
 pub fn find(kinds: [Kind], tag: u16) -> Kind? { kinds.first_where(kind => kind.tag == tag) }
 
+// No two kinds share a tag.
+pub proof fn is_found_by_its_tag(kinds: [Kind], kind: Kind) {
+  claim find(kinds, kind.tag) == if kinds.has(kind) { some(kind) } else { none }
+}
+
 // Returns a tag's name in FORMAT.md, or one such as unknown_7f01.
 pub fn tag_name(tag: u16) -> Text {
   if find(Kind.all, tag) is some(kind) { "{kind.name}" } else { "unknown_{Int(tag).hex(4)}" }

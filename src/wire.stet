@@ -1,5 +1,7 @@
 // Turns bytes into records and back.
-import ./encoding { bytes_of, bytes_of_all, content_of, fits, spells }
+import ./encoding {
+  all_fit, are_parsed, bytes_of, bytes_of_all, content_of, fits, is_parsed, is_readable, spells,
+}
 import ./fault { Fault }
 import ./layout { Kind }
 import ./record { Body, Record }
@@ -11,7 +13,10 @@ const head_size = 6  // A tag and a length.
 
 // Reads the records that follow `magic`. Fails with the first Fault that makes the file unreadable.
 pub fn decode(file: [u8], magic: Str) -> List<Record> {
-  claim if succeeds { spells(file, magic.bytes, result) }
+  claim succeeds == (file.starts_with(magic) and is_readable(file[magic.size..], layout.top_level))
+  claim if succeeds {
+    spells(file, magic.bytes, result) and are_parsed(result, layout.top_level)
+  }
 
   if not file.starts_with(magic) {
     fail Fault { reason: :not_a_batch, path: "/", offset: 0, detail: "doesn't begin with {magic}" }
@@ -25,14 +30,16 @@ pub fn decode(file: [u8], magic: Str) -> List<Record> {
 // Reads all of `bytes`, which were at `base` in the file, and looks into the records that are among
 // `members`. A Fault's path is relative, and each level adds its own step.
 fn read_records(bytes: [u8], base: Int, members: [Kind]) -> List<Record> fails Fault {
+  claim succeeds == is_readable(bytes, members)
   claim if succeeds {
-    bytes == bytes_of_all(result) and every record in result { fits(record) }
+    bytes == bytes_of_all(result) and all_fit(result) and are_parsed(result, members)
   }
 
   var records = List<Record>(), at = 0
   while at < bytes.size {
     invariant 0 <= at <= bytes.size and bytes[..at] == bytes_of_all(records)
-    invariant every record in records { fits(record) }
+    invariant every record in records { fits(record) and is_parsed(record, members) }
+    invariant is_readable(bytes, members) == is_readable(bytes[at..], members)
 
     offset = base + at
     (some(tag), some(length)) = (bytes.be16(at), bytes.be32(at + 2))
@@ -60,6 +67,8 @@ fn read_body(tag: u16, content: [u8], base: Int, members: [Kind]) -> Body fails 
     Record { body: result }.tag() == tag and content_of(Record { body: result }) == content
   }
 
+  claim succeeds == encoding.is_readable_content(tag, content, members)
+  claim if succeeds { is_parsed(Record { body: result }, members) }
   claim if succeeds and content.size < 1 << 32 { fits(Record { body: result }) }
 
   kind = layout.find(members, tag) else return :raw(tag, copy content)
@@ -88,7 +97,7 @@ pub fn encode(records: [Record], magic: Str) -> List<u8> {
 }
 
 pub fn write_records(edit file: List<u8>, records: [Record]) {
-  claim file == old file + bytes_of_all(records) and every record in records { fits(record) }
+  claim file == old file + bytes_of_all(records) and all_fit(records)
 
   for record in records { write_record(edit file, record) }
 }
@@ -112,5 +121,18 @@ fn write_content(edit file: List<u8>, record: Record) {
     :number(kind, value) if kind.form == :int32 => file.put_be32(u32.wrap(i32(value)))
     :number(_, value) => file.put_be64(u64.wrap(value))
     :text(_, bytes) | :raw(_, bytes) => file.extend(bytes)
+  }
+}
+
+// What was written is read back the same, whatever wrote it.
+pub proof fn reads_back(file: [u8], magic: Str, records: [Record]) {
+  require spells(file, magic.bytes, records), are_parsed(records, layout.top_level)
+  claim decode(file, magic) never fails
+  claim if decode(file, magic) returns found { encoding.are_alike(records, found) }
+
+  encoding.all_parsed_are_readable(records, layout.top_level)
+  prove file[magic.size..] == bytes_of_all(records)
+  if decode(file, magic) returns found {
+    encoding.all_readings_agree(records, found, layout.top_level)
   }
 }
