@@ -17,11 +17,21 @@ pub spec fn Batch.has_outline(self) -> Bool {
     and @trailer.is_group(:trailer)
 }
 
+// Whether a batch is as `read` would return it, apart from its offsets.
 pub spec fn Batch.is_parsed(self) -> Bool {
-  @has_outline()
-    and encoding.is_parsed(@header, layout.top_level)
-    and encoding.are_parsed(@calls, layout.top_level)
+  is_header(@header)
+    and are_calls(@calls)
+    and @trailer.is_group(:trailer)
     and encoding.is_parsed(@trailer, layout.top_level)
+}
+
+pub spec fn is_header(record: Record) -> Bool {
+  record.is_group(:header) and encoding.is_parsed(record, layout.top_level)
+}
+
+pub spec fn are_calls(records: [Record]) -> Bool {
+  (every record in records { record.is_group(:call) })
+    and encoding.are_parsed(records, layout.top_level)
 }
 
 pub spec fn Batch.is_written_as(self, file: [u8]) -> Bool {

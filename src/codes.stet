@@ -1,4 +1,7 @@
 // The codes by which calls refer to the header's tables.
+part proofs/codes
+
+import ./encoding
 import ./layout { Kind }
 import ./record { Record }
 
@@ -26,6 +29,8 @@ pub fn code_at(record: Record) -> Code? {
 
 // Returns every code in a record, at any depth.
 pub fn all_in(record: Record) -> List<Code> {
+  claim every code in result { is_used_in(record, code) }
+
   if code_at(record) is some(code) { return [code] }
   record.children().flat_map(child => all_in(child))
 }
@@ -93,6 +98,24 @@ pub spec fn each_points_to_the_same(
 }
 
 pub fn is_entry(record: Record) -> Bool { layout.is_entry_tag(record.tag()) }
+
+// A header's fields other than its table entries, whether they're known or not.
+pub spec fn own_fields(header: Record) -> [Record] {
+  header.children().filter(field => not is_entry(field))
+}
+
+// Whether each entry in a header defines a code that one of these calls uses.
+pub spec fn has_no_spare_entries(header: Record, calls: [Record]) -> Bool {
+  every field in header.children() {
+    if is_entry(field) {
+      defined_by(field) is some(code) and is_used_by_any(calls, code)
+    }
+  }
+}
+
+pub spec fn is_used_by_any(calls: [Record], code: Code) -> Bool {
+  any call in calls { is_used_in(call, code) }
+}
 
 // Returns the code that a table entry defines. One with no readable code, or several, defines none.
 pub fn defined_by(record: Record) -> Code? {

@@ -2,6 +2,8 @@
 part proofs/numbering
 
 import ./codes { Code, Table }
+import ./encoding
+import ./layout
 import ./record { Record }
 import ./totals
 
@@ -17,10 +19,14 @@ pub type Numbering { numbers: Map<Code, Int> = Map(), highest: Map<Table, Int> =
 
 // Numbers the codes in the order of their first appearance.
 pub fn Numbering.new(used: [Code]) -> Numbering {
+  claim every code: Code { result.has(code) == used.has(code) }
+
   var numbering = Numbering {}
   for code in used { numbering.add(code) }
   numbering
 }
+
+pub spec fn Numbering.has(self, code: Code) -> Bool { @numbers.has(code) }
 
 fn Numbering.add(edit self, code: Code) {
   if @numbers.has(code) { return }
@@ -68,7 +74,12 @@ pub fn Numbering.apply(self, record: Record) -> Record {
 
 // Returns a header with just the entries whose codes are numbered here, under their new numbers.
 pub fn Numbering.apply_to_header(self, header: Record) -> Record {
-  claim @keeps_entries(header, result)
+  claim result.is_group(:header)
+  claim @keeps_entries(header, result) and @numbers_each_entry(result.children())
+  claim codes.each_differs_only_in_codes(codes.own_fields(header), codes.own_fields(result))
+  claim if encoding.are_parsed(header.children(), layout.members(:header)) {
+    encoding.are_parsed(result.children(), layout.members(:header))
+  }
 
   kept = header.children().filter(field => @keeps(field))
   renumbered = kept.map(field => @apply(field))
@@ -80,6 +91,15 @@ pub fn Numbering.apply_to_header(self, header: Record) -> Record {
   } by {
     filtering_keeps_entries(self, header.children(), code)
     renumbering_keeps_entries(self, kept, renumbered, code, Code { table: code.table, number })
+  }
+
+  proof {
+    kept_entries_are_numbered(self, kept, renumbered)
+    filtering_keeps_own_fields(self, header.children())
+    codes.own_fields_follow(kept, renumbered)
+    if encoding.are_parsed(header.children(), layout.members(:header)) {
+      codes.all_stay_parsed(kept, renumbered, layout.members(:header))
+    }
   }
 
   record.group(:header, renumbered)
@@ -97,4 +117,17 @@ pub spec fn Numbering.keeps_entries(self, old_header: Record, new_header: Record
       codes.entries_for(new_header.children(), Code { table: code.table, number }),
     )
   }
+}
+
+// Whether each entry among these fields defines one of the new numbers.
+pub spec fn Numbering.numbers_each_entry(self, fields: [Record]) -> Bool {
+  every field in fields {
+    if codes.is_entry(field) {
+      codes.defined_by(field) is some(new_code) and @gives_out(new_code)
+    }
+  }
+}
+
+spec fn Numbering.gives_out(self, new_code: Code) -> Bool {
+  any code, _ in @numbers { @gives(code, new_code) }
 }

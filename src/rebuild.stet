@@ -1,18 +1,29 @@
 // Makes a batch of its own out of some of a batch's calls.
 import ./batch { Batch }
 import ./codes
+import ./encoding
+import ./layout
 import ./numbering { Numbering }
 import ./record { Record }
 import ./totals { sum_over }
 
+// Whether `part` is these calls, changed only in their codes, under a header and a trailer of their
+// own.
+pub spec fn is_made_of(part: Batch, header: Record, calls: [Record]) -> Bool {
+  codes.each_differs_only_in_codes(calls, part.calls)
+    and codes.each_points_to_the_same(calls, header, part.calls, part.header)
+    and codes.each_differs_only_in_codes(codes.own_fields(header), codes.own_fields(part.header))
+    and codes.has_no_spare_entries(part.header, part.calls)
+    and totals.states_totals_of(part.trailer, part.calls)
+}
+
 // The new header has just the table entries that these calls use, whether good or bad. A code with
 // no entry is numbered after those, so it still has none.
 pub fn with_calls(header: Record, take calls: List<Record>) -> Batch {
-  claim codes.each_differs_only_in_codes(old calls, result.calls)
-  claim codes.each_points_to_the_same(old calls, header, result.calls, result.header)
+  claim is_made_of(result, header, old calls)
   claim sum_over(result.calls, :amount) == sum_over(old calls, :amount)
   claim sum_over(result.calls, :tax_amount) == sum_over(old calls, :tax_amount)
-  claim totals.states_totals_of(result.trailer, result.calls)
+  claim if batch.is_header(header) and batch.are_calls(old calls) { result.is_parsed() }
 
   used = Set.of(calls.flat_map(call => codes.all_in(call)))
   defined = header.children().filter_map(field => codes.defined_by(field))
@@ -25,6 +36,11 @@ pub fn with_calls(header: Record, take calls: List<Record>) -> Batch {
     codes.point_to_the_same((old calls)[i], header, calls[i], new_header)
   } by {
     numbering.keeps_meanings((old calls)[i], header, calls[i], new_header)
+  }
+
+  proof {
+    numbering.leaves_no_spare_entries(old calls, calls, new_header)
+    if batch.are_calls(old calls) { codes.all_stay_parsed(old calls, calls, layout.top_level) }
   }
 
   trailer = totals.of(calls).trailer()

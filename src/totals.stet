@@ -1,4 +1,5 @@
 // The control totals that a trailer states.
+import ./encoding
 import ./layout { Kind }
 import ./record { Record }
 
@@ -61,6 +62,8 @@ fn add_up(records: [Record], kind: Kind) -> Int {
 }
 
 pub fn Totals.trailer(self) -> Record {
+  claim encoding.is_parsed(result, layout.top_level)
+
   record.group(:trailer, [
     record.number(:call_count, @calls),
     record.number(:charge_count, @charges),

@@ -77,3 +77,74 @@ pub proof fn Numbering.keeps_meanings(
     }
   }
 }
+
+proof fn filtering_keeps_own_fields(numbering: Numbering, fields: [Record]) {
+  claim fields.filter(field => numbering.keeps(field)).filter(field => not codes.is_entry(field))
+    == fields.filter(field => not codes.is_entry(field))
+}
+
+proof fn kept_entries_are_numbered(numbering: Numbering, before: [Record], after: [Record]) {
+  require after.size == before.size
+  require every i in 0..before.size {
+    numbering.keeps(before[i]) and numbering.turns(before[i], after[i])
+  }
+
+  claim numbering.numbers_each_entry(after)
+
+  prove every i in 0..before.size {
+    if codes.is_entry(after[i]) {
+      codes.defined_by(after[i]) is some(new_code) and numbering.gives_out(new_code)
+    }
+  } by {
+    prove before[i].tag() == after[i].tag()
+    if codes.defined_by(before[i]) is some(code) and numbering.numbers.get(code) is some(number) {
+      definition_follows(numbering, before[i], after[i], code, Code { table: code.table, number })
+    }
+  }
+}
+
+proof fn use_follows(
+  numbering: Numbering,
+  before: Record,
+  after: Record,
+  code: Code,
+  new_code: Code,
+) {
+  require numbering.turns(before, after), numbering.gives(code, new_code)
+  claim if codes.is_used_in(before, code) { codes.is_used_in(after, new_code) }
+
+  if before.body is :group(_, fields) and after.body is :group(_, new_fields) {
+    prove every i in 0..fields.size {
+      if codes.is_used_in(fields[i], code) { codes.is_used_in(new_fields[i], new_code) }
+    } by {
+      use_follows(numbering, fields[i], new_fields[i], code, new_code)
+    }
+  }
+}
+
+pub proof fn Numbering.leaves_no_spare_entries(
+  self,
+  before: [Record],
+  after: [Record],
+  new_header: Record,
+) {
+  require after.size == before.size, every i in 0..before.size { @turns(before[i], after[i]) }
+  require every code: Code {
+    if @has(code) { codes.is_used_by_any(before, code) }
+  }
+
+  require @numbers_each_entry(new_header.children())
+  claim codes.has_no_spare_entries(new_header, after)
+
+  prove every code, number in @numbers {
+    codes.is_used_by_any(after, Code { table: code.table, number })
+  } by {
+    prove every i in 0..before.size {
+      if codes.is_used_in(before[i], code) {
+        codes.is_used_in(after[i], Code { table: code.table, number })
+      }
+    } by {
+      use_follows(self, before[i], after[i], code, Code { table: code.table, number })
+    }
+  }
+}
