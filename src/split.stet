@@ -1,16 +1,21 @@
 // Separates a batch into the calls that are accepted and those that are returned.
 import ./batch { Batch }
 import ./check { Report }
-import ./codes { each_differs_only_in_codes, each_points_to_the_same }
-import ./rebuild
+import ./encoding
+import ./fault { Fault }
+import ./layout { Kind }
+import ./rebuild { is_made_of }
 import ./record { Record }
 import ./returns
-import ./totals { Totals, states_totals_of, sum_over }
+import ./totals { Totals, sum_over }
+import ./wire
 
 pub data Parts { accepted: Batch, returned: Batch }
 
 // The calls that a report sends back, or those that it doesn't, in their order.
-spec fn calls_where(calls: [Record], report: Report, is_returned: Bool) -> [Record] {
+pub spec fn calls_where(calls: [Record], report: Report, is_returned: Bool) -> [Record] {
+  claim every call in result { calls.has(call) }
+
   last = calls.last() else return []
   is_faulty = report.call_faults.get(calls.size - 1) is some(faults) and faults.size > 0
   earlier = calls_where(calls[..calls.size - 1], report, is_returned)
@@ -21,47 +26,33 @@ spec fn calls_where(calls: [Record], report: Report, is_returned: Bool) -> [Reco
   }
 }
 
+// Whether each call is in exactly one part, in its order, and no money has appeared or vanished.
+pub spec fn Parts.make_up(self, original: Batch, report: Report) -> Bool {
+  is_made_of(@accepted, original.header, calls_where(original.calls, report, false))
+    and is_made_of(@returned, original.header, calls_where(original.calls, report, true))
+    and @accepted.calls.size + @returned.calls.size == original.calls.size
+    and @share(original, :amount)
+    and @share(original, :tax_amount)
+}
+
+pub spec fn Parts.share(self, original: Batch, kind: Kind) -> Bool {
+  sum_over(@accepted.calls, kind) + sum_over(@returned.calls, kind)
+    == sum_over(original.calls, kind)
+}
+
 pub fn divide(take original: Batch, report: Report) -> Parts {
   require report.call_faults.size == original.calls.size
 
-  // No money appears or vanishes.
-  claim sum_over(result.accepted.calls, :amount) + sum_over(result.returned.calls, :amount)
-    == sum_over(old original.calls, :amount)
-  claim sum_over(result.accepted.calls, :tax_amount) + sum_over(result.returned.calls, :tax_amount)
-    == sum_over(old original.calls, :tax_amount)
-
-  // Every call is in exactly one part, in order, and changed in nothing but its codes.
-  claim result.accepted.calls.size + result.returned.calls.size == (old original.calls).size
-  claim each_differs_only_in_codes(
-    calls_where(old original.calls, report, false),
-    result.accepted.calls,
-  )
-  claim each_differs_only_in_codes(
-    calls_where(old original.calls, report, true),
-    result.returned.calls,
-  )
-
-  // Every code finds the same entries in its part's header as it did in the original.
-  claim each_points_to_the_same(
-    calls_where(old original.calls, report, false),
-    old original.header,
-    result.accepted.calls,
-    result.accepted.header,
-  )
-  claim each_points_to_the_same(
-    calls_where(old original.calls, report, true),
-    old original.header,
-    result.returned.calls,
-    result.returned.header,
-  )
-
-  claim states_totals_of(result.accepted.trailer, result.accepted.calls)
-  claim states_totals_of(result.returned.trailer, result.returned.calls)
+  claim result.make_up(old original, report)
+  claim if (old original).is_parsed() {
+    result.accepted.is_parsed() and result.returned.is_parsed()
+  }
 
   var accepted = List<Record>(), returned = List<Record>()
   for index, call in take original.calls {
     invariant accepted == calls_where((old original.calls)[..index], report, false)
     invariant returned == calls_where((old original.calls)[..index], report, true)
+    invariant accepted.size + returned.size == index
 
     if report.returns_call(index) { returned.push(call) } else { accepted.push(call) }
   }
@@ -81,7 +72,44 @@ pub data Outcome {
   return_file: List<u8>,
 }
 
+// Whether an outcome's files are these parts, and its balance has their totals.
+pub spec fn Outcome.holds(self, parts: Parts, original: Batch) -> Bool {
+  parts.make_up(original, @report)
+    and parts.accepted.is_parsed()
+    and parts.returned.is_parsed()
+    and (if @accepted_file is some(file) {
+      parts.accepted.is_written_as(file)
+    } else {
+      parts.accepted.calls.size == 0
+    })
+    and encoding.spells(
+      @return_file,
+      wire.return_magic.bytes,
+      returns.records_of(parts.returned, @report),
+    )
+    and @balance is some(balance)
+    and balance.original.are_those_of(original.calls)
+    and balance.accepted.are_those_of(parts.accepted.calls)
+    and balance.returned.are_those_of(parts.returned.calls)
+}
+
+pub spec fn Outcome.is_split_of(self, original: Batch) -> Bool {
+  @report.judges(original)
+    and (@accepted_file is not none) == check.is_usable(original)
+    and any parts: Parts { @holds(parts, original) }
+}
+
+pub spec fn Outcome.sends_back(self, file: [u8], fault: Fault) -> Bool {
+  @report.batch_faults == [fault]
+    and @accepted_file is none
+    and @return_file
+      == wire.return_magic.bytes + encoding.bytes_of_all(returns.records_of_unreadable(file, fault))
+}
+
 pub fn run(file: [u8]) -> Outcome {
+  claim if batch.read(file) returns found { result.is_split_of(found) }
+  claim if batch.read(file) fails fault { result.sends_back(file, fault) }
+
   original = batch.read(file) catch fault {
     return_file = returns.file_of_unreadable(file, fault)
     return Outcome {
@@ -94,7 +122,9 @@ pub fn run(file: [u8]) -> Outcome {
 
   report = check.report(original)
   original_totals = totals.of(original.calls)
+  spec whole = original
   parts = divide(take original, report)
+  proof if report.is_spoiled() { spoiled_batch_has_nothing_accepted(whole.calls, report) }
   balance = Balance {
     original: original_totals,
     accepted: totals.of(parts.accepted.calls),
@@ -103,5 +133,12 @@ pub fn run(file: [u8]) -> Outcome {
 
   accepted_file = if report.is_spoiled() { none } else { some(parts.accepted.bytes()) }
   return_file = returns.file_of(parts.returned, report)
-  Outcome { report, balance, accepted_file, return_file }
+  outcome = Outcome { report, balance, accepted_file, return_file }
+  prove outcome.holds(parts, whole)
+  outcome
+}
+
+proof fn spoiled_batch_has_nothing_accepted(calls: [Record], report: Report) {
+  require report.batch_faults.size > 0
+  claim calls_where(calls, report, false).size == 0
 }

@@ -33,9 +33,15 @@ pub spec fn states_totals_of(trailer: Record, calls: [Record]) -> Bool {
     and tax == sum_over(calls, :tax_amount)
 }
 
+pub spec fn Totals.are_those_of(self, calls: [Record]) -> Bool {
+  @calls == calls.size
+    and @charges == charge_count(calls)
+    and @amount == sum_over(calls, :amount)
+    and @tax == sum_over(calls, :tax_amount)
+}
+
 pub fn of(calls: [Record]) -> Totals {
-  claim result.calls == calls.size and result.charges == charge_count(calls)
-  claim result.amount == sum_over(calls, :amount) and result.tax == sum_over(calls, :tax_amount)
+  claim result.are_those_of(calls)
 
   Totals {
     calls: calls.size,
