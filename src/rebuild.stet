@@ -46,3 +46,34 @@ pub fn with_calls(header: Record, take calls: List<Record>) -> Batch {
   trailer = totals.of(calls).trailer()
   Batch { header: new_header, calls, trailer }
 }
+
+// A part is made of the same calls after it has been written and read again.
+pub proof fn offsets_are_ignored(part: Batch, reread: Batch, header: Record, calls: [Record]) {
+  require is_made_of(part, header, calls), part.is_like(reread)
+  claim is_made_of(reread, header, calls)
+
+  prove encoding.are_alike(part.header.children(), reread.header.children())
+
+  codes.all_alike_differ_only_in_codes(calls, part.calls, reread.calls)
+  prove every i in 0..calls.size {
+    codes.point_to_the_same(calls[i], header, reread.calls[i], reread.header)
+  } by {
+    codes.alike_point_to_the_same(
+      calls[i],
+      header,
+      part.calls[i],
+      part.header,
+      reread.calls[i],
+      reread.header,
+    )
+  }
+
+  codes.alike_have_alike_own_fields(part.header.children(), reread.header.children())
+  codes.all_alike_differ_only_in_codes(
+    codes.own_fields(header),
+    codes.own_fields(part.header),
+    codes.own_fields(reread.header),
+  )
+  codes.alike_have_no_spare_entries(part.header, part.calls, reread.header, reread.calls)
+  totals.alike_state_the_same(part.trailer, part.calls, reread.trailer, reread.calls)
+}

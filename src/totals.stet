@@ -1,4 +1,6 @@
 // The control totals that a trailer states.
+part proofs/totals
+
 import ./encoding
 import ./layout { Kind }
 import ./record { Record }

@@ -35,3 +35,153 @@ pub proof fn own_fields_follow(before: [Record], after: [Record]) {
     prove before[last].tag() == after[last].tag()
   }
 }
+
+// ## Offsets make no difference
+
+pub proof fn alike_differ_only_in_codes(before: Record, after: Record, reread: Record) {
+  require differ_only_in_codes(before, after), encoding.is_alike(after, reread)
+  claim differ_only_in_codes(before, reread)
+
+  if before.body is :group(_, fields)
+      and after.body is :group(_, new_fields)
+      and reread.body is :group(_, others) {
+    prove every i in 0..fields.size { differ_only_in_codes(fields[i], others[i]) } by {
+      alike_differ_only_in_codes(fields[i], new_fields[i], others[i])
+    }
+  }
+}
+
+pub proof fn all_alike_differ_only_in_codes(before: [Record], after: [Record], reread: [Record]) {
+  require each_differs_only_in_codes(before, after), encoding.are_alike(after, reread)
+  claim each_differs_only_in_codes(before, reread)
+
+  prove every i in 0..before.size { differ_only_in_codes(before[i], reread[i]) } by {
+    alike_differ_only_in_codes(before[i], after[i], reread[i])
+  }
+}
+
+proof fn alike_have_the_same_codes(first: [Record], second: [Record]) {
+  require encoding.are_alike(first, second)
+  claim first.filter_map(field => code_at(field)) == second.filter_map(field => code_at(field))
+
+  if first.size > 0 {
+    last = first.size - 1
+    alike_have_the_same_codes(first[..last], second[..last])
+    prove first == first[..last] + [first[last]] and second == second[..last] + [second[last]]
+    prove code_at(first[last]) == code_at(second[last])
+  }
+}
+
+pub proof fn alike_define_the_same(first: Record, second: Record) {
+  require encoding.is_alike(first, second)
+  claim first.tag() == second.tag() and defined_by(first) == defined_by(second)
+
+  alike_have_the_same_codes(first.children(), second.children())
+}
+
+proof fn alike_have_alike_entries(first: [Record], second: [Record], code: Code) {
+  require encoding.are_alike(first, second)
+  claim encoding.are_alike(entries_for(first, code), entries_for(second, code))
+
+  if first.size > 0 {
+    last = first.size - 1
+    alike_have_alike_entries(first[..last], second[..last], code)
+    alike_define_the_same(first[last], second[last])
+  }
+}
+
+pub proof fn alike_have_alike_own_fields(first: [Record], second: [Record]) {
+  require encoding.are_alike(first, second)
+  claim encoding.are_alike(
+    first.filter(field => not is_entry(field)),
+    second.filter(field => not is_entry(field)),
+  )
+
+  if first.size > 0 {
+    last = first.size - 1
+    alike_have_alike_own_fields(first[..last], second[..last])
+    prove first[last].tag() == second[last].tag()
+  }
+}
+
+pub proof fn alike_use_the_same(first: Record, second: Record, code: Code) {
+  require encoding.is_alike(first, second)
+  claim is_used_in(first, code) == is_used_in(second, code)
+
+  if first.body is :group(_, fields) and second.body is :group(_, others) {
+    prove every i in 0..fields.size {
+      is_used_in(fields[i], code) == is_used_in(others[i], code)
+    } by {
+      alike_use_the_same(fields[i], others[i], code)
+    }
+  }
+}
+
+pub proof fn alike_point_to_the_same(
+  before: Record,
+  old_header: Record,
+  after: Record,
+  new_header: Record,
+  reread: Record,
+  reread_header: Record,
+) {
+  require point_to_the_same(before, old_header, after, new_header)
+  require encoding.is_alike(after, reread),
+    encoding.are_alike(new_header.children(), reread_header.children())
+  claim point_to_the_same(before, old_header, reread, reread_header)
+
+  if code_at(before) is some(code) and code_at(after) is some(new_code) {
+    alike_have_alike_entries(new_header.children(), reread_header.children(), new_code)
+    all_alike_differ_only_in_codes(
+      entries_for(old_header.children(), code),
+      entries_for(new_header.children(), new_code),
+      entries_for(reread_header.children(), new_code),
+    )
+  }
+
+  if before.body is :group(_, fields)
+      and after.body is :group(_, new_fields)
+      and reread.body is :group(_, others) {
+    prove every i in 0..fields.size {
+      point_to_the_same(fields[i], old_header, others[i], reread_header)
+    } by {
+      alike_point_to_the_same(
+        fields[i],
+        old_header,
+        new_fields[i],
+        new_header,
+        others[i],
+        reread_header,
+      )
+    }
+  }
+}
+
+pub proof fn alike_have_no_spare_entries(
+  header: Record,
+  calls: [Record],
+  reread_header: Record,
+  reread: [Record],
+) {
+  require has_no_spare_entries(header, calls)
+  require encoding.are_alike(header.children(), reread_header.children()),
+    encoding.are_alike(calls, reread)
+  claim has_no_spare_entries(reread_header, reread)
+
+  prove every code: Code {
+    if is_used_by_any(calls, code) { is_used_by_any(reread, code) }
+  } by {
+    prove every i in 0..calls.size {
+      is_used_in(calls[i], code) == is_used_in(reread[i], code)
+    } by {
+      alike_use_the_same(calls[i], reread[i], code)
+    }
+  }
+
+  prove every i, field in reread_header.children() {
+    field.tag() == header.children()[i].tag()
+      and defined_by(field) == defined_by(header.children()[i])
+  } by {
+    alike_define_the_same(header.children()[i], field)
+  }
+}
