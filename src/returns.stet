@@ -1,4 +1,6 @@
 // Writes return files.
+part proofs/returns
+
 import ./batch { Batch }
 import ./check { Report }
 import ./encoding { all_fit, bytes_of_all, spells }

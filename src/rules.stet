@@ -1,4 +1,6 @@
 // NOTES.md's rules, proved of a split's files as the next carrier would read them.
+part proofs/rules
+
 import ./batch { Batch }
 import ./check { Report }
 import ./codes
@@ -44,5 +46,72 @@ pub proof fn the_accepted_file_reads_back(file: [u8]) {
         rebuild.offsets_are_ignored(parts.accepted, accepted, original.header, kept)
       }
     }
+  }
+}
+
+spec fn calls_among(records: [Record]) -> [Record] {
+  records.filter(record => record.is_group(:call))
+}
+
+// The return file can be read, and its amounts and the accepted file's add up to the original's. So
+// do their taxes.
+pub proof fn no_money_appears_or_vanishes(file: [u8], kind: Kind) {
+  require kind is :amount | :tax_amount
+  claim if batch.read(file) returns _ and split.run(file) returns outcome {
+    wire.decode(outcome.return_file, wire.return_magic) never fails
+  }
+
+  claim if batch.read(file) returns original
+      and split.run(file) returns outcome
+      and wire.decode(outcome.return_file, wire.return_magic) returns returned {
+    due = sum_over(original.calls, kind) - sum_over(calls_among(returned), kind)
+    if outcome.accepted_file is some(passed_on) {
+      if batch.read(passed_on) returns accepted { sum_over(accepted.calls, kind) == due }
+    } else {
+      due == 0
+    }
+  }
+
+  if batch.read(file) returns original and split.run(file) returns outcome {
+    prove every parts: Parts {
+      if outcome.holds(parts, original) {
+        wire.decode(outcome.return_file, wire.return_magic) never fails
+      }
+    } by {
+      return_file_reads_back(outcome.return_file, parts.returned, outcome.report, kind)
+    }
+
+    if wire.decode(outcome.return_file, wire.return_magic) returns returned {
+      prove every parts: Parts {
+        if outcome.holds(parts, original) {
+          sum_over(calls_among(returned), kind) == sum_over(parts.returned.calls, kind)
+        }
+      } by {
+        return_file_reads_back(outcome.return_file, parts.returned, outcome.report, kind)
+      }
+    }
+
+    if outcome.accepted_file is some(passed_on) and batch.read(passed_on) returns accepted {
+      prove every parts: Parts {
+        if outcome.holds(parts, original) {
+          sum_over(accepted.calls, kind) == sum_over(parts.accepted.calls, kind)
+        }
+      } by {
+        batch.reads_back(passed_on, parts.accepted)
+        totals.all_alike_have_the_same_sum(parts.accepted.calls, accepted.calls, kind)
+      }
+    }
+  }
+}
+
+// The returned_call that a return file gives for a call's fault is that call's place in the file.
+pub proof fn a_fault_names_its_own_call(calls: [Record], report: Report, index: Int) {
+  require 0 <= index < calls.size <= report.call_faults.size, report.call_faults[index].size > 0
+  claim calls_where(calls, report, true).get(returns.returned_among(report, index + 1) - 1)
+    == calls[index]
+
+  returned_calls_are_counted(calls, report)
+  if index < calls.size - 1 {
+    a_fault_names_its_own_call(calls[..calls.size - 1], report, index)
   }
 }
