@@ -1,4 +1,7 @@
 // Checks that a group has the fields that FORMAT.md gives it, and that each has a valid value.
+part proofs/fields
+
+import ./codes { differ_only_in_codes, each_differs_only_in_codes }
 import ./fault { Fault }
 import ./layout { Kind }
 import ./record { Record }

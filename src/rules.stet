@@ -3,7 +3,10 @@ part proofs/rules
 
 import ./batch { Batch }
 import ./check { Report }
+import ./calls
 import ./codes
+import ./fields
+import ./tables
 import ./encoding { are_alike, are_parsed, is_alike }
 import ./layout { Kind }
 import ./rebuild { is_made_of }
@@ -105,13 +108,39 @@ pub proof fn no_money_appears_or_vanishes(file: [u8], kind: Kind) {
 }
 
 // The returned_call that a return file gives for a call's fault is that call's place in the file.
-pub proof fn a_fault_names_its_own_call(calls: [Record], report: Report, index: Int) {
-  require 0 <= index < calls.size <= report.call_faults.size, report.call_faults[index].size > 0
-  claim calls_where(calls, report, true).get(returns.returned_among(report, index + 1) - 1)
-    == calls[index]
+pub proof fn a_fault_names_its_own_call(all_calls: [Record], report: Report, index: Int) {
+  require 0 <= index < all_calls.size <= report.call_faults.size, report.call_faults[index].size > 0
+  claim calls_where(all_calls, report, true).get(returns.returned_among(report, index + 1) - 1)
+    == all_calls[index]
 
-  returned_calls_are_counted(calls, report)
-  if index < calls.size - 1 {
-    a_fault_names_its_own_call(calls[..calls.size - 1], report, index)
+  returned_calls_are_counted(all_calls, report)
+  if index < all_calls.size - 1 {
+    a_fault_names_its_own_call(all_calls[..all_calls.size - 1], report, index)
+  }
+}
+
+// The accepted file has no faults at all when it's read and checked again.
+pub proof fn the_accepted_file_has_no_faults(file: [u8]) {
+  claim if batch.read(file) returns _
+      and split.run(file) returns outcome
+      and outcome.accepted_file is some(passed_on)
+      and batch.read(passed_on) returns accepted
+      and check.report(accepted) returns again {
+    again.batch_faults.is_empty()
+      and again.entry_faults.is_empty()
+      and every faults in again.call_faults { faults.is_empty() }
+  }
+
+  the_accepted_file_reads_back(file)
+  if batch.read(file) returns original
+      and split.run(file) returns outcome
+      and outcome.accepted_file is some(passed_on)
+      and batch.read(passed_on) returns accepted {
+    only_sound_calls_are_accepted(original.calls, original.header, outcome.report)
+    sound_calls_make_a_sound_batch(
+      accepted,
+      original.header,
+      calls_where(original.calls, outcome.report, false),
+    )
   }
 }

@@ -96,3 +96,26 @@ pub fn entry_faults(header: Record) -> List<Fault> {
 
   fault.locate(found, header)
 }
+
+// A code whose entries changed only in their codes is as good as it was, and has the same value.
+pub proof fn meaning_follows(old_header: Record, code: Code, new_header: Record, new_code: Code) {
+  require new_code.table == code.table, meaning_in(old_header, code) is :good(_)
+
+  spec before = codes.entries_for(old_header.children(), code)
+  spec after = codes.entries_for(new_header.children(), new_code)
+
+  require codes.each_differs_only_in_codes(before, after)
+
+  claim meaning_in(new_header, new_code) == meaning_in(old_header, code)
+
+  fields.stays_sound(before[0], after[0])
+  fields.number_follows(before[0].children(), after[0].children(), code.table.value)
+}
+
+pub proof fn good_entry_is_sound(entry: Record, header: Record, code: Code) {
+  require header.children().has(entry), codes.defined_by(entry) == code
+  require meaning_in(header, code) is :good(_)
+  claim is_sound_entry(entry, header)
+
+  prove codes.entries_for(header.children(), code).has(entry)
+}

@@ -61,3 +61,147 @@ proof fn bad_code_is_found(record: Record, header: Record, code: Code) {
     }
   }
 }
+
+// ## Why a sound call is still sound after renumbering
+
+spec fn is_renumbered(
+  before: Record,
+  old_header: Record,
+  after: Record,
+  new_header: Record,
+) -> Bool {
+  codes.differ_only_in_codes(before, after)
+    and codes.point_to_the_same(before, old_header, after, new_header)
+    and has_only_good_codes(before, old_header)
+}
+
+proof fn fields_are_renumbered(
+  before: Record,
+  old_header: Record,
+  after: Record,
+  new_header: Record,
+) {
+  require is_renumbered(before, old_header, after, new_header)
+  claim codes.each_differs_only_in_codes(before.children(), after.children())
+  claim every i in 0..before.children().size {
+    is_renumbered(before.children()[i], old_header, after.children()[i], new_header)
+  }
+}
+
+proof fn code_follows(before: Record, old_header: Record, after: Record, new_header: Record) {
+  require is_renumbered(before, old_header, after, new_header)
+  claim if codes.code_at(after) is some(new_code) {
+    codes.code_at(before) is some(code)
+      and meaning_in(new_header, new_code) == meaning_in(old_header, code)
+  }
+
+  if codes.code_at(before) is some(code) and codes.code_at(after) is some(new_code) {
+    tables.meaning_follows(old_header, code, new_header, new_code)
+  }
+}
+
+proof fn codes_stay_good(before: Record, old_header: Record, after: Record, new_header: Record) {
+  require is_renumbered(before, old_header, after, new_header)
+  claim has_only_good_codes(after, new_header)
+
+  code_follows(before, old_header, after, new_header)
+  fields_are_renumbered(before, old_header, after, new_header)
+  if before.body is :group(_, old_fields) and after.body is :group(_, new_fields) {
+    prove every i in 0..old_fields.size { has_only_good_codes(new_fields[i], new_header) } by {
+      codes_stay_good(old_fields[i], old_header, new_fields[i], new_header)
+    }
+  }
+}
+
+proof fn value_follows(
+  before: Record,
+  old_header: Record,
+  after: Record,
+  new_header: Record,
+  table: Table,
+) {
+  require is_renumbered(before, old_header, after, new_header)
+  claim if value_of_code(after, table, new_header) is some(value) {
+    value_of_code(before, table, old_header) == value
+  }
+
+  fields_are_renumbered(before, old_header, after, new_header)
+  fields.number_follows(before.children(), after.children(), table.code)
+  prove codes.table_of(table.code) == table
+  if fields.number_in(before.children(), table.code) is some(number)
+      and fields.number_in(after.children(), table.code) is some(new_number) {
+    prove every i in 0..before.children().size {
+      if before.children()[i].body == :number(table.code, number)
+          and after.children()[i].body == :number(table.code, new_number) {
+        meaning_in(new_header, Code { table, number: new_number })
+          == meaning_in(old_header, Code { table, number })
+      }
+    } by {
+      code_follows(before.children()[i], old_header, after.children()[i], new_header)
+    }
+  }
+}
+
+proof fn tax_stays_right(
+  before: Record,
+  old_header: Record,
+  after: Record,
+  new_header: Record,
+  amount: Int,
+) {
+  require is_renumbered(before, old_header, after, new_header),
+    has_right_tax(before, amount, old_header)
+  claim has_right_tax(after, amount, new_header)
+
+  fields_are_renumbered(before, old_header, after, new_header)
+  fields.number_follows(before.children(), after.children(), :tax_amount)
+  value_follows(before, old_header, after, new_header, :tax_rates)
+}
+
+proof fn price_stays_right(before: Record, old_header: Record, after: Record, new_header: Record) {
+  require is_renumbered(before, old_header, after, new_header), is_priced_right(before, old_header)
+  claim is_priced_right(after, new_header)
+
+  fields_are_renumbered(before, old_header, after, new_header)
+  fields.number_follows(before.children(), after.children(), :amount)
+  fields.number_follows(before.children(), after.children(), :local_amount)
+  value_follows(before, old_header, after, new_header, :exchange_rates)
+  if fields.number_in(before.children(), :amount) is some(amount) {
+    prove has_right_amount(after, new_header)
+    prove every i in 0..before.children().size {
+      has_right_tax(after.children()[i], amount, new_header)
+    } by {
+      tax_stays_right(before.children()[i], old_header, after.children()[i], new_header, amount)
+    }
+  }
+}
+
+pub proof fn stays_sound(before: Record, old_header: Record, after: Record, new_header: Record) {
+  require is_sound(before, old_header), codes.differ_only_in_codes(before, after)
+  require codes.point_to_the_same(before, old_header, after, new_header)
+
+  spec cutoff = fields.number_in(old_header.children(), :cutoff)
+
+  require fields.number_in(new_header.children(), :cutoff) == cutoff
+
+  claim is_sound(after, new_header)
+
+  fields.stays_deeply_sound(before, after)
+  codes_stay_good(before, old_header, after, new_header)
+  fields_are_renumbered(before, old_header, after, new_header)
+  fields.number_follows(before.children(), after.children(), :start)
+  value_follows(before, old_header, after, new_header, :time_offsets)
+  prove is_in_time(after, new_header, cutoff)
+  prove every i in 0..before.children().size {
+    is_priced_right(after.children()[i], new_header)
+  } by {
+    price_stays_right(before.children()[i], old_header, after.children()[i], new_header)
+  }
+}
+
+pub proof fn its_codes_are_good(call: Record, header: Record, code: Code) {
+  require is_sound(call, header), codes.is_used_in(call, code)
+  claim meaning_in(header, code) is :good(_)
+
+  if meaning_in(header, code) is :bad | :undefined { bad_code_is_found(call, header, code) }
+}

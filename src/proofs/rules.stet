@@ -1,11 +1,13 @@
 // Why the rules hold of a split's files.
 part of rules
 
-proof fn returned_calls_are_counted(calls: [Record], report: Report) {
-  require calls.size <= report.call_faults.size
-  claim calls_where(calls, report, true).size == returns.returned_among(report, calls.size)
+proof fn returned_calls_are_counted(all_calls: [Record], report: Report) {
+  require all_calls.size <= report.call_faults.size
+  claim calls_where(all_calls, report, true).size == returns.returned_among(report, all_calls.size)
 
-  if calls.size > 0 { returned_calls_are_counted(calls[..calls.size - 1], report) }
+  if all_calls.size > 0 {
+    returned_calls_are_counted(all_calls[..all_calls.size - 1], report)
+  }
 }
 
 proof fn return_file_reads_back(file: [u8], returned: Batch, report: Report, kind: Kind) {
@@ -45,4 +47,90 @@ proof fn alike_have_alike_calls(first: [Record], second: [Record]) {
     alike_have_alike_calls(first[..last], second[..last])
     prove first[last].is_group(:call) == second[last].is_group(:call)
   }
+}
+
+// ## Why the accepted batch has no faults
+
+proof fn only_sound_calls_are_accepted(all_calls: [Record], header: Record, report: Report) {
+  require all_calls.size <= report.call_faults.size
+  require every index, call in all_calls {
+    if report.call_faults[index].size == 0 { calls.is_sound(call, header) }
+  }
+
+  claim every call in calls_where(all_calls, report, false) { calls.is_sound(call, header) }
+
+  if all_calls.size > 0 {
+    only_sound_calls_are_accepted(all_calls[..all_calls.size - 1], header, report)
+  }
+}
+
+proof fn sound_calls_make_a_sound_batch(part: Batch, header: Record, kept: [Record]) {
+  require is_made_of(part, header, kept), part.is_parsed()
+  require header.is_group(:header), fields.is_sound(header)
+  require every call in kept { calls.is_sound(call, header) }
+  claim check.is_usable(part)
+  claim every call in part.calls { calls.is_sound(call, part.header) }
+  claim every entry in part.header.children() { tables.is_sound_entry(entry, part.header) }
+
+  header_stays_sound(header, part.header)
+  true_trailer_is_right(part.trailer, part.calls)
+  prove every i in 0..kept.size { calls.is_sound(part.calls[i], part.header) } by {
+    calls.stays_sound(kept[i], header, part.calls[i], part.header)
+  }
+
+  used_entries_are_sound(part.header, part.calls)
+}
+
+proof fn header_stays_sound(before: Record, after: Record) {
+  require before.is_group(:header), after.is_group(:header), fields.is_sound(before)
+  require codes.each_differs_only_in_codes(codes.own_fields(before), codes.own_fields(after))
+  claim fields.is_sound(after)
+  claim fields.number_in(after.children(), :cutoff) == fields.number_in(before.children(), :cutoff)
+
+  fields.entries_are_ignored(before)
+  fields.entries_are_ignored(after)
+  fields.soundness_follows(codes.own_fields(before), codes.own_fields(after), :header)
+  fields.number_follows(codes.own_fields(before), codes.own_fields(after), :cutoff)
+}
+
+proof fn true_trailer_is_right(trailer: Record, all_calls: [Record]) {
+  require totals.states_totals_of(trailer, all_calls)
+  claim check.is_right_trailer(trailer, all_calls)
+
+  spec own = trailer.children()
+  prove own == [own[0], own[1], own[2], own[3]]
+  prove own[0].tag() == Kind.call_count.tag and own[1].tag() == Kind.charge_count.tag
+  prove own[2].tag() == Kind.total_amount.tag and own[3].tag() == Kind.total_tax.tag
+  prove every member in layout.members(:trailer) { fields.comes_as_it_should(member, own) }
+  prove every field in own { fields.is_valid(field, :trailer) }
+  unfold fields.are_sound(own, :trailer)
+  fields.number_is_at(own, :call_count, 0)
+  fields.number_is_at(own, :charge_count, 1)
+  fields.number_is_at(own, :total_amount, 2)
+  fields.number_is_at(own, :total_tax, 3)
+}
+
+proof fn used_entries_are_sound(header: Record, all_calls: [Record]) {
+  require batch.is_header(header), codes.has_no_spare_entries(header, all_calls)
+  require every call in all_calls { calls.is_sound(call, header) }
+  claim every entry in header.children() { tables.is_sound_entry(entry, header) }
+
+  prove every entry in header.children() { tables.is_sound_entry(entry, header) } by {
+    if codes.defined_by(entry) is some(code) {
+      prove every call in all_calls {
+        if codes.is_used_in(call, code) { tables.meaning_in(header, code) is :good(_) }
+      } by {
+        calls.its_codes_are_good(call, header, code)
+      }
+
+      tables.good_entry_is_sound(entry, header, code)
+    } else {
+      only_entries_are_groups(entry)
+    }
+  }
+}
+
+proof fn only_entries_are_groups(field: Record) {
+  require encoding.is_parsed(field, layout.members(:header)), not codes.is_entry(field)
+  claim field.body is not :group(_, _)
 }
