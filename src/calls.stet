@@ -2,6 +2,7 @@
 part proofs/calls
 
 import ./codes { Code, Table }
+import ./encoding
 import ./fault { Fault }
 import ./fields
 import ./pricing
@@ -149,6 +150,25 @@ pub proof fn other_entries_spoil_nothing(
   }
 
   verdicts_agree(call, header, other_header, cutoff)
+}
+
+// A sound call stays sound even if the change to those entries moves it, or the entries that it
+// uses.
+pub proof fn other_entries_may_move_it(
+  call: Record,
+  header: Record,
+  moved: Record,
+  other_header: Record,
+) {
+  require is_sound(call, header), encoding.is_alike(call, moved)
+  require fields.number_in(other_header.children(), :cutoff)
+    == fields.number_in(header.children(), :cutoff)
+  require codes.finds_alike_entries(call, header, other_header)
+  claim is_sound(moved, other_header)
+
+  codes.alike_are_unchanged([call], [moved])
+  codes.alike_entries_are_the_same(call, header, moved, other_header)
+  stays_sound(call, header, moved, other_header)
 }
 
 // A call that uses a bad entry, or a code with no entry, is never taken for sound.

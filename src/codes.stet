@@ -97,6 +97,16 @@ pub spec fn each_points_to_the_same(
   }
 }
 
+// Whether each code that a record uses has the same entries in both headers, apart from their
+// offsets.
+pub spec fn finds_alike_entries(record: Record, first: Record, second: Record) -> Bool {
+  every code: Code {
+    if is_used_in(record, code) {
+      encoding.are_alike(entries_for(first.children(), code), entries_for(second.children(), code))
+    }
+  }
+}
+
 pub fn is_entry(record: Record) -> Bool { layout.is_entry_tag(record.tag()) }
 
 // A header's fields other than its table entries, whether they're known or not.

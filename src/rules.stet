@@ -144,3 +144,27 @@ pub proof fn the_accepted_file_has_no_faults(file: [u8]) {
     )
   }
 }
+
+// Put any entries at all in the header of a batch that isn't spoiled, even ones that are only an
+// entry's tag and some bytes. The file can still be read, and still isn't spoiled.
+pub proof fn no_entry_spoils_the_batch(original: Batch, changed: Batch, file: [u8]) {
+  require original.is_parsed(), check.is_usable(original)
+  require differ_only_in_entries(original, changed), changed.is_written_as(file)
+  claim batch.read(file) never fails
+  claim if batch.read(file) returns _ and split.run(file) returns outcome {
+    outcome.accepted_file is not none
+  }
+
+  any_entries_are_readable(original, changed, file)
+  if batch.read(file) returns found {
+    all_but_the_entries_read_back(original, changed, file, found)
+    stays_usable(original, found)
+  }
+}
+
+pub spec fn differ_only_in_entries(first: Batch, second: Batch) -> Bool {
+  second.header.is_group(:header)
+    and codes.own_fields(second.header) == codes.own_fields(first.header)
+    and second.calls == first.calls
+    and second.trailer == first.trailer
+}

@@ -60,6 +60,17 @@ pub proof fn all_alike_differ_only_in_codes(before: [Record], after: [Record], r
   }
 }
 
+proof fn is_unchanged(record: Record) { claim differ_only_in_codes(record, record) }
+
+pub proof fn alike_are_unchanged(first: [Record], second: [Record]) {
+  require encoding.are_alike(first, second)
+  claim each_differs_only_in_codes(first, second)
+
+  prove every record in first { differ_only_in_codes(record, record) } by { is_unchanged(record) }
+
+  all_alike_differ_only_in_codes(first, first, second)
+}
+
 proof fn alike_have_the_same_codes(first: [Record], second: [Record]) {
   require encoding.are_alike(first, second)
   claim first.filter_map(field => code_at(field)) == second.filter_map(field => code_at(field))
@@ -183,5 +194,31 @@ pub proof fn alike_have_no_spare_entries(
       and defined_by(field) == defined_by(header.children()[i])
   } by {
     alike_define_the_same(header.children()[i], field)
+  }
+}
+
+pub proof fn alike_entries_are_the_same(
+  record: Record,
+  header: Record,
+  moved: Record,
+  other_header: Record,
+) {
+  require encoding.is_alike(record, moved), finds_alike_entries(record, header, other_header)
+  claim point_to_the_same(record, header, moved, other_header)
+
+  if code_at(record) is some(code) {
+    prove is_used_in(record, code)
+    alike_are_unchanged(
+      entries_for(header.children(), code),
+      entries_for(other_header.children(), code),
+    )
+  }
+
+  if record.body is :group(_, fields) and moved.body is :group(_, others) {
+    prove every i in 0..fields.size {
+      point_to_the_same(fields[i], header, others[i], other_header)
+    } by {
+      alike_entries_are_the_same(fields[i], header, others[i], other_header)
+    }
   }
 }

@@ -134,3 +134,119 @@ proof fn only_entries_are_groups(field: Record) {
   require encoding.is_parsed(field, layout.members(:header)), not codes.is_entry(field)
   claim field.body is not :group(_, _)
 }
+
+// ## Why no entry spoils a batch
+
+proof fn own_fields_are_parsed(original: Batch, changed: Batch) {
+  require original.is_parsed(), differ_only_in_entries(original, changed)
+  claim every field in changed.header.children() {
+    codes.is_entry(field) or encoding.is_parsed(field, layout.members(:header))
+  }
+
+  prove are_parsed(codes.own_fields(original.header), layout.members(:header))
+  prove every field in changed.header.children() {
+    codes.is_entry(field) or codes.own_fields(changed.header).has(field)
+  }
+}
+
+proof fn any_entries_are_readable(original: Batch, changed: Batch, file: [u8]) {
+  require original.is_parsed(),
+    differ_only_in_entries(original, changed),
+    changed.is_written_as(file)
+  claim batch.is_readable_as(file, changed)
+
+  spec members = layout.members(:header)
+  own_fields_are_parsed(original, changed)
+  prove encoding.fits(changed.header)
+  prove every field in changed.header.children() {
+    encoding.is_readable_content(field.tag(), encoding.content_of(field), members)
+  } by {
+    if not codes.is_entry(field) { encoding.parsed_is_readable(field, members) }
+  }
+
+  encoding.list_is_readable(changed.header.children(), members)
+  prove every record in changed.records() {
+    encoding.is_readable_content(record.tag(), encoding.content_of(record), layout.top_level)
+  } by {
+    if record != changed.header { encoding.parsed_is_readable(record, layout.top_level) }
+  }
+
+  encoding.list_is_readable(changed.records(), layout.top_level)
+  prove file[wire.batch_magic.size..] == encoding.bytes_of_all(changed.records())
+}
+
+spec fn are_alike_but_for_entries(first: Batch, second: Batch) -> Bool {
+  are_alike(codes.own_fields(first.header), codes.own_fields(second.header))
+    and are_alike(first.calls, second.calls)
+    and is_alike(first.trailer, second.trailer)
+}
+
+proof fn all_but_the_entries_read_back(original: Batch, changed: Batch, file: [u8], found: Batch) {
+  require original.is_parsed(),
+    differ_only_in_entries(original, changed),
+    changed.is_written_as(file)
+  require found.is_parsed(), found.is_written_as(file)
+  claim are_alike_but_for_entries(original, found)
+
+  prove file[wire.batch_magic.size..] == encoding.bytes_of_all(changed.records())
+  prove file[wire.batch_magic.size..] == encoding.bytes_of_all(found.records())
+
+  encoding.cuts_agree(changed.records(), found.records())
+  prove every i in 0..changed.calls.size { is_alike(changed.calls[i], found.calls[i]) } by {
+    prove changed.records()[i + 1] == changed.calls[i] and found.records()[i + 1] == found.calls[i]
+    encoding.readings_agree(changed.calls[i], found.calls[i], layout.top_level)
+  }
+
+  prove changed.records()[changed.calls.size + 1] == changed.trailer
+    and found.records()[changed.calls.size + 1] == found.trailer
+  encoding.readings_agree(changed.trailer, found.trailer, layout.top_level)
+  prove changed.records()[0] == changed.header and found.records()[0] == found.header
+  own_fields_are_parsed(original, changed)
+  encoding.cuts_agree(changed.header.children(), found.header.children())
+  own_fields_read_back(changed.header.children(), found.header.children())
+}
+
+proof fn own_fields_read_back(written: [Record], found: [Record]) {
+  require encoding.all_fit(written),
+    encoding.all_fit(found),
+    are_parsed(found, layout.members(:header))
+  require every field in written {
+    codes.is_entry(field) or encoding.is_parsed(field, layout.members(:header))
+  }
+
+  require found.size == written.size,
+    every i in 0..written.size { encoding.have_same_bytes(written[i], found[i]) }
+  claim are_alike(
+    written.filter(field => not codes.is_entry(field)),
+    found.filter(field => not codes.is_entry(field)),
+  )
+
+  if written.size > 0 {
+    last = written.size - 1
+    own_fields_read_back(written[..last], found[..last])
+    if not codes.is_entry(written[last]) {
+      encoding.readings_agree(written[last], found[last], layout.members(:header))
+    }
+  }
+}
+
+proof fn stays_usable(original: Batch, found: Batch) {
+  require original.has_outline(), found.has_outline(), are_alike_but_for_entries(original, found)
+  require check.is_usable(original)
+  claim check.is_usable(found)
+
+  codes.alike_are_unchanged(codes.own_fields(original.header), codes.own_fields(found.header))
+  header_stays_sound(original.header, found.header)
+
+  spec before = original.trailer.children()
+  spec after = found.trailer.children()
+  codes.alike_are_unchanged(before, after)
+  fields.soundness_follows(before, after, :trailer)
+  fields.number_follows(before, after, :call_count)
+  fields.number_follows(before, after, :charge_count)
+  fields.number_follows(before, after, :total_amount)
+  fields.number_follows(before, after, :total_tax)
+  totals.all_alike_have_as_many_charges(original.calls, found.calls)
+  totals.all_alike_have_the_same_sum(original.calls, found.calls, :amount)
+  totals.all_alike_have_the_same_sum(original.calls, found.calls, :tax_amount)
+}

@@ -29,6 +29,18 @@ proof fn alike_have_as_many_charges(first: [Record], second: [Record]) {
   prove every i in 0..first.size { first[i].is_group(:charge) == second[i].is_group(:charge) }
 }
 
+pub proof fn all_alike_have_as_many_charges(first: [Record], second: [Record]) {
+  require encoding.are_alike(first, second)
+  claim charge_count(first) == charge_count(second)
+
+  prove every i in 0..first.size {
+    first[i].children().count(child => child.is_group(:charge))
+      == second[i].children().count(child => child.is_group(:charge))
+  } by {
+    alike_have_as_many_charges(first[i].children(), second[i].children())
+  }
+}
+
 pub proof fn alike_state_the_same(
   trailer: Record,
   calls: [Record],
@@ -41,14 +53,7 @@ pub proof fn alike_state_the_same(
 
   all_alike_have_the_same_sum(calls, reread, :amount)
   all_alike_have_the_same_sum(calls, reread, :tax_amount)
-  prove every i in 0..calls.size {
-    calls[i].children().count(child => child.is_group(:charge))
-      == reread[i].children().count(child => child.is_group(:charge))
-  } by {
-    alike_have_as_many_charges(calls[i].children(), reread[i].children())
-  }
-
-  prove charge_count(calls) == charge_count(reread)
+  all_alike_have_as_many_charges(calls, reread)
   prove every i in 0..4 {
     reread_trailer.children()[i].body == trailer.children()[i].body
   }
