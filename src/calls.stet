@@ -5,6 +5,7 @@ import ./codes { Code, Table }
 import ./encoding
 import ./fault { Fault }
 import ./fields
+import ./layout { Kind }
 import ./pricing
 import ./record { Record }
 import ./tables { Tables, meaning_in }
@@ -177,4 +178,41 @@ pub proof fn a_bad_code_spoils_its_call(call: Record, tables: Tables, cutoff: In
   claim if faults(call, tables, cutoff) returns found { not found.is_empty() }
 
   bad_code_is_found(call, tables.header, code)
+}
+
+// Nobody pays for a call that wasn't really checked. The rules above let off a field that can't be
+// read, but a sound call has none: it's in time, and each amount and tax is what its entry gives.
+pub proof fn no_rule_is_skipped(call: Record, header: Record, cutoff: Int) {
+  require call.is_group(:call), encoding.is_parsed(call, layout.top_level)
+  require is_sound(call, header), fields.number_in(header.children(), :cutoff) == cutoff
+  claim fields.number_in(call.children(), :start) is some(start)
+    and value_of_code(call, :time_offsets, header) is some(minutes)
+    and start - 60 * minutes <= cutoff
+  claim every charge in call.children() {
+    if charge.is_group(:charge) { is_fair_charge(charge, header) }
+  }
+
+  fields.has_its_number(call.children(), :call, :start)
+  has_its_value(call, :call, :time_offsets, header)
+  prove every charge in call.children() {
+    if charge.is_group(:charge) { is_fair_charge(charge, header) }
+  } by {
+    charge_is_fair(charge, header)
+  }
+}
+
+spec fn is_fair_charge(charge: Record, header: Record) -> Bool {
+  fields.number_in(charge.children(), :amount) is some(amount)
+    and fields.number_in(charge.children(), :local_amount) is some(local)
+    and value_of_code(charge, :exchange_rates, header) is some(rate)
+    and pricing.is_rounded(amount, local * rate, 1_000_000_000)
+    and every tax in charge.children() {
+      if tax.is_group(:tax) { is_fair_tax(tax, amount, header) }
+    }
+}
+
+spec fn is_fair_tax(tax: Record, amount: Int, header: Record) -> Bool {
+  fields.number_in(tax.children(), :tax_amount) is some(stated)
+    and value_of_code(tax, :tax_rates, header) is some(millionths)
+    and pricing.is_rounded(stated, amount * millionths, 1_000_000)
 }

@@ -91,6 +91,17 @@ fn trailer_faults(trailer: Record, all_calls: [Record]) -> List<Fault> {
   found
 }
 
+// A batch that isn't spoiled has a cutoff and all four totals, so no test of them was skipped.
+pub proof fn nothing_is_unreadable(batch: Batch, total: Kind) {
+  require batch.is_parsed(), is_usable(batch)
+  require total is :call_count | :charge_count | :total_amount | :total_tax
+  claim fields.number_in(batch.header.children(), :cutoff) is not none
+  claim fields.number_in(batch.trailer.children(), total) is not none
+
+  fields.has_its_number(batch.header.children(), :header, :cutoff)
+  fields.has_its_number(batch.trailer.children(), :trailer, total)
+}
+
 pub fn Report.is_spoiled(self) -> Bool { not @batch_faults.is_empty() }
 
 pub fn Report.returns_call(self, index: Int) -> Bool {

@@ -2,6 +2,7 @@
 part proofs/fields
 
 import ./codes { differ_only_in_codes, each_differs_only_in_codes }
+import ./encoding
 import ./fault { Fault }
 import ./layout { Kind }
 import ./record { Record }

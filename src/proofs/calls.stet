@@ -205,3 +205,44 @@ pub proof fn its_codes_are_good(call: Record, header: Record, code: Code) {
 
   if meaning_in(header, code) is :bad | :undefined { bad_code_is_found(call, header, code) }
 }
+
+// ## Why no rule is skipped for a sound call
+
+spec fn is_sound_group(group: Record, kind: Kind, header: Record) -> Bool {
+  group.is_group(kind)
+    and encoding.are_parsed(group.children(), layout.members(kind))
+    and fields.is_deeply_sound(group)
+    and has_only_good_codes(group, header)
+}
+
+proof fn has_its_value(group: Record, kind: Kind, table: Table, header: Record) {
+  require is_sound_group(group, kind, header), layout.members(kind).has(table.code)
+  claim value_of_code(group, table, header) is not none
+
+  fields.has_its_number(group.children(), kind, table.code)
+  prove codes.table_of(table.code) == table
+}
+
+proof fn tax_is_fair(tax: Record, amount: Int, header: Record) {
+  require is_sound_group(tax, :tax, header), has_right_tax(tax, amount, header)
+  claim is_fair_tax(tax, amount, header)
+
+  fields.has_its_number(tax.children(), :tax, :tax_amount)
+  has_its_value(tax, :tax, :tax_rates, header)
+}
+
+proof fn charge_is_fair(charge: Record, header: Record) {
+  require is_sound_group(charge, :charge, header), is_priced_right(charge, header)
+  claim is_fair_charge(charge, header)
+
+  fields.has_its_number(charge.children(), :charge, :amount)
+  fields.has_its_number(charge.children(), :charge, :local_amount)
+  has_its_value(charge, :charge, :exchange_rates, header)
+  if fields.number_in(charge.children(), :amount) is some(amount) {
+    prove every tax in charge.children() {
+      if tax.is_group(:tax) { is_fair_tax(tax, amount, header) }
+    } by {
+      tax_is_fair(tax, amount, header)
+    }
+  }
+}

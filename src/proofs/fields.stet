@@ -113,3 +113,22 @@ proof fn entry_is_valid(field: Record) {
     prove kind is :exchange_rate | :tax_rate | :time_offset by { cases kind }
   }
 }
+
+// ## A sound group has its numbers
+
+pub proof fn has_its_number(fields: [Record], group: Kind, kind: Kind) {
+  require are_sound(fields, group), encoding.are_parsed(fields, layout.members(group))
+  require layout.members(group).has(kind), kind.occurs == :once, kind.form is :int32 | :int64
+  claim number_in(fields, kind) is not none
+
+  unfold are_sound(fields, group)
+  prove comes_as_it_should(kind, fields)
+  layout.is_found_by_its_tag(layout.members(group), kind)
+  layout.is_found_by_its_tag(Kind.all, kind)
+  if fields.find_where(field => field.tag() == kind.tag) is some(index) {
+    prove is_valid(fields[index], group)
+      and encoding.is_parsed(fields[index], layout.members(group))
+    prove not layout.is_entry_tag(kind.tag) by { cases kind }
+    number_is_at(fields, kind, index)
+  }
+}
