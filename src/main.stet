@@ -34,6 +34,18 @@ const exit_faults: u8 = 1
 const exit_trouble: u8 = 2  // The command line, or a file that can't be read or written.
 const exit_spoiled: u8 = 3
 
+// Files are only ever saved by these two calls, and neither is allowed to replace anything.
+claim never uses files except [
+  files.read,
+  io.save_new,
+  file_trees.save_tree_with,
+  file_trees.TreeWriter.add_file,
+]
+
+claim before file_trees.save_tree_with(_, options, _) {
+  options.durable and not options.replace_target and not options.allow_empty_target
+}
+
 fn save_sample(path: Path, options: Sample) -> u8 {
   io.save_new(path, sample.build(options.calls, options.seed, options.faults))
   exit_clean
@@ -46,6 +58,17 @@ fn check_file(path: Path) -> u8 {
 }
 
 fn split_file(path: Path, folder: Path) -> u8 {
+  // It saves the split of the file that it read, and does so before it prints anything.
+  claim before split.run(bytes) {
+    any io.read(from, _) returned contents { from == path and contents == bytes }
+  }
+
+  claim before save_outcome(saved, to) { to == folder and split.run returned saved }
+  claim before io.write_stdout(_) { save_outcome returned _ }
+  claim if succeeds {
+    any split.run(_) returned made { is_exit_code_of(made.report, result) }
+  }
+
   outcome = split.run(io.read(path))
   save_outcome(outcome, folder)
   io.write_stdout(summary.of_report(outcome.report))
@@ -66,7 +89,15 @@ fn save_outcome(outcome: Outcome, folder: Path) {
   })
 }
 
+spec fn is_exit_code_of(report: Report, code: u8) -> Bool {
+  if report.batch_faults.size > 0 { return code == 3 }
+  has_faults = report.entry_faults.size > 0 or any faults in report.call_faults { faults.size > 0 }
+  code == if has_faults { 1 } else { 0 }
+}
+
 fn exit_code(report: Report) -> u8 {
+  claim is_exit_code_of(report, result)
+
   if report.is_spoiled() { return exit_spoiled }
   if report.fault_count() > 0 { exit_faults } else { exit_clean }
 }

@@ -4,6 +4,7 @@ import server/scenarios {
   write_file,
 }
 import ./builders { batch_of, call, charge, exchange_rate, time_offset }
+import ./model
 import ./record { group, number, raw, text }
 
 fn with_tool(scene: fn()) { scenarios.run(main, autostart: false, scene) }
@@ -122,6 +123,37 @@ test "a bad entry that no call uses makes the exit code 1, and every call is acc
 
     expect read_file_bytes("out/accepted.rbat") == batch_of(sound, calls).bytes()
     expect run_command("show out/returned.rret").stdout.contains("scope \"entry\"")
+  })
+}
+
+test "split saves just what split.run made, and check gives the same verdict" (
+  seed: Int,
+  is_spoiled: Bool,
+) with scenarios {
+  var file = model.make(seed).file
+  if is_spoiled {
+    file[model.top(file, 0x03)[0].tagged(0x80)[0].offset + 6] ^= 1
+  }
+
+  outcome = split.run(file)
+  with_tool(() => {
+    write_file("in", file)
+    checked = run_command("check in")
+    done = run_command("split in out")
+    expect read_file_bytes("out/accepted.rbat") == outcome.accepted_file
+    expect read_file_bytes("out/returned.rret") == outcome.return_file
+    expect read_file_bytes("in") == file
+
+    listed = model.faults(outcome.return_file)
+    expect done.exit_code == if is_spoiled { 3 } else if listed.is_empty() { 0 } else { 1 }
+    expect checked.exit_code == done.exit_code and done.stdout.starts_with(checked.stdout)
+    lines = checked.stdout.lines()
+    expect lines.size == listed.size + 1
+    for index, fault in listed {
+      expect lines[index].starts_with(
+        "{fault.scope.pad_end(5)} {fault.path} at byte {fault.offset}: {fault.reason}: "
+      )
+    }
   })
 }
 

@@ -28,6 +28,10 @@ expect_text out 'reason "bad_entry"'
 expect_exit 2 "$PROGRAM" split day.rbat day
 expect_text err 'day: it already exists'
 
+mkdir empty
+expect_exit 2 "$PROGRAM" split day.rbat empty
+[ -z "$(ls empty)" ]
+
 head -c 500 day.rbat > cut.rbat
 expect_exit 3 "$PROGRAM" split cut.rbat cut
 [ "$(ls cut)" = returned.rret ]
