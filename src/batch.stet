@@ -53,6 +53,8 @@ pub spec fn Batch.is_like(self, other: Batch) -> Bool {
 
 // Fails with a Fault if the file can't be taken apart into those three.
 pub fn read(file: [u8]) -> Batch {
+  claim never panics except ["deep recursion"]
+  claim terminates
   claim if succeeds { result.is_written_as(file) and result.is_parsed() }
   claim every written: Batch {
     if is_readable_as(file, written) { succeeds }
@@ -88,6 +90,8 @@ fn missing(kind: Kind, offset: Int) -> Fault {
 }
 
 fn misplaced(records: [Record], index: Int, detail: Str) -> Fault {
+  require 0 <= index < records.size
+
   record = records[index]
   earlier = records[..index].count(other => other.tag() == record.tag())
   path = layout.path_step(record.tag(), earlier)

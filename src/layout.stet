@@ -84,7 +84,7 @@ pub fn tag_name(tag: u16) -> Text {
 
 // Returns the part of a path that names a record, such as /charge[2]. `earlier` counts the records
 // with that tag that come before it in its group.
-pub fn path_step(tag: u16, earlier: Int) -> Text {
+pub fn path_step(tag: u16, earlier: Size) -> Text {
   is_numbered = earlier > 0 or (find(Kind.all, tag) is some(kind) and kind.occurs.may_repeat)
   if is_numbered { "/{tag_name(tag)}[{earlier + 1}]" } else { "/{tag_name(tag)}" }
 }
@@ -94,6 +94,12 @@ test "each kind has its own tag, and only groups have members" {
     expect find(Kind.all, kind.tag) == kind
     expect members(kind).is_empty() == (kind.form != :group)
   }
+}
+
+test "no record is more than four deep, so no file can make the reader run out of stack" {
+  var groups = copy top_level
+  for _ in 0..4 { groups = groups.flat_map(group => copy members(group)) }
+  expect groups.is_empty()
 }
 
 test path_step {

@@ -13,6 +13,8 @@ const head_size = 6  // A tag and a length.
 
 // Reads the records that follow `magic`. Fails with the first Fault that makes the file unreadable.
 pub fn decode(file: [u8], magic: Str) -> List<Record> {
+  claim never panics except ["deep recursion"]
+  claim terminates
   claim succeeds == (file.starts_with(magic) and is_readable(file[magic.size..], layout.top_level))
   claim if succeeds {
     spells(file, magic.bytes, result) and are_parsed(result, layout.top_level)
@@ -30,6 +32,8 @@ pub fn decode(file: [u8], magic: Str) -> List<Record> {
 // Reads all of `bytes`, which were at `base` in the file, and looks into the records that are among
 // `members`. A Fault's path is relative, and each level adds its own step.
 fn read_records(bytes: [u8], base: Int, members: [Kind]) -> List<Record> fails Fault {
+  require 0 <= base <= Size.largest() - bytes.size
+  decreases (bytes.size, 0)
   claim succeeds == is_readable(bytes, members)
   claim if succeeds {
     bytes == bytes_of_all(result) and all_fit(result) and are_parsed(result, members)
@@ -63,6 +67,8 @@ fn read_records(bytes: [u8], base: Int, members: [Kind]) -> List<Record> fails F
 }
 
 fn read_body(tag: u16, content: [u8], base: Int, members: [Kind]) -> Body fails Fault {
+  require 0 <= base <= Size.largest() - content.size
+  decreases (content.size, 1)
   claim if succeeds {
     Record { body: result }.tag() == tag and content_of(Record { body: result }) == content
   }
