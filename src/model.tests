@@ -21,7 +21,7 @@ fn parse(bytes: [u8], base: Int) -> List<Node> {
   nodes
 }
 
-fn is_whole(bytes: [u8]) -> Bool {
+pub fn is_whole(bytes: [u8]) -> Bool {
   if bytes.size < 6 { return bytes.is_empty() }
   end = 6 + Int(bytes.load_be32(2))
   end <= bytes.size and is_whole(bytes[end..])
@@ -38,7 +38,7 @@ pub fn Node.number(self) -> Int {
   if @content.size == 4 { i32.wrap(@content.load_be32(0)) } else { Int.wrap(@content.load_be64(0)) }
 }
 
-fn Node.int32s(self, tag: Int) -> List<Int> {
+pub fn Node.int32s(self, tag: Int) -> List<Int> {
   @tagged(tag).filter(node => node.content.size == 4).map(node => node.number())
 }
 
@@ -78,7 +78,11 @@ const named_tags = """
   90=scope 91=reason 92=path 93=offset 94=detail 95=returned_call
   """
 
-fn tag_named(name: Str) -> Int? {
+pub fn known_tags() -> List<Int> {
+  named_tags.words().filter_map(word => try word[..2].parse_digits(16))
+}
+
+pub fn tag_named(name: Str) -> Int? {
   named = try named_tags.words().first_where(word => word[3..] == name)
   try named[..2].parse_digits(16)
 }
@@ -131,8 +135,8 @@ fn wrap(tag: u16, content: [u8]) -> List<u8> {
 fn int32(tag: u16, value: Int) -> List<u8> { wrap(tag, u32.wrap(value).be_bytes()) }
 fn int64(tag: u16, value: Int) -> List<u8> { wrap(tag, u64.wrap(value).be_bytes()) }
 
-fn scaled(value: Int, by: Int, over: Int) -> Int {
-  value.sign() * ((value.abs() * by + over / 2) / over)
+pub fn scaled(value: Int, by: Int, over: Int) -> Int {
+  value.sign() * Int((i128(value.abs()) * by + over / 2) / over)
 }
 
 // `value` is none unless the code has one entry, and that's good.

@@ -1,4 +1,5 @@
 import ./builders { batch_of, call, charge, exchange_rate, time_offset }
+import ./judge { Finding }
 import ./model
 import ./record { group, number, text }
 import ./sample
@@ -137,6 +138,9 @@ fn expect_rules(file: [u8], outcome: Outcome, is_accepted: [Bool]) {
 
   expect sum == model.true_totals(file)
   expect_faults_point_at(file, outcome, is_accepted)
+  listed = model.faults(outcome.return_file)
+    .map(fault => Finding { offset: fault.offset, reason: fault.reason })
+  expect judge.in_order(listed) == judge.faults(file)
 }
 
 // Checks that each fault's path leads to its offset, and that its scope and its returned_call agree
