@@ -128,7 +128,7 @@ fn without_code(field: Node, code_tag: Int) -> Text {
   }
 }
 
-fn wrap(tag: u16, content: [u8]) -> List<u8> {
+pub fn wrap(tag: u16, content: [u8]) -> List<u8> {
   concat([tag.be_bytes(), u32(content.size).be_bytes(), content])
 }
 
@@ -174,6 +174,13 @@ pub fn make(seed: Int) -> Made {
     int64(0x83, due[3]),
   ]))
   Made { file, is_sound }
+}
+
+// Returns a file with a new trailer that states its true totals.
+pub fn with_true_trailer(file: [u8]) -> List<u8> {
+  due = true_totals(file)
+  stated = [0, 1, 2, 3].flat_map(index => int64(0x80 + u16(index), due[index]))
+  concat([file[..top(file, 0x03)[0].offset], wrap(0x03, stated)])
 }
 
 // Shuffles the fields, and sometimes adds an unknown one.

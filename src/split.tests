@@ -1,4 +1,5 @@
 import ./builders { batch_of, call, charge, exchange_rate, time_offset }
+import ./damage
 import ./judge { Finding }
 import ./model
 import ./record { group, number, text }
@@ -221,6 +222,28 @@ test "the rules hold whichever bytes are damaged" (seed: Int, changes: List<(u16
   for (position, byte) in changes {
     file[Int(position) % file.size] = byte
     expect_rules_after_damage(file)
+  }
+}
+
+// With its trailer mended, the batch is seldom spoiled, so its other calls have to be accepted.
+fn expect_rules_with_either_trailer(file: [u8]) {
+  expect_rules_after_damage(file)
+  _ = batch.read(file) catch _ { return }
+  expect_rules_after_damage(model.with_true_trailer(file))
+}
+
+test "the rules hold with any one field dropped, repeated, resized or changed" {
+  change = each(damage.plain_changes)
+  original = sample.build(1, 1)
+  for offset in damage.fields(original) {
+    expect_rules_with_either_trailer(damage.apply(original, Map.of_pairs([(offset, change)])))
+  }
+}
+
+test "the rules hold with many fields changed at once" (seed: Int) {
+  original = model.make(seed).file
+  for one_in in [8, 40] {
+    expect_rules_with_either_trailer(damage.at_random(original, seed, one_in))
   }
 }
 
