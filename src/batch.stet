@@ -113,17 +113,8 @@ pub proof fn reads_back(file: [u8], written: Batch) {
   claim read(file) never fails
   claim if read(file) returns found { written.is_like(found) }
 
-  prove file[wire.batch_magic.size..] == encoding.bytes_of_all(written.records())
-
   encoding.all_parsed_are_readable(written.records(), layout.top_level)
   if read(file) returns found {
-    prove file[wire.batch_magic.size..] == encoding.bytes_of_all(found.records())
     encoding.all_readings_agree(written.records(), found.records(), layout.top_level)
-    prove every i in 0..written.calls.size {
-      encoding.is_alike(written.calls[i], found.calls[i])
-    } by {
-      prove written.records()[i + 1] == written.calls[i]
-        and found.records()[i + 1] == found.calls[i]
-    }
   }
 }

@@ -90,8 +90,7 @@ fn add_count_faults(edit found: List<Fault>, group: Record, kind: Kind, member: 
     == ((old found).is_empty() and comes_as_it_should(member, group.children()))
 
   var count = 0
-  for index, child in group.children() {
-    invariant count == group.children()[..index].count(field => field.tag() == member.tag)
+  for child in group.children() {
     invariant found.is_empty()
       == ((old found).is_empty() and (count <= 1 or member.occurs.may_repeat))
 

@@ -52,8 +52,6 @@ pub proof fn offsets_are_ignored(part: Batch, reread: Batch, header: Record, cal
   require is_made_of(part, header, calls), part.is_like(reread)
   claim is_made_of(reread, header, calls)
 
-  prove encoding.are_alike(part.header.children(), reread.header.children())
-
   codes.all_alike_differ_only_in_codes(calls, part.calls, reread.calls)
   prove every i in 0..calls.size {
     codes.point_to_the_same(calls[i], header, reread.calls[i], reread.header)
@@ -69,11 +67,6 @@ pub proof fn offsets_are_ignored(part: Batch, reread: Batch, header: Record, cal
   }
 
   codes.alike_have_alike_own_fields(part.header.children(), reread.header.children())
-  codes.all_alike_differ_only_in_codes(
-    codes.own_fields(header),
-    codes.own_fields(part.header),
-    codes.own_fields(reread.header),
-  )
   codes.alike_have_no_spare_entries(part.header, part.calls, reread.header, reread.calls)
   totals.alike_state_the_same(part.trailer, part.calls, reread.trailer, reread.calls)
 }

@@ -74,7 +74,6 @@ fn write_call_faults(edit file: List<u8>, report: Report) {
   var position = 0
   for index, faults in report.call_faults {
     invariant position == returned_among(report, index)
-    invariant file == old file + bytes_of_all(call_notices(report, index))
     invariant all_fit(call_notices(report, index))
 
     if report.returns_call(index) { position += 1 }
@@ -86,9 +85,7 @@ fn write_faults(edit file: List<u8>, faults: [Fault], scope: Scope, returned_cal
   spec written = notices_of(faults, scope, returned_call)
   claim file == old file + bytes_of_all(written) and all_fit(written)
 
-  for index, fault in faults {
-    invariant file == old file + bytes_of_all(written[..index]) and all_fit(written[..index])
-
+  for fault in faults {
     wire.write_record(edit file, fault_record(fault, scope, returned_call))
   }
 }

@@ -2,17 +2,17 @@
 part proofs/rules
 
 import ./batch { Batch }
-import ./check { Report }
 import ./calls
+import ./check { Report }
 import ./codes
-import ./fields
-import ./tables
 import ./encoding { are_alike, are_parsed, is_alike }
+import ./fields
 import ./layout { Kind }
 import ./rebuild { is_made_of }
 import ./record { Record }
 import ./returns
 import ./split { Outcome, Parts, calls_where }
+import ./tables
 import ./totals { sum_over }
 import ./wire
 
@@ -45,6 +45,7 @@ pub proof fn the_accepted_file_reads_back(file: [u8]) {
       prove every parts: Parts {
         if outcome.holds(parts, original) { is_made_of(accepted, original.header, kept) }
       } by {
+        // Reading it gives the part that was written, at new offsets.
         batch.reads_back(passed_on, parts.accepted)
         rebuild.offsets_are_ignored(parts.accepted, accepted, original.header, kept)
       }
@@ -89,8 +90,6 @@ pub proof fn no_money_appears_or_vanishes(file: [u8], kind: Kind) {
         if outcome.holds(parts, original) {
           sum_over(calls_among(returned), kind) == sum_over(parts.returned.calls, kind)
         }
-      } by {
-        return_file_reads_back(outcome.return_file, parts.returned, outcome.report, kind)
       }
     }
 

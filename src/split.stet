@@ -133,9 +133,7 @@ pub fn run(file: [u8]) -> Outcome {
 
   accepted_file = if report.is_spoiled() { none } else { some(parts.accepted.bytes()) }
   return_file = returns.file_of(parts.returned, report)
-  outcome = Outcome { report, balance, accepted_file, return_file }
-  prove outcome.holds(parts, whole)
-  outcome
+  Outcome { report, balance, accepted_file, return_file }
 }
 
 proof fn spoiled_batch_has_nothing_accepted(calls: [Record], report: Report) {

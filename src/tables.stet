@@ -111,11 +111,3 @@ pub proof fn meaning_follows(old_header: Record, code: Code, new_header: Record,
   fields.stays_sound(before[0], after[0])
   fields.number_follows(before[0].children(), after[0].children(), code.table.value)
 }
-
-pub proof fn good_entry_is_sound(entry: Record, header: Record, code: Code) {
-  require header.children().has(entry), codes.defined_by(entry) == code
-  require meaning_in(header, code) is :good(_)
-  claim is_sound_entry(entry, header)
-
-  prove codes.entries_for(header.children(), code).has(entry)
-}

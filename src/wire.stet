@@ -42,7 +42,6 @@ fn read_records(bytes: [u8], base: Int, members: [Kind]) -> List<Record> fails F
   var records = List<Record>(), at = 0
   while at < bytes.size {
     invariant 0 <= at <= bytes.size and bytes[..at] == bytes_of_all(records)
-    invariant every record in records { fits(record) and is_parsed(record, members) }
     invariant is_readable(bytes, members) == is_readable(bytes[at..], members)
 
     offset = base + at
@@ -137,7 +136,6 @@ pub proof fn reads_back(file: [u8], magic: Str, records: [Record]) {
   claim if decode(file, magic) returns found { encoding.are_alike(records, found) }
 
   encoding.all_parsed_are_readable(records, layout.top_level)
-  prove file[magic.size..] == bytes_of_all(records)
   if decode(file, magic) returns found {
     encoding.all_readings_agree(records, found, layout.top_level)
   }

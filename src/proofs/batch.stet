@@ -14,9 +14,6 @@ proof fn outline_is_found(file: [u8], written: Batch, found: [Record]) {
     encoding.are_parsed(found, layout.top_level)
   claim is_outline(found)
 
-  prove file[wire.batch_magic.size..] == encoding.bytes_of_all(written.records())
-  prove file[wire.batch_magic.size..] == encoding.bytes_of_all(found)
-
   encoding.cuts_agree(written.records(), found)
   prove every i in 0..found.size { found[i].tag() == written.records()[i].tag() }
   has_kind(found[0], :header)
@@ -28,6 +25,4 @@ proof fn has_kind(record: Record, kind: Kind) {
   require kind is :header | :call | :trailer
   require encoding.is_parsed(record, layout.top_level), record.tag() == kind.tag
   claim record.is_group(kind)
-
-  layout.is_found_by_its_tag(layout.top_level, kind)
 }

@@ -75,19 +75,6 @@ spec fn is_renumbered(
     and has_only_good_codes(before, old_header)
 }
 
-proof fn fields_are_renumbered(
-  before: Record,
-  old_header: Record,
-  after: Record,
-  new_header: Record,
-) {
-  require is_renumbered(before, old_header, after, new_header)
-  claim codes.each_differs_only_in_codes(before.children(), after.children())
-  claim every i in 0..before.children().size {
-    is_renumbered(before.children()[i], old_header, after.children()[i], new_header)
-  }
-}
-
 proof fn code_follows(before: Record, old_header: Record, after: Record, new_header: Record) {
   require is_renumbered(before, old_header, after, new_header)
   claim if codes.code_at(after) is some(new_code) {
@@ -105,7 +92,6 @@ proof fn codes_stay_good(before: Record, old_header: Record, after: Record, new_
   claim has_only_good_codes(after, new_header)
 
   code_follows(before, old_header, after, new_header)
-  fields_are_renumbered(before, old_header, after, new_header)
   if before.body is :group(_, old_fields) and after.body is :group(_, new_fields) {
     prove every i in 0..old_fields.size { has_only_good_codes(new_fields[i], new_header) } by {
       codes_stay_good(old_fields[i], old_header, new_fields[i], new_header)
@@ -125,9 +111,7 @@ proof fn value_follows(
     value_of_code(before, table, old_header) == value
   }
 
-  fields_are_renumbered(before, old_header, after, new_header)
   fields.number_follows(before.children(), after.children(), table.code)
-  prove codes.table_of(table.code) == table
   if fields.number_in(before.children(), table.code) is some(number)
       and fields.number_in(after.children(), table.code) is some(new_number) {
     prove every i in 0..before.children().size {
@@ -153,7 +137,6 @@ proof fn tax_stays_right(
     has_right_tax(before, amount, old_header)
   claim has_right_tax(after, amount, new_header)
 
-  fields_are_renumbered(before, old_header, after, new_header)
   fields.number_follows(before.children(), after.children(), :tax_amount)
   value_follows(before, old_header, after, new_header, :tax_rates)
 }
@@ -162,12 +145,10 @@ proof fn price_stays_right(before: Record, old_header: Record, after: Record, ne
   require is_renumbered(before, old_header, after, new_header), is_priced_right(before, old_header)
   claim is_priced_right(after, new_header)
 
-  fields_are_renumbered(before, old_header, after, new_header)
   fields.number_follows(before.children(), after.children(), :amount)
   fields.number_follows(before.children(), after.children(), :local_amount)
   value_follows(before, old_header, after, new_header, :exchange_rates)
   if fields.number_in(before.children(), :amount) is some(amount) {
-    prove has_right_amount(after, new_header)
     prove every i in 0..before.children().size {
       has_right_tax(after.children()[i], amount, new_header)
     } by {
@@ -188,10 +169,8 @@ pub proof fn stays_sound(before: Record, old_header: Record, after: Record, new_
 
   fields.stays_deeply_sound(before, after)
   codes_stay_good(before, old_header, after, new_header)
-  fields_are_renumbered(before, old_header, after, new_header)
   fields.number_follows(before.children(), after.children(), :start)
   value_follows(before, old_header, after, new_header, :time_offsets)
-  prove is_in_time(after, new_header, cutoff)
   prove every i in 0..before.children().size {
     is_priced_right(after.children()[i], new_header)
   } by {
@@ -236,7 +215,6 @@ proof fn charge_is_fair(charge: Record, header: Record) {
   claim is_fair_charge(charge, header)
 
   fields.has_its_number(charge.children(), :charge, :amount)
-  fields.has_its_number(charge.children(), :charge, :local_amount)
   has_its_value(charge, :charge, :exchange_rates, header)
   if fields.number_in(charge.children(), :amount) is some(amount) {
     prove every tax in charge.children() {

@@ -32,7 +32,6 @@ pub proof fn own_fields_follow(before: [Record], after: [Record]) {
   if before.size > 0 {
     last = before.size - 1
     own_fields_follow(before[..last], after[..last])
-    prove before[last].tag() == after[last].tag()
   }
 }
 
@@ -78,8 +77,6 @@ proof fn alike_have_the_same_codes(first: [Record], second: [Record]) {
   if first.size > 0 {
     last = first.size - 1
     alike_have_the_same_codes(first[..last], second[..last])
-    prove first == first[..last] + [first[last]] and second == second[..last] + [second[last]]
-    prove code_at(first[last]) == code_at(second[last])
   }
 }
 
@@ -111,7 +108,6 @@ pub proof fn alike_have_alike_own_fields(first: [Record], second: [Record]) {
   if first.size > 0 {
     last = first.size - 1
     alike_have_alike_own_fields(first[..last], second[..last])
-    prove first[last].tag() == second[last].tag()
   }
 }
 
@@ -207,7 +203,6 @@ pub proof fn alike_entries_are_the_same(
   claim point_to_the_same(record, header, moved, other_header)
 
   if code_at(record) is some(code) {
-    prove is_used_in(record, code)
     alike_are_unchanged(
       entries_for(header.children(), code),
       entries_for(other_header.children(), code),

@@ -13,10 +13,6 @@ proof fn first_record(records: [Record]) {
   claim bytes[6 + content.size..] == bytes_of_all(records[1..])
 
   prove records == [records[0]] + records[1..]
-  flat_map_join([records[0]], records[1..], record => bytes_of(record))
-  prove bytes == bytes_of(records[0]) + bytes_of_all(records[1..])
-  prove bytes[..2] == big_endian_bytes(Int(records[0].tag()), 2)
-  prove bytes[2..6] == big_endian_bytes(content.size, 4)
 }
 
 pub proof fn list_is_readable(records: [Record], members: [Kind]) {

@@ -4,8 +4,6 @@ part of fields
 proof fn counts_follow(before: [Record], after: [Record], tag: u16) {
   require each_differs_only_in_codes(before, after)
   claim before.count(field => field.tag() == tag) == after.count(field => field.tag() == tag)
-
-  prove every i in 0..before.size { before[i].tag() == after[i].tag() }
 }
 
 pub proof fn soundness_follows(before: [Record], after: [Record], group: Kind) {
@@ -13,12 +11,9 @@ pub proof fn soundness_follows(before: [Record], after: [Record], group: Kind) {
   claim are_sound(after, group)
 
   unfold are_sound(before, group)
-  unfold are_sound(after, group)
   prove every member in layout.members(group) { comes_as_it_should(member, after) } by {
     counts_follow(before, after, member.tag)
   }
-
-  prove every i in 0..before.size { is_valid(after[i], group) }
 }
 
 pub proof fn stays_sound(before: Record, after: Record) {
@@ -52,8 +47,6 @@ pub proof fn number_is_at(fields: [Record], kind: Kind, index: Int) {
         } else {
           none
         }
-
-  prove fields.filter(field => field.tag() == kind.tag).has(fields[index])
 }
 
 // A code may have changed, but it's in the same place. Any other number is the same.
@@ -89,13 +82,9 @@ pub proof fn entries_are_ignored(header: Record) {
 
   spec all = header.children()
   spec own = codes.own_fields(header)
-  unfold are_sound(all, :header)
-  unfold are_sound(own, :header)
   own_fields_are_counted(all, Kind.cutoff.tag)
   prove every member in layout.members(:header) {
     comes_as_it_should(member, all) == comes_as_it_should(member, own)
-  } by {
-    if not layout.is_entry_tag(member.tag) { own_fields_are_counted(all, member.tag) }
   }
 
   prove every field in all {
@@ -108,10 +97,6 @@ pub proof fn entries_are_ignored(header: Record) {
 proof fn entry_is_valid(field: Record) {
   require codes.is_entry(field)
   claim is_valid(field, :header)
-
-  if field.body is :number(kind, _) | :text(kind, _) {
-    prove kind is :exchange_rate | :tax_rate | :time_offset by { cases kind }
-  }
 }
 
 // ## A sound group has its numbers
@@ -121,14 +106,14 @@ pub proof fn has_its_number(fields: [Record], group: Kind, kind: Kind) {
   require layout.members(group).has(kind), kind.occurs == :once, kind.form is :int32 | :int64
   claim number_in(fields, kind) is not none
 
-  unfold are_sound(fields, group)
   prove comes_as_it_should(kind, fields)
+
   layout.is_found_by_its_tag(layout.members(group), kind)
   layout.is_found_by_its_tag(Kind.all, kind)
   if fields.find_where(field => field.tag() == kind.tag) is some(index) {
     prove is_valid(fields[index], group)
       and encoding.is_parsed(fields[index], layout.members(group))
-    prove not layout.is_entry_tag(kind.tag) by { cases kind }
+    prove not layout.is_entry_tag(kind.tag)
     number_is_at(fields, kind, index)
   }
 }

@@ -96,7 +96,6 @@ proof fn kept_entries_are_numbered(numbering: Numbering, before: [Record], after
       codes.defined_by(after[i]) is some(new_code) and numbering.gives_out(new_code)
     }
   } by {
-    prove before[i].tag() == after[i].tag()
     if codes.defined_by(before[i]) is some(code) and numbering.numbers.get(code) is some(number) {
       definition_follows(numbering, before[i], after[i], code, Code { table: code.table, number })
     }

@@ -20,7 +20,6 @@ proof fn return_file_reads_back(file: [u8], returned: Batch, report: Report, kin
 
   spec records = returns.records_of(returned, report)
   returns.notices_are_parsed(report)
-  prove are_parsed(records, layout.top_level)
   wire.reads_back(file, wire.return_magic, records)
   only_the_calls_are_calls(returned, returns.notices(report))
   if wire.decode(file, wire.return_magic) returns found {
@@ -33,9 +32,6 @@ proof fn only_the_calls_are_calls(returned: Batch, notices: [Record]) {
   require returned.has_outline(), every notice in notices { notice.is_group(:fault) }
   claim calls_among([returned.header] + notices + returned.calls + [returned.trailer])
     == returned.calls
-
-  prove calls_among(notices).size == 0
-  prove calls_among(returned.calls) == returned.calls
 }
 
 proof fn alike_have_alike_calls(first: [Record], second: [Record]) {
@@ -45,7 +41,6 @@ proof fn alike_have_alike_calls(first: [Record], second: [Record]) {
   if first.size > 0 {
     last = first.size - 1
     alike_have_alike_calls(first[..last], second[..last])
-    prove first[last].is_group(:call) == second[last].is_group(:call)
   }
 }
 
@@ -96,18 +91,6 @@ proof fn header_stays_sound(before: Record, after: Record) {
 proof fn true_trailer_is_right(trailer: Record, all_calls: [Record]) {
   require totals.states_totals_of(trailer, all_calls)
   claim check.is_right_trailer(trailer, all_calls)
-
-  spec own = trailer.children()
-  prove own == [own[0], own[1], own[2], own[3]]
-  prove own[0].tag() == Kind.call_count.tag and own[1].tag() == Kind.charge_count.tag
-  prove own[2].tag() == Kind.total_amount.tag and own[3].tag() == Kind.total_tax.tag
-  prove every member in layout.members(:trailer) { fields.comes_as_it_should(member, own) }
-  prove every field in own { fields.is_valid(field, :trailer) }
-  unfold fields.are_sound(own, :trailer)
-  fields.number_is_at(own, :call_count, 0)
-  fields.number_is_at(own, :charge_count, 1)
-  fields.number_is_at(own, :total_amount, 2)
-  fields.number_is_at(own, :total_tax, 3)
 }
 
 proof fn used_entries_are_sound(header: Record, all_calls: [Record]) {
@@ -122,17 +105,8 @@ proof fn used_entries_are_sound(header: Record, all_calls: [Record]) {
       } by {
         calls.its_codes_are_good(call, header, code)
       }
-
-      tables.good_entry_is_sound(entry, header, code)
-    } else {
-      only_entries_are_groups(entry)
     }
   }
-}
-
-proof fn only_entries_are_groups(field: Record) {
-  require encoding.is_parsed(field, layout.members(:header)), not codes.is_entry(field)
-  claim field.body is not :group(_, _)
 }
 
 // ## Why no entry spoils a batch
@@ -141,11 +115,6 @@ proof fn own_fields_are_parsed(original: Batch, changed: Batch) {
   require original.is_parsed(), differ_only_in_entries(original, changed)
   claim every field in changed.header.children() {
     codes.is_entry(field) or encoding.is_parsed(field, layout.members(:header))
-  }
-
-  prove are_parsed(codes.own_fields(original.header), layout.members(:header))
-  prove every field in changed.header.children() {
-    codes.is_entry(field) or codes.own_fields(changed.header).has(field)
   }
 }
 
@@ -156,8 +125,6 @@ proof fn any_entries_are_readable(original: Batch, changed: Batch, file: [u8]) {
   claim batch.is_readable_as(file, changed)
 
   spec members = layout.members(:header)
-  own_fields_are_parsed(original, changed)
-  prove encoding.fits(changed.header)
   prove every field in changed.header.children() {
     encoding.is_readable_content(field.tag(), encoding.content_of(field), members)
   } by {
@@ -165,14 +132,8 @@ proof fn any_entries_are_readable(original: Batch, changed: Batch, file: [u8]) {
   }
 
   encoding.list_is_readable(changed.header.children(), members)
-  prove every record in changed.records() {
-    encoding.is_readable_content(record.tag(), encoding.content_of(record), layout.top_level)
-  } by {
-    if record != changed.header { encoding.parsed_is_readable(record, layout.top_level) }
-  }
 
   encoding.list_is_readable(changed.records(), layout.top_level)
-  prove file[wire.batch_magic.size..] == encoding.bytes_of_all(changed.records())
 }
 
 spec fn are_alike_but_for_entries(first: Batch, second: Batch) -> Bool {
@@ -188,17 +149,11 @@ proof fn all_but_the_entries_read_back(original: Batch, changed: Batch, file: [u
   require found.is_parsed(), found.is_written_as(file)
   claim are_alike_but_for_entries(original, found)
 
-  prove file[wire.batch_magic.size..] == encoding.bytes_of_all(changed.records())
-  prove file[wire.batch_magic.size..] == encoding.bytes_of_all(found.records())
-
   encoding.cuts_agree(changed.records(), found.records())
   prove every i in 0..changed.calls.size { is_alike(changed.calls[i], found.calls[i]) } by {
-    prove changed.records()[i + 1] == changed.calls[i] and found.records()[i + 1] == found.calls[i]
     encoding.readings_agree(changed.calls[i], found.calls[i], layout.top_level)
   }
 
-  prove changed.records()[changed.calls.size + 1] == changed.trailer
-    and found.records()[changed.calls.size + 1] == found.trailer
   encoding.readings_agree(changed.trailer, found.trailer, layout.top_level)
   prove changed.records()[0] == changed.header and found.records()[0] == found.header
   own_fields_are_parsed(original, changed)
@@ -240,7 +195,6 @@ proof fn stays_usable(original: Batch, found: Batch) {
 
   spec before = original.trailer.children()
   spec after = found.trailer.children()
-  codes.alike_are_unchanged(before, after)
   fields.soundness_follows(before, after, :trailer)
   fields.number_follows(before, after, :call_count)
   fields.number_follows(before, after, :charge_count)
@@ -248,5 +202,7 @@ proof fn stays_usable(original: Batch, found: Batch) {
   fields.number_follows(before, after, :total_tax)
   totals.all_alike_have_as_many_charges(original.calls, found.calls)
   totals.all_alike_have_the_same_sum(original.calls, found.calls, :amount)
+
+  // The prover finds this one by itself, but the trailer needs both sums.
   totals.all_alike_have_the_same_sum(original.calls, found.calls, :tax_amount)
 }
