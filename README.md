@@ -32,27 +32,51 @@ command replaces a file or a folder. Amounts are whole minor units.
 A batch is held in memory. A million calls (157 MB) take about 5 seconds and 1 GB to split.
 
 ## What's proved
-These hold for any batch, once its bytes have been read into records and until they're written.
+These hold for any file, from the bytes that `split` reads to the bytes that it hands over to be saved.
+They're about the runs that finish. src/rules.stet and `split.run` have the main claims.
 
-- The accepted and the returned amounts add up to the original amounts, and so do the taxes. Each
-  part's trailer states the counts and totals of its own calls.
-- Every call goes to exactly one part, in its original order. It's returned just when the check found
-  a fault in it or in the whole batch.
+**Money and calls**
+- Both files can be read back. Their amounts add up to the original amounts, and so do their taxes.
+  Each file's trailer states the counts and totals of its own calls, and so does the printed balance,
+  before it's turned into text.
+- Every call goes to exactly one file, in its original order. It's returned just when it has a fault or
+  the batch is spoiled. A file that can't be read is returned whole.
 - A call changes in nothing but its codes, so its unknown fields stay where they were.
 - Each code in a call finds the same entries after renumbering as before, or none if it found none.
-- Whether a call has faults doesn't depend on the table entries that it doesn't use. A call that uses
-  a bad entry, or a code with no entry, always has one.
+  Each header keeps its own fields, known or not, and no entry that its calls don't use.
+- The accepted file has no faults when it's read and checked again.
+
+**Faults**
+- A call has no faults just when its fields are all there and valid, its codes have good entries, it
+  starts by the cutoff, and each amount and tax is what its rate gives, with halves rounded away from
+  zero. None of those tests is skipped for a call that's accepted.
+- A batch is spoiled just when it can't be read, the header's own fields are faulty, or the trailer is
+  faulty or wrong. Nothing inside a table entry can spoil it, even a bad length.
+- A sound call stays sound whatever happens to the entries that it doesn't use. A call that uses a bad
+  entry, or a code with no entry, always has a fault.
+- The return file lists every fault that the check found, and each `returned_call` names the right call.
+- `split` exits with 3 for a spoiled batch, 1 for any other fault, even in an unused entry, and 0 for
+  none, unless a file or its report can't be read or written.
+
+**Files**
+- Reading a file's records always ends, and can't panic except by running out of stack.
+- `split` saves before it prints. Files are only saved by two of std's calls, and neither is allowed to
+  replace anything.
 
 ## What's only tested
-- Reading the bytes, writing each part to its file, and that a file that can't be read is returned whole.
-- That the check finds the faults that FORMAT.md lists, with the right paths and offsets. That includes
-  which entries are bad, and that a bad entry never spoils the whole batch.
-- Telling which fields are codes and which code an entry defines, which the proofs take from the code.
-- That an accepted batch has no faults when it's checked again, that unused entries are dropped, and
-  that codes are numbered from 1.
-- That a split saves all of its files or none, despite a kill, a power cut, a failing disk or a second
-  split into the same folder, and that nothing is overwritten.
+- What the proofs take from the code: the layout's tags and groups, the valid ranges and forms of text,
+  which fields are codes, and which code an entry defines.
+- That a faulty call, entry or batch has *all* of its faults listed, with the right reasons, paths,
+  offsets and details. The proofs only say that it has at least one.
+- That codes are numbered from 1, in the table's order.
+- That the bytes reach the files with the right names, and that a split saves all of its files or none,
+  despite a kill, a power cut, a failing disk or a second split into the same folder.
+- That records are never read more than four deep, so the stack doesn't run out.
+- The text that's printed, that `check` agrees with `split`, and the commands `sample` and `show`.
 
-The tests compare splits with a separate plain model, on generated and on damaged batches. It isn't
-proved that the program never panics. That every code has been given a new number is checked at run
-time, before anything is saved.
+The tests compare splits and their faults with a separate plain reading of FORMAT.md, on generated
+batches, and on ones whose bytes or whole fields are damaged.
+
+Apart from reading, it isn't proved that the program never panics. That every code has been given a new
+number, and that every length and number fits in its bytes, is checked at run time, before anything is
+saved.
