@@ -37,8 +37,7 @@ They're about the runs that finish. src/rules.stet and `split.run` have the main
 
 **Money and calls**
 - Both files can be read back. Their amounts add up to the original amounts, and so do their taxes.
-  Each file's trailer states the counts and totals of its own calls, and so does the printed balance,
-  before it's turned into text.
+  Each file's trailer states the counts and totals of its own calls.
 - Every call goes to exactly one file, in its original order. It's returned just when it has a fault or
   the batch is spoiled. A file that can't be read is returned whole.
 - A call changes in nothing but its codes, so its unknown fields stay where they were.
@@ -72,7 +71,8 @@ They're about the runs that finish. src/rules.stet and `split.run` have the main
 - That the bytes reach the files with the right names, and that a split saves all of its files or none,
   despite a kill, a power cut, a failing disk or a second split into the same folder.
 - That records are never read more than four deep, so the stack doesn't run out.
-- The text that's printed, that `check` agrees with `split`, and the commands `sample` and `show`.
+- The command line, the text that's printed, that `check` agrees with `split`, and the commands
+  `sample` and `show`.
 
 The tests compare splits and their faults with a separate plain reading of FORMAT.md, on generated
 batches, and on ones whose bytes or whole fields are damaged.
