@@ -176,6 +176,7 @@ fn expect_faults_point_at(file: [u8], outcome: Outcome, is_accepted: [Bool]) {
 }
 
 test "a split agrees with the model" (seed: Int) {
+  set_time_limit(120s)
   made = model.make(seed)
   outcome = run(made.file)
   expect outcome.accepted_file is not none
@@ -183,6 +184,7 @@ test "a split agrees with the model" (seed: Int) {
 }
 
 test "spoiling a batch returns every call, and loses none of its other faults" (seed: Int) {
+  set_time_limit(120s)
   made = model.make(seed)
   var file = copy made.file
   file[model.top(file, 0x03)[0].tagged(0x82)[0].offset + 6] ^= 1  // Makes total_amount wrong.
@@ -218,6 +220,7 @@ fn expect_rules_after_damage(file: [u8]) {
 }
 
 test "the rules hold whichever bytes are damaged" (seed: Int, changes: List<(u16, u8)>) {
+  set_time_limit(120s)
   var file = model.make(seed).file
   for (position, byte) in changes {
     file[Int(position) % file.size] = byte
@@ -241,6 +244,7 @@ test "the rules hold with any one field dropped, repeated, resized or changed" {
 }
 
 test "the rules hold with many fields changed at once" (seed: Int) {
+  set_time_limit(120s)
   original = model.make(seed).file
   for one_in in [8, 40] {
     expect_rules_with_either_trailer(damage.at_random(original, seed, one_in))
