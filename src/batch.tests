@@ -26,4 +26,7 @@ test outcome {
   "hcht" => "misplaced /header[2] at 16"
   "htct" => "misplaced /trailer at 10"
   "hcut" => "misplaced /unknown_7f01 at 16"
+  "hctu" => "misplaced /unknown_7f01 at 22"
+  "hctt" => "misplaced /trailer[2] at 22"
+  "htht" => "misplaced /header[2] at 16"
 }
