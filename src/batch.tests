@@ -1,3 +1,5 @@
+import ./judge { Finding }
+import ./model
 import ./record { raw }
 
 // Makes a file with an empty header, call, trailer or unknown record for each of h, c, t and u.
@@ -29,4 +31,33 @@ test outcome {
   "hctu" => "misplaced /unknown_7f01 at 22"
   "hctt" => "misplaced /trailer[2] at 22"
   "htht" => "misplaced /header[2] at 16"
+}
+
+fn refusal(file: [u8]) -> Finding? {
+  _ = read(file) catch fault {
+    return Finding { offset: fault.offset, reason: fault.reason.name }
+  }
+
+  none
+}
+
+test "every short outline gets the fault that the judge gives it" {
+  var outlines: List<Text> = [""]
+  for _ in 0..=6 {
+    for outline in outlines {
+      expect (outline, refusal(file_of(outline)))
+        == (outline, judge.outline_fault(file_of(outline)))
+    }
+
+    outlines = outlines.flat_map(outline => "hctu".char_list().map(letter => "{outline}{letter}"))
+  }
+}
+
+// A further call is left out, since then it may be the trailer that came too soon.
+test "a batch is never blamed for a record that's added after it" (seed: Int, content: List<u8>) {
+  file = model.make(seed).file
+  for tag in model.known_tags().filter(known => known != 0x02) + [0, 0x7f01] {
+    expect refusal(file + model.wrap(u16(tag), model.wrap(0x7f01, content)))
+      == Finding { offset: file.size, reason: "misplaced" }
+  }
 }

@@ -1,5 +1,5 @@
-// Lists every fault that FORMAT.md gives a readable batch. Like the model, it works on bytes and
-// tag numbers, and must call none of the program's own code.
+// Lists the faults that FORMAT.md gives a file. Like the model, it works on bytes and tag numbers,
+// and must call none of the program's own code.
 import ./model { Node, is_whole, scaled }
 
 pub data Finding { offset: Int, reason: Text }
@@ -163,6 +163,7 @@ fn charge_faults(charge: Node, header: Node) -> List<Finding> {
   found
 }
 
+// Returns every fault of a batch that can be read.
 pub fn faults(file: [u8]) -> List<Finding> {
   (header, trailer) = (model.top(file, 0x01)[0], model.top(file, 0x03)[0])
   var found = field_faults(header) + field_faults(trailer)
@@ -182,4 +183,18 @@ pub fn faults(file: [u8]) -> List<Finding> {
 
 pub fn in_order(findings: [Finding]) -> List<Finding> {
   findings.sorted_by(finding => (finding.offset, finding.reason[..]))
+}
+
+// Returns where a file stops being a header, calls and a trailer, if it does.
+pub fn outline_fault(file: [u8]) -> Finding? {
+  records = model.whole_records(file[4..], 4)
+  missing = Finding { offset: file.size, reason: "missing" }
+  header = records.first() else return missing
+  if header.tag != 0x01 { return at(header, "misplaced") }
+  calls_end = records[1..].find_where(record => record.tag != 0x02) else return missing
+  match records[1 + calls_end..] {
+    [trailer] if trailer.tag == 0x03 => none
+    [trailer, extra, ..] if trailer.tag == 0x03 and extra.tag != 0x02 => at(extra, "misplaced")
+    else => at(records[1 + calls_end], "misplaced")
+  }
 }

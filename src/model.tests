@@ -27,6 +27,16 @@ pub fn is_whole(bytes: [u8]) -> Bool {
   end <= bytes.size and is_whole(bytes[end..])
 }
 
+// The records that come before any whose length is bad.
+pub fn whole_records(bytes: [u8], base: Int) -> List<Node> {
+  var end = 0
+  while bytes.be32(end + 2) is some(length) and end + 6 + Int(length) <= bytes.size {
+    end += 6 + Int(length)
+  }
+
+  parse(bytes[..end], base)
+}
+
 pub fn top(file: [u8], tag: Int) -> List<Node> {
   parse(file[4..], 4).filter(node => node.tag == tag)
 }
