@@ -69,12 +69,17 @@ pub fn read(file: [u8]) -> Batch {
 
   if records.is_empty() { fail missing(:header, file.size) }
   for index, record in records {
-    is_last = index == records.size - 1
-    if index == 0 and not record.is_group(:header) {
+    if index == 0 {
+      if record.is_group(:header) { continue }
       fail misplaced(records, index, "a batch begins with its header")
     }
 
-    if index > 0 and not record.is_group(:call) and not (is_last and record.is_group(:trailer)) {
+    if records[index - 1].is_group(:trailer) {
+      fail misplaced(records, index, "nothing follows the trailer")
+    }
+
+    precedes_call = records.get(index + 1) is some(next) and next.is_group(:call)
+    if not record.is_group(:call) and (precedes_call or not record.is_group(:trailer)) {
       fail misplaced(records, index, "only calls follow the header, and then one trailer")
     }
   }
