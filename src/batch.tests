@@ -1,12 +1,17 @@
 import ./judge { Finding }
 import ./model
-import ./record { raw }
 
-// Makes a file with an empty header, call, trailer or unknown record for each of h, c, t and u.
+// Makes a file with an empty header, call, trailer or unknown record for each of h, c, t and u. A
+// capital is that record with a bad length inside, and x is a call that runs past the file's end.
 fn file_of(outline: Str) -> List<u8> {
+  concat([wire.batch_magic, outline.bytes.flat_map(letter => bytes_for(letter))])
+}
+
+fn bytes_for(letter: u8) -> List<u8> {
+  if letter == 'x' { return [0, 0x02, 0, 0, 1, 0] }
   tags: [u16] = [0x01, 0x02, 0x03, 0x7f01]
-  records = outline.bytes.map(letter => raw(tags["hctu".find(letter) else panic("a typo")], []))
-  wire.encode(records, wire.batch_magic)
+  tag = tags["hctu".find(letter.lower_ascii()) else panic("a typo")]
+  model.wrap(tag, if letter is 'A'..='Z' { "?" } else { "" })
 }
 
 fn outcome(outline: Str) -> Text {
@@ -31,6 +36,19 @@ test outcome {
   "hctu" => "misplaced /unknown_7f01 at 22"
   "hctt" => "misplaced /trailer[2] at 22"
   "htht" => "misplaced /header[2] at 16"
+  "hucx" => "misplaced /unknown_7f01 at 10"
+  "cCt"  => "misplaced /call[1] at 4"
+  "hHct" => "misplaced /header[2] at 10"
+  "hCut" => "bad_length /call[1] at 16"
+  "htx"  => "bad_length /call[1] at 16"
+}
+
+test "zeros that pad a batch to a whole block are reported where they begin" {
+  expect read(file_of("hct") + List.filled(512 - 22, u8(0))) fails Fault {
+    reason: :misplaced,
+    offset: 22,
+    ..,
+  }
 }
 
 fn refusal(file: [u8]) -> Finding? {
