@@ -60,14 +60,14 @@ fn refusal(file: [u8]) -> Finding? {
 }
 
 test "every short outline gets the fault that the judge gives it" {
+  (letters, longest) = each(("hctu", 6), ("hctuHCTUx", 4))
   var outlines: List<Text> = [""]
-  for _ in 0..=6 {
+  for _ in 0..=longest {
     for outline in outlines {
-      expect (outline, refusal(file_of(outline)))
-        == (outline, judge.outline_fault(file_of(outline)))
+      expect (outline, refusal(file_of(outline))) == (outline, judge.first_fault(file_of(outline)))
     }
 
-    outlines = outlines.flat_map(outline => "hctu".char_list().map(letter => "{outline}{letter}"))
+    outlines = outlines.flat_map(outline => letters.char_list().map(letter => "{outline}{letter}"))
   }
 }
 
@@ -78,4 +78,15 @@ test "a batch is never blamed for a record that's added after it" (seed: Int, co
     expect refusal(file + model.wrap(u16(tag), model.wrap(0x7f01, content)))
       == Finding { offset: file.size, reason: "misplaced" }
   }
+}
+
+test "whatever bytes are added to a batch, its fault is where they begin" (
+  seed: Int,
+  tag: u8,
+  content: List<u8>,
+  rest: List<u8>,
+) {
+  if tag == 0x02 { return }  // As above, the trailer may be blamed for a further call.
+  file = model.make(seed).file
+  expect refusal(file + model.wrap(tag, content) + rest)?.offset == file.size
 }

@@ -185,8 +185,36 @@ pub fn in_order(findings: [Finding]) -> List<Finding> {
   findings.sorted_by(finding => (finding.offset, finding.reason[..]))
 }
 
-// Returns where a file stops being a header, calls and a trailer, if it does.
-pub fn outline_fault(file: [u8]) -> Finding? {
+// Returns the fault that a file is sent back with, or none if it can be read.
+pub fn first_fault(file: [u8]) -> Finding? {
+  if not file.starts_with("RBAT") { return Finding { offset: 0, reason: "not_a_batch" } }
+  var found = bad_lengths(file[4..], 4, [0x01, 0x02, 0x03])
+  if outline_fault(file) is some(fault) { found.push(fault) }
+  found.min_by(fault => fault.offset)
+}
+
+// Lists the bad lengths in some records, and in the groups among them that have these tags.
+fn bad_lengths(bytes: [u8], base: Int, group_tags: [Int]) -> List<Finding> {
+  var found = List<Finding>(), end = base
+  for record in model.whole_records(bytes, base) {
+    end = record.offset + 6 + record.content.size
+    if group_tags.has(record.tag) {
+      inner: List<Int> = match record.tag {
+        0x02 => [0x60]
+        0x60 => [0x70]
+        else => []
+      }
+
+      found += bad_lengths(record.content, record.offset + 6, inner)
+    }
+  }
+
+  if end < base + bytes.size { found.push(Finding { offset: end, reason: "bad_length" }) }
+  found
+}
+
+// Returns where a file's whole records stop being a header, calls and a trailer, if they do.
+fn outline_fault(file: [u8]) -> Finding? {
   records = model.whole_records(file[4..], 4)
   missing = Finding { offset: file.size, reason: "missing" }
   header = records.first() else return missing

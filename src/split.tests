@@ -207,7 +207,12 @@ test "the model makes both sound and faulty calls" {
 
 fn expect_rules_after_damage(file: [u8]) {
   outcome = run(file)
-  if outcome.balance is none {
+  first_fault = judge.first_fault(file)
+  expect (outcome.balance is none) == (first_fault is not none)
+  if first_fault is some(due) {
+    expect model.faults(outcome.return_file) is [listed]
+      and listed.scope == "batch"
+      and Finding { offset: listed.offset, reason: listed.reason } == due
     expect outcome.accepted_file is none
     expect model.top(outcome.return_file, 0x05).flat_map(piece => piece.content) == file
     return
