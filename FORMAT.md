@@ -75,8 +75,9 @@ A path, an offset and any code in a detail are those of the original batch. For 
 the offset is that of the group that lacks it, or the end of the file for a header or a trailer.
 
 If a file can't be read as a header, calls and a trailer, its return file has just the first fault,
-and then the whole file, untouched, in `original` records. A trailer that's followed by a call is
-misplaced. If any other record follows it, that one is.
+and then the whole file, untouched, in `original` records. The first is the one with the lowest
+offset. A trailer that's followed by a call is misplaced. If any other record follows it, that one
+is. Bytes that aren't a whole record are a `bad_length`, even after the trailer.
 
 ## Faults
 Where a fault is decides what it spoils.

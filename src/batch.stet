@@ -5,7 +5,7 @@ import ./encoding
 import ./fault { Fault }
 import ./layout { Kind }
 import ./record { Record }
-import ./wire
+import ./wire { Head }
 
 pub data Batch { header: Record, calls: List<Record>, trailer: Record }
 
@@ -51,7 +51,7 @@ pub spec fn Batch.is_like(self, other: Batch) -> Bool {
     and encoding.is_alike(@trailer, other.trailer)
 }
 
-// Fails with a Fault if the file can't be taken apart into those three.
+// Fails with the file's first Fault if it can't be taken apart into those three.
 pub fn read(file: [u8]) -> Batch {
   claim never panics except ["deep recursion"]
   claim terminates
@@ -60,7 +60,12 @@ pub fn read(file: [u8]) -> Batch {
     if is_readable_as(file, written) { succeeds }
   }
 
-  var records = wire.decode(file, wire.batch_magic)
+  var records = wire.decode(file, wire.batch_magic) catch fault {
+    // A misplaced record comes first, if it's before the bad length or holds it.
+    misplaced = first_misplaced(wire.heads(file, wire.batch_magic)) else fail fault
+    fail if misplaced.offset < fault.offset { misplaced } else { fault }
+  }
+
   prove every written: Batch {
     if is_readable_as(file, written) { is_outline(records) }
   } by {
@@ -68,39 +73,46 @@ pub fn read(file: [u8]) -> Batch {
   }
 
   if records.is_empty() { fail missing(:header, file.size) }
-  for index, record in records {
-    if index == 0 {
-      if record.is_group(:header) { continue }
-      fail misplaced(records, index, "a batch begins with its header")
-    }
-
-    if records[index - 1].is_group(:trailer) {
-      fail misplaced(records, index, "nothing follows the trailer")
-    }
-
-    precedes_call = records.get(index + 1) is some(next) and next.is_group(:call)
-    if not record.is_group(:call) and (precedes_call or not record.is_group(:trailer)) {
-      fail misplaced(records, index, "only calls follow the header, and then one trailer")
-    }
-  }
-
+  heads = records.map(record => Head { tag: record.tag(), offset: record.offset })
+  if first_misplaced(heads) is some(misplaced) { fail misplaced }
   if not records[records.size - 1].is_group(:trailer) { fail missing(:trailer, file.size) }
   trailer = records.remove(records.size - 1)
   header = records.remove(0)
   Batch { header, calls: records, trailer }
 }
 
-fn missing(kind: Kind, offset: Int) -> Fault {
-  Fault { reason: :missing, path: "/{kind.name}", offset, detail: "the file ends without one" }
+// The records may stop short of a whole batch.
+fn first_misplaced(heads: [Head]) -> Fault? {
+  claim never panics
+  claim terminates
+  claim (result is none) == every index in 0..heads.size { order_problem(heads, index) is none }
+
+  for index, head in heads {
+    detail = order_problem(heads, index) else continue
+    earlier = heads[..index].count(other => other.tag == head.tag)
+    path = layout.path_step(head.tag, earlier)
+    return Fault { reason: :misplaced, path, offset: head.offset, detail }
+  }
+
+  none
 }
 
-fn misplaced(records: [Record], index: Int, detail: Str) -> Fault {
-  require 0 <= index < records.size
+fn order_problem(heads: [Head], index: Int) -> Str? {
+  require 0 <= index < heads.size
 
-  record = records[index]
-  earlier = records[..index].count(other => other.tag() == record.tag())
-  path = layout.path_step(record.tag(), earlier)
-  Fault { reason: :misplaced, path, offset: record.offset, detail }
+  tag = heads[index].tag
+  if index == 0 {
+    return if tag == Kind.header.tag { none } else { "a batch begins with its header" }
+  }
+
+  if heads[index - 1].tag == Kind.trailer.tag { return "nothing follows the trailer" }
+  precedes_call = heads.get(index + 1)?.tag == Kind.call.tag
+  if tag == Kind.call.tag or (tag == Kind.trailer.tag and not precedes_call) { return none }
+  "only calls follow the header, and then one trailer"
+}
+
+fn missing(kind: Kind, offset: Int) -> Fault {
+  Fault { reason: :missing, path: "/{kind.name}", offset, detail: "the file ends without one" }
 }
 
 pub fn Batch.bytes(self) -> List<u8> {

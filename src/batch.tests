@@ -39,6 +39,7 @@ test outcome {
   "hucx" => "misplaced /unknown_7f01 at 10"
   "cCt"  => "misplaced /call[1] at 4"
   "hHct" => "misplaced /header[2] at 10"
+  "hTc"  => "misplaced /trailer at 10"
   "hCut" => "bad_length /call[1] at 16"
   "htx"  => "bad_length /call[1] at 16"
 }

@@ -11,7 +11,7 @@ pub const return_magic = "RRET"
 
 const head_size = 6  // A tag and a length.
 
-// Reads the records that follow `magic`. Fails with the first Fault that makes the file unreadable.
+// Reads the records that follow `magic`. Fails if that's missing, or at the first bad length.
 pub fn decode(file: [u8], magic: Str) -> List<Record> {
   claim never panics except ["deep recursion"]
   claim terminates
@@ -91,6 +91,27 @@ fn read_body(tag: u16, content: [u8], base: Int, members: [Kind]) -> Body fails 
 
 fn bad_length(offset: Int, needed: Str, left: Int) -> Fault {
   Fault { reason: :bad_length, path: "", offset, detail: "{needed}, with only {left} left" }
+}
+
+// A record that hasn't been looked into.
+pub data Head { tag: u16, offset: Int }
+
+// Lists the top-level records as far as they're whole, even in a file that `decode` refuses.
+pub fn heads(file: [u8], magic: Str) -> List<Head> {
+  claim never panics
+  claim terminates
+
+  if not file.starts_with(magic) { return [] }
+  var found = List<Head>(), offset: Int = magic.size
+  while offset < file.size {
+    (some(tag), some(length)) = (file.be16(offset), file.be32(offset + 2)) else break
+    end = offset + head_size + length
+    if end > file.size { break }
+    found.push(Head { tag, offset })
+    offset = end
+  }
+
+  found
 }
 
 pub fn encode(records: [Record], magic: Str) -> List<u8> {
