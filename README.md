@@ -29,11 +29,16 @@ The exit code is 0 if there are no faults, 1 if there are faults in calls or tab
 whole batch is spoiled, and 2 for a wrong command line or a file that can't be read or written. No
 command replaces a file or a folder. Amounts are whole minor units.
 
-A batch is held in memory. A million calls (157 MB) take about 5 seconds and 1 GB to split.
+A batch is held in memory. A million calls (157 MB) take about 5 seconds and 1 GB to split. Faults
+take more, and all are listed: five million of them, which fit in a batch of 6 MB, take 2 GB.
 
 ## What's proved
 These hold for any file, from the bytes that `split` reads to the bytes that it hands over to be saved.
 They're about the runs that finish. src/rules.stet and `split.run` have the main claims.
+
+A record that's in the wrong group, or a number of the wrong size, is a fault and isn't read. So below
+it doesn't count as a call, an amount or a code. A code like that keeps its old number in the return
+file, where that number may belong to another entry.
 
 **Money and calls**
 - Both files can be read back. Their amounts add up to the original amounts, and so do their taxes.
@@ -67,6 +72,7 @@ They're about the runs that finish. src/rules.stet and `split.run` have the main
   which fields are codes, and which code an entry defines.
 - That a faulty call, entry or batch has *all* of its faults listed, with the right reasons, paths,
   offsets and details. The proofs only say that it has at least one.
+- That a file that can't be read goes back with its *first* fault. The proofs allow any fault there.
 - That codes are numbered from 1, in the table's order.
 - That the bytes reach the files with the right names, and that a split saves all of its files or none,
   despite a kill, a power cut, a failing disk or a second split into the same folder.
