@@ -3,9 +3,11 @@ import server/scenarios {
   CommandResult, check_all_or_nothing, check_concurrent, read_file, read_file_bytes, run_command,
   write_file,
 }
-import ./builders { batch_of, call, charge, exchange_rate, time_offset }
+import ./batch { Batch }
+import ./builders { batch_of, call, charge, exchange_rate, tax, tax_rate, time_offset }
+import ./layout { Kind }
 import ./model
-import ./record { group, number, raw, text }
+import ./record { Record, group, number, raw, text }
 
 fn with_tool(scene: fn()) { scenarios.run(main, autostart: false, scene) }
 
@@ -198,5 +200,67 @@ test "two splits into one folder don't mix their files" with scenarios {
       "show out/accepted.rbat",
       "show out/returned.rret",
     ])
+  })
+}
+
+// ## Records that are in the wrong place, and codes of the wrong size
+
+fn padding(size: Size) -> Record { raw(0x0100, ".".repeat(size)) }
+
+// Tax code 1 is 7%, and code 2 is 20%.
+fn swiss_header(in_first_tax_rate: [Record], padding_size: Size) -> Record {
+  group(:header, [
+    text(:sender, "VISIT"),
+    text(:recipient, "HOME1"),
+    number(:sequence, 1),
+    text(:currency, "EUR"),
+    number(:cutoff, 1_795_162_112),
+    group(:exchange_rate, [number(:rate_code, 10), text(:currency, "CHF"), number(:rate, 1 << 30)]),
+    group(:tax_rate, tax_rate(1, 70_000).children() + in_first_tax_rate),
+    tax_rate(2, 200_000),
+    time_offset(7, 60),
+    padding(padding_size),
+  ])
+}
+
+fn swiss_call(subscriber: Str, more: [Record]) -> Record {
+  own: List<Record> = [
+    text(:subscriber, subscriber),
+    number(:start, 1_786_707_968),
+    number(:offset_code, 7),
+    number(:duration, 60),
+  ]
+  group(:call, own + more)
+}
+
+const tax_returned: [u8] = embed "golden/tax_returned.txt"
+
+test "a misplaced tax and a long tax_code still point to 7% in the return file" with scenarios {
+  long_code = raw(Kind.tax_code.tag, u64(1).be_bytes())
+  calls = [
+    swiss_call("001010000000001", [charge(100, 10, 107, [tax(2, 21)]), tax(1, 7), padding(107)]),
+    swiss_call("001011", [charge(50, 10, 54, [group(:tax, [long_code, number(:tax_amount, 11)])])]),
+  ]
+  sent = Batch { header: swiss_header([], 78), calls, trailer: group(:trailer, []) }
+  with_tool(() => {
+    write_file("tax.rbat", sent.bytes())
+    done = run_command("split tax.rbat out")
+    expect done.exit_code == 3
+    expect done.stdout.lines() == [
+      "batch /trailer/call_count at byte 646: missing: the trailer needs one",
+      "batch /trailer/charge_count at byte 646: missing: the trailer needs one",
+      "batch /trailer/total_amount at byte 646: missing: the trailer needs one",
+      "batch /trailer/total_tax at byte 646: missing: the trailer needs one",
+      "call  /call[1]/tax[1] at byte 389: misplaced: doesn't belong in the call",
+      "call  /call[2]/charge[1]/tax[1]/tax_code at byte 622: wrong_size: "
+        + "an int32 can't have a length of 8",
+      "6 faults, and the whole batch is spoiled",
+      "                calls      charges       amount          tax",
+      "accepted            0            0            0            0",
+      "returned            2            2          161           32",
+      "original            2            2          161           32",
+    ]
+    expect run_command("show out/returned.rret")
+      == CommandResult { stdout: tax_returned.utf8_lossy() }
   })
 }
