@@ -1,14 +1,25 @@
 // Changes whole fields of a batch and mends the lengths around them, which random bytes seldom do.
 import random
-import ./model { Node, wrap }
+import ./model { Node, is_group, wrap }
 
-pub type Change = drop | double | triple | grow | shrink | fill(u8) | nudge | retag(u16)
+pub type Change =
+  | drop
+  | double
+  | triple
+  | grow
+  | widen
+  | shrink
+  | fill(u8)
+  | nudge
+  | retag(u16)
+  | add(List<u8>)
 
 pub const plain_changes: [Change] = [
   :drop,
   :double,
   :triple,
   :grow,
+  :widen,
   :shrink,
   :fill(0),
   :fill(0x7f),
@@ -17,20 +28,28 @@ pub const plain_changes: [Change] = [
 ]
 
 // The offsets of the records below the top level.
-pub fn fields(file: [u8]) -> List<Int> { top_level(file).flat_map(node => offsets_below(node)) }
+pub fn fields(file: [u8]) -> List<Int> {
+  top_level(file).flat_map(node => below(node)).map(field => field.offset)
+}
+
+// The records at any depth.
+pub fn records(file: [u8]) -> List<Node> { top_level(file).flat_map(node => below(node) + [node]) }
 
 fn top_level(file: [u8]) -> List<Node> { [0x01, 0x02, 0x03].flat_map(tag => model.top(file, tag)) }
 
-fn offsets_below(node: Node) -> List<Int> {
+fn below(node: Node) -> List<Node> {
   if not is_group(node.tag) { return [] }
-  node.all().flat_map(field => offsets_below(field) + [field.offset])
+  node.all().flat_map(field => below(field) + [field])
 }
-
-fn is_group(tag: Int) -> Bool { tag is 0x01..=0x03 | 0x20 | 0x30 | 0x40 | 0x60 | 0x70 }
 
 // Returns a file with a change made to the record at each of these offsets.
 pub fn apply(file: [u8], changes: Map<Int, Change>) -> List<u8> {
   concat(["RBAT", top_level(file).flat_map(node => rewritten(node, changes))])
+}
+
+// Returns a file with a copy of a record at the end of a group.
+pub fn copy_into(file: [u8], record: Node, group: Node) -> List<u8> {
+  apply(file, Map.of_pairs([(group.offset, Change.add(wrap(u16(record.tag), record.content)))]))
 }
 
 fn rewritten(node: Node, changes: Map<Int, Change>) -> List<u8> {
@@ -45,10 +64,12 @@ fn rewritten(node: Node, changes: Map<Int, Change>) -> List<u8> {
     :double => times = 2
     :triple => times = 3
     :grow => content.push(content.last() else 0)
+    :widen => content = concat([[0, 0, 0, 0], content])
     :shrink => _ = content.pop()
     :fill(byte) => content = content.map(_ => byte)
     :nudge => if not content.is_empty() { content[content.size - 1] ^= 1 }
     :retag(other) => tag = other
+    :add(bytes) => content.extend(bytes)
   }
 
   List.filled(times, wrap(tag, content)).flat_map(bytes => bytes)

@@ -37,6 +37,9 @@ pub fn whole_records(bytes: [u8], base: Int) -> List<Node> {
   parse(bytes[..end], base)
 }
 
+pub fn is_group(tag: Int) -> Bool { tag is 0x01..=0x03 | 0x20 | 0x30 | 0x40 | 0x60 | 0x70 }
+pub fn is_code(tag: Int) -> Bool { tag is 0x21 | 0x31 | 0x41 }
+
 pub fn top(file: [u8], tag: Int) -> List<Node> {
   parse(file[4..], 4).filter(node => node.tag == tag)
 }
@@ -118,16 +121,30 @@ pub fn meanings(file: [u8]) -> List<Text> {
 fn spelled_out(group: Node, header: Node) -> Text {
   parts = group.all().map(node => match (group.tag, node.tag) {
     (0x02, 0x60) | (0x60, 0x70) => spelled_out(node, header)
-    (0x02, 0x41) | (0x60, 0x21) | (0x70, 0x31) if node.content.size == 4 => {
-      // An entry's tag is one less than its code's.
-      entries = header.tagged(node.tag - 1)
-        .filter(entry => is_whole(entry.content) and entry.int32s(node.tag) == [node.number()])
-      "{node.tag}->{entries.map(entry => entry.all().map(field => without_code(field, node.tag)))}"
-    }
-    else => "{node.tag}:{codec.hex(node.content)}"
+    (0x02, 0x41) | (0x60, 0x21) | (0x70, 0x31) if node.content.size == 4 => pointed_to(node, header)
+    else =>
+      "{node.tag}:{codec.hex(node.content)}{codes_in(node).map(code => pointed_to(code, header))}"
   })
 
   "{group.tag}({parts.join(" ")})"
+}
+
+// The codes that a sender would see in a record, whatever their size and wherever they are.
+fn codes_in(node: Node) -> List<Node> {
+  if is_code(node.tag) { return [node] }
+  if not is_group(node.tag) { return [] }
+  whole_records(node.content, node.offset + 6).flat_map(field => codes_in(field))
+}
+
+// A code of the wrong size is taken for the number in its last four bytes.
+fn pointed_to(code: Node, header: Node) -> Text {
+  number =
+    Node { ..code, content: copy concat([[0, 0, 0, 0], code.content]).last_items(4) }.number()
+
+  // An entry's tag is one less than its code's.
+  entries = header.tagged(code.tag - 1)
+    .filter(entry => is_whole(entry.content) and entry.int32s(code.tag) == [number])
+  "{code.tag}->{entries.map(entry => entry.all().map(field => without_code(field, code.tag)))}"
 }
 
 fn without_code(field: Node, code_tag: Int) -> Text {

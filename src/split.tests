@@ -248,6 +248,17 @@ test "the rules hold with any one field dropped, repeated, resized or changed" {
   }
 }
 
+test "the rules hold with any one record copied into a call, a charge or a tax" {
+  set_time_limit(120s)
+  original = sample.build(1, 1)
+  records = damage.records(original)
+  for host in records.filter(node => node.tag is 0x02 | 0x60 | 0x70) {
+    for stray in records {
+      expect_rules_with_either_trailer(damage.copy_into(original, stray, host))
+    }
+  }
+}
+
 test "the rules hold with many fields changed at once" (seed: Int) {
   set_time_limit(120s)
   original = model.make(seed).file
