@@ -6,7 +6,6 @@ SPEC.md is a brief, so FORMAT.md's layout is ours. These choices are the ones mo
 - **Is a wrong length inside one call a fault of that call?** Here it spoils the whole batch, since the charges and codes after it can be neither added up nor renumbered.
 - **What is a charge worth if its amount is missing or has the wrong size?** Nothing. Its call is returned, and if the trailer counted on that amount, the trailer is wrong and the whole batch goes back.
 - **What becomes of an unknown field in the trailer?** It's left out of both files, since it may be a total that we can't work out again.
-- **Should a misplaced code be renumbered?** It isn't, since a misplaced record isn't looked into, and that bends rule 5. A `tax` that's outside its charge keeps code 1, which meant 10%, while the return file may give code 1 to 20%. The same goes for a code of the wrong size. Only returned calls are affected. The alternative is to leave the return file's codes and tables as they came.
 - **Should a call that's inside the trailer or a table entry go back?** It's reported as misplaced, but it's in neither file if it's in the trailer or in an unused entry, and that bends rules 1 and 2. The alternative is to send such a batch back whole, as an unreadable one is.
 - **Should a damaged entry count as a duplicate?** An entry with a bad length, or with its code twice, defines no code. So if a good entry has that code too, calls are accepted at the good one's rate, though the two may disagree. The alternative is to return those calls.
 - **Should there be a limit on how many faults are listed?** There's none, so a sender can make 6 MB of empty calls cost 2 GB of memory and a return file of 550 MB. With a limit, the return file would no longer name each fault.
@@ -19,13 +18,14 @@ SPEC.md is a brief, so FORMAT.md's layout is ours. These choices are the ones mo
 5. **A renumbered code means what it meant before,** and a code that pointed to nothing still points to nothing.
 6. **I can pass the accepted batch straight on:** it has no faults, and each file's trailer matches its calls.
 7. **I get all of a split's files or none,** and nothing that I already have is overwritten.
+8. **Every code in a returned call points to what it pointed to in my batch,** even if it's in the wrong place or has the wrong size.
 
 ## Other rules
 - A bad entry that no call uses is reported, and makes the exit code 1, though every call is accepted.
 - `split` always writes a return file, even one with no faults, and writes an accepted batch with no calls if each call is faulty.
 - `split` saves before it prints, so its files are there even if its report can't be written.
 - Unknown fields in the header are copied to both files, and those in a table entry go with the entry. An unknown record at the top level spoils the batch, since it might hold charges.
-- The totals count every readable amount and tax in a call's charges, even a repeated one. A misplaced one isn't counted, and a misplaced code isn't renumbered.
+- The totals count every readable amount and tax in a call's charges, even a repeated one. A misplaced one isn't counted.
 - A rule that compares a field is skipped if that field is missing, repeated, the wrong size or out of range, or its code has no good entry. A tax is compared with its charge's stated amount, so one wrong amount can also make a `wrong_tax`.
 - Two identical calls are both accepted.
 - `show` doesn't check a file. It exits with 3 only if the file's beginning is wrong, or a length that isn't inside a table entry.

@@ -128,8 +128,15 @@ pub fn deep_faults(group: Record) -> List<Fault> {
   found
 }
 
+// Whether a field is a known record in the wrong group.
+pub fn is_misplaced(field: Record, parent: Kind) -> Bool {
+  :raw(tag, _) = field.body else return false
+  layout.find(Kind.all, tag) is some(kind) and not layout.members(parent).has(kind)
+}
+
 fn field_fault(field: Record, parent: Kind) -> Fault? {
   claim (result is none) == is_valid(field, parent)
+  claim (result?.reason == :misplaced) == is_misplaced(field, parent)
 
   match field.body {
     :group(_, _) => none
@@ -148,10 +155,10 @@ fn field_fault(field: Record, parent: Kind) -> Fault? {
 
       // That's the entry's fault.
       if parent == :header and layout.is_entry_tag(tag) { return none }
-      if layout.members(parent).has(kind) {
-        fault.at(field.offset, :wrong_size, "an {kind.form} can't have a length of {bytes.size}")
-      } else {
+      if is_misplaced(field, parent) {
         fault.at(field.offset, :misplaced, "doesn't belong in the {parent}")
+      } else {
+        fault.at(field.offset, :wrong_size, "an {kind.form} can't have a length of {bytes.size}")
       }
     }
   }

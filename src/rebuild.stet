@@ -47,6 +47,19 @@ pub fn with_calls(header: Record, take calls: List<Record>) -> Batch {
   Batch { header: new_header, calls, trailer }
 }
 
+// Whether `part` is these calls and the original's header, unchanged, and a trailer of their own.
+pub spec fn is_as_sent(part: Batch, original: Batch, calls: [Record]) -> Bool {
+  part.header == original.header
+    and part.calls == calls
+    and totals.states_totals_of(part.trailer, calls)
+}
+
+// Renumbers nothing and drops no entry.
+pub fn as_sent(take header: Record, take calls: List<Record>) -> Batch {
+  trailer = totals.of(calls).trailer()
+  Batch { header, calls, trailer }
+}
+
 // A part is made of the same calls after it has been written and read again.
 pub proof fn offsets_are_ignored(part: Batch, reread: Batch, header: Record, calls: [Record]) {
   require is_made_of(part, header, calls), part.is_like(reread)

@@ -4,9 +4,10 @@ import ./check { Report }
 import ./encoding
 import ./fault { Fault }
 import ./layout { Kind }
-import ./rebuild { is_made_of }
+import ./rebuild { is_as_sent, is_made_of }
 import ./record { Record }
 import ./returns
+import ./strays
 import ./totals { Totals, sum_over }
 import ./wire
 
@@ -28,8 +29,13 @@ pub spec fn calls_where(calls: [Record], report: Report, is_returned: Bool) -> [
 
 // Whether each call is in exactly one part, in its order, and no money has appeared or vanished.
 pub spec fn Parts.make_up(self, original: Batch, report: Report) -> Bool {
+  sent_back = calls_where(original.calls, report, true)
   is_made_of(@accepted, original.header, calls_where(original.calls, report, false))
-    and is_made_of(@returned, original.header, calls_where(original.calls, report, true))
+    and (if strays.all_in(original.calls).size > 0 {
+      is_as_sent(@returned, original, sent_back)
+    } else {
+      is_made_of(@returned, original.header, sent_back)
+    })
     and @accepted.calls.size + @returned.calls.size == original.calls.size
     and @share(original, :amount)
     and @share(original, :tax_amount)
@@ -48,6 +54,7 @@ pub fn divide(take original: Batch, report: Report) -> Parts {
     result.accepted.is_parsed() and result.returned.is_parsed()
   }
 
+  has_strays = original.calls.any(call => strays.are_in(call))
   var accepted = List<Record>(), returned = List<Record>()
   for index, call in take original.calls {
     invariant accepted == calls_where((old original.calls)[..index], report, false)
@@ -59,7 +66,11 @@ pub fn divide(take original: Batch, report: Report) -> Parts {
 
   Parts {
     accepted: rebuild.with_calls(original.header, accepted),
-    returned: rebuild.with_calls(original.header, returned),
+    returned: if has_strays {
+      rebuild.as_sent(original.header, returned)
+    } else {
+      rebuild.with_calls(original.header, returned)
+    },
   }
 }
 
