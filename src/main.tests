@@ -264,3 +264,38 @@ test "a misplaced tax and a long tax_code still point to 7% in the return file" 
       == CommandResult { stdout: tax_returned.utf8_lossy() }
   })
 }
+
+fn stray_call(amount: Int) -> Record {
+  group(:call, [text(:subscriber, "001011"), group(:charge, [number(:amount, amount)])])
+}
+
+const stray_returned: [u8] = embed "golden/stray_returned.txt"
+
+test "a call in the trailer, and one in an unused entry, are in the return file" with scenarios {
+  sent = Batch {
+    header: swiss_header([stray_call(11)], 44),
+    calls: [swiss_call("001011", [charge(100, 10, 107, [tax(2, 21)])])],
+    trailer: group(:trailer, [stray_call(22), raw(0x0101, "x")]),
+  }
+
+  with_tool(() => {
+    write_file("stray.rbat", sent.bytes())
+    done = run_command("split stray.rbat out")
+    expect done.exit_code == 3
+    expect done.stdout.lines() == [
+      "batch /trailer/call_count at byte 380: missing: the trailer needs one",
+      "batch /trailer/charge_count at byte 380: missing: the trailer needs one",
+      "batch /trailer/total_amount at byte 380: missing: the trailer needs one",
+      "batch /trailer/total_tax at byte 380: missing: the trailer needs one",
+      "batch /trailer/call[1] at byte 386: misplaced: doesn't belong in the trailer",
+      "entry /header/tax_rate[1]/call[1] at byte 130: misplaced: doesn't belong in the tax_rate",
+      "6 faults, and the whole batch is spoiled",
+      "                calls      charges       amount          tax",
+      "accepted            0            0            0            0",
+      "returned            1            1          107           21",
+      "original            1            1          107           21",
+    ]
+    expect run_command("show out/returned.rret")
+      == CommandResult { stdout: stray_returned.utf8_lossy() }
+  })
+}
