@@ -181,6 +181,13 @@ pub fn faults(file: [u8]) -> List<Finding> {
   in_order(found)
 }
 
+// The bytes of each misplaced record in a file's header, calls and trailer, in their order.
+pub fn misplaced(file: [u8]) -> List<List<u8>> {
+  faults(file)
+    .filter(fault => fault.reason == "misplaced")
+    .map(fault => model.bytes_at(file, fault.offset))
+}
+
 pub fn in_order(findings: [Finding]) -> List<Finding> {
   findings.sorted_by(finding => (finding.offset, finding.reason[..]))
 }

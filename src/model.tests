@@ -44,6 +44,11 @@ pub fn top(file: [u8], tag: Int) -> List<Node> {
   parse(file[4..], 4).filter(node => node.tag == tag)
 }
 
+// The tag, the length and the content of the record at this offset.
+pub fn bytes_at(file: [u8], offset: Int) -> List<u8> {
+  copy file[offset..offset + 6 + Int(file.load_be32(offset + 2))]
+}
+
 pub fn Node.all(self) -> List<Node> { parse(@content, @offset + 6) }
 pub fn Node.tagged(self, tag: Int) -> List<Node> { @all().filter(node => node.tag == tag) }
 

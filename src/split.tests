@@ -127,6 +127,12 @@ fn expect_rules(file: [u8], outcome: Outcome, is_accepted: [Bool]) {
   }
 
   expect model.meanings(outcome.return_file) == returned
+  expect judge.misplaced(outcome.return_file)
+    == model.faults(outcome.return_file)
+      .filter(fault => fault.reason == "misplaced")
+      .sorted_by(fault => fault.offset)
+      .map(fault => model.bytes_at(file, fault.offset))
+
   var sum = model.true_totals(outcome.return_file)
   expect model.stated_totals(outcome.return_file) == sum
   if outcome.accepted_file is some(passed_on) {
@@ -248,11 +254,11 @@ test "the rules hold with any one field dropped, repeated, resized or changed" {
   }
 }
 
-test "the rules hold with any one record copied into a call, a charge or a tax" {
+test "the rules hold with any one record copied into any group" {
   set_time_limit(120s)
   original = sample.build(1, 1)
   records = damage.records(original)
-  for host in records.filter(node => node.tag is 0x02 | 0x60 | 0x70) {
+  for host in records.filter(node => model.is_group(node.tag)) {
     for stray in records {
       expect_rules_with_either_trailer(damage.copy_into(original, stray, host))
     }
