@@ -60,7 +60,17 @@ faults it's laid out as a batch is, and it's rebuilt as the accepted batch is:
 - The calls are the original bytes, in the original order, with only their codes changed.
 - The trailer is worked out afresh.
 
-It has two more kinds of record.
+But it isn't renumbered if any of the batch's faults, in any scope, is a `misplaced`, or a `wrong_size`
+on a `rate_code`, a `tax_code` or an `offset_code`. That holds even if no call is returned. Then:
+
+- The header is the original, byte for byte, with every entry, used or not.
+- Each returned call is the original, byte for byte.
+- The trailer's four counts and totals are worked out afresh. After them come any misplaced records
+  that the original trailer held, byte for byte and in their order. Its unknown fields are left out.
+
+The accepted batch is renumbered either way.
+
+A return file has two more kinds of record.
 
     0004  fault *             group
     0090    scope             text    batch, entry or call
@@ -93,7 +103,7 @@ Where a fault is decides what it spoils.
 | not_a_batch | The file doesn't begin with `RBAT` |
 | bad_length | A record runs past the end of its group or of the file. An entry that holds one isn't looked into |
 | missing | A record that's needed isn't there |
-| misplaced | A record is out of order at the top level, or a known one is in the wrong group. It isn't looked into |
+| misplaced | A record is out of order at the top level, or a known one is in the wrong group. It isn't looked into, and counts in no total |
 | repeated | A record that should come once comes again |
 | wrong_size | A number has the wrong length |
 | bad_value | A number is out of range, or a text has the wrong form |

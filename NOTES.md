@@ -6,7 +6,6 @@ SPEC.md is a brief, so FORMAT.md's layout is ours. These choices are the ones mo
 - **Is a wrong length inside one call a fault of that call?** Here it spoils the whole batch, since the charges and codes after it can be neither added up nor renumbered.
 - **What is a charge worth if its amount is missing or has the wrong size?** Nothing. Its call is returned, and if the trailer counted on that amount, the trailer is wrong and the whole batch goes back.
 - **What becomes of an unknown field in the trailer?** It's left out of both files, since it may be a total that we can't work out again.
-- **Should a call that's inside the trailer or a table entry go back?** It's reported as misplaced, but it's in neither file if it's in the trailer or in an unused entry, and that bends rules 1 and 2. The alternative is to send such a batch back whole, as an unreadable one is.
 - **Should a damaged entry count as a duplicate?** An entry with a bad length, or with its code twice, defines no code. So if a good entry has that code too, calls are accepted at the good one's rate, though the two may disagree. The alternative is to return those calls.
 - **Should there be a limit on how many faults are listed?** There's none, so a sender can make 6 MB of empty calls cost 2 GB of memory and a return file of 550 MB. With a limit, the return file would no longer name each fault.
 
@@ -19,6 +18,7 @@ SPEC.md is a brief, so FORMAT.md's layout is ours. These choices are the ones mo
 6. **I can pass the accepted batch straight on:** it has no faults, and each file's trailer matches its calls.
 7. **I get all of a split's files or none,** and nothing that I already have is overwritten.
 8. **Every code in a returned call points to what it pointed to in my batch,** even if it's in the wrong place or has the wrong size.
+9. **Every record that's reported as misplaced is in the return file,** byte for byte.
 
 ## Other rules
 - A bad entry that no call uses is reported, and makes the exit code 1, though every call is accepted.

@@ -188,6 +188,14 @@ pub fn misplaced(file: [u8]) -> List<List<u8>> {
     .map(fault => model.bytes_at(file, fault.offset))
 }
 
+// Whether a batch has one of the faults that leave its return file as it was sent.
+pub fn forbids_renumbering(file: [u8]) -> Bool {
+  faults(file).any(
+    fault => fault.reason == "misplaced"
+      or (fault.reason == "wrong_size" and model.is_code(file.load_be16(fault.offset)))
+  )
+}
+
 pub fn in_order(findings: [Finding]) -> List<Finding> {
   findings.sorted_by(finding => (finding.offset, finding.reason[..]))
 }

@@ -70,7 +70,22 @@ pub fn true_totals(file: [u8]) -> List<Int> {
 }
 
 pub fn stated_totals(file: [u8]) -> List<Int> {
-  top(file, 0x03)[0].all().map(node => node.number())
+  top(file, 0x03)[0].all()[..4].map(node => node.number())
+}
+
+// Whether a file has just the entries that its calls use, numbered from 1 in each table's order.
+pub fn is_renumbered(file: [u8]) -> Bool {
+  used = top(file, 0x02).flat_map(call => codes_in(call))
+  [0x21, 0x31, 0x41].all(tag => {
+    var defined = List<Int>()
+    for entry in top(file, 0x01)[0].tagged(tag - 1) {
+      [code] = entry.int32s(tag) else return false
+      defined.push_unique(code)
+    }
+
+    defined == List.filled_by(defined.size, index => index + 1)
+      and defined.all(code => used.any(node => node.tag == tag and node.number() == code))
+  })
 }
 
 // A fault, as a return file lists it.

@@ -2,6 +2,7 @@
 import ./batch { Batch }
 import ./codes
 import ./encoding
+import ./fields
 import ./layout
 import ./numbering { Numbering }
 import ./record { Record }
@@ -47,16 +48,22 @@ pub fn with_calls(header: Record, take calls: List<Record>) -> Batch {
   Batch { header: new_header, calls, trailer }
 }
 
-// Whether `part` is these calls and the original's header, unchanged, and a trailer of their own.
+// Whether `part` is these calls and the original's header, unchanged. Its trailer has their totals,
+// and then the misplaced records of the original's.
 pub spec fn is_as_sent(part: Batch, original: Batch, calls: [Record]) -> Bool {
   part.header == original.header
     and part.calls == calls
-    and totals.states_totals_of(part.trailer, calls)
+    and part.trailer.body is :group(:trailer, stated)
+    and stated.size >= 4
+    and totals.are_totals_of(stated[..4], calls)
+    and stated[4..]
+      == original.trailer.children().filter(field => fields.is_misplaced(field, :trailer))
 }
 
-// Renumbers nothing and drops no entry.
-pub fn as_sent(take header: Record, take calls: List<Record>) -> Batch {
-  trailer = totals.of(calls).trailer()
+// Renumbers nothing, and drops no entry and nothing that's misplaced.
+pub fn as_sent(take header: Record, take calls: List<Record>, old_trailer: Record) -> Batch {
+  misplaced = old_trailer.children().filter(field => fields.is_misplaced(field, :trailer))
+  trailer = record.group(:trailer, totals.of(calls).trailer().children() + misplaced)
   Batch { header, calls, trailer }
 }
 

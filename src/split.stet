@@ -31,7 +31,7 @@ pub spec fn calls_where(calls: [Record], report: Report, is_returned: Bool) -> [
 pub spec fn Parts.make_up(self, original: Batch, report: Report) -> Bool {
   sent_back = calls_where(original.calls, report, true)
   is_made_of(@accepted, original.header, calls_where(original.calls, report, false))
-    and (if strays.all_in(original.calls).size > 0 {
+    and (if strays.all_in(original.records()).size > 0 {
       is_as_sent(@returned, original, sent_back)
     } else {
       is_made_of(@returned, original.header, sent_back)
@@ -54,7 +54,7 @@ pub fn divide(take original: Batch, report: Report) -> Parts {
     result.accepted.is_parsed() and result.returned.is_parsed()
   }
 
-  has_strays = original.calls.any(call => strays.are_in(call))
+  has_strays = strays.are_in(original)
   var accepted = List<Record>(), returned = List<Record>()
   for index, call in take original.calls {
     invariant accepted == calls_where((old original.calls)[..index], report, false)
@@ -67,7 +67,7 @@ pub fn divide(take original: Batch, report: Report) -> Parts {
   Parts {
     accepted: rebuild.with_calls(original.header, accepted),
     returned: if has_strays {
-      rebuild.as_sent(original.header, returned)
+      rebuild.as_sent(original.header, returned, original.trailer)
     } else {
       rebuild.with_calls(original.header, returned)
     },

@@ -138,16 +138,47 @@ fn expect_rules(file: [u8], outcome: Outcome, is_accepted: [Bool]) {
   if outcome.accepted_file is some(passed_on) {
     expect model.meanings(passed_on) == accepted
     expect model.stated_totals(passed_on) == model.true_totals(passed_on)
+    expect_renumbered(passed_on)
     for index, total in model.true_totals(passed_on) { sum[index] += total }
     again = run(passed_on)
     expect again.report.fault_count() == 0 and again.accepted_file == passed_on
   }
 
   expect sum == model.true_totals(file)
+  if judge.forbids_renumbering(file) {
+    expect_as_sent(file, outcome.return_file, is_accepted)
+  } else {
+    expect_renumbered(outcome.return_file)
+  }
+
   expect_faults_point_at(file, outcome, is_accepted)
   listed = model.faults(outcome.return_file)
     .map(fault => Finding { offset: fault.offset, reason: fault.reason })
   expect judge.in_order(listed) == judge.faults(file)
+}
+
+fn expect_renumbered(part: [u8]) {
+  expect model.is_renumbered(part)
+  expect model.top(part, 0x03)[0].all().map(field => field.tag) == [0x80, 0x81, 0x82, 0x83]
+}
+
+fn expect_as_sent(file: [u8], return_file: [u8], is_accepted: [Bool]) {
+  expect model.top(return_file, 0x01)[0].content == model.top(file, 0x01)[0].content
+
+  var returned = List<List<u8>>()
+  for index, call in model.top(file, 0x02) {
+    if not is_accepted[index] { returned.push(call.content) }
+  }
+
+  expect model.top(return_file, 0x02).map(call => call.content) == returned
+
+  stated = model.top(return_file, 0x03)[0].all()
+  misplaced = model.top(file, 0x03)[0]
+    .all()
+    .filter(field => model.known_tags().has(field.tag) and field.tag is not 0x80..=0x83)
+  expect stated[..4].map(field => field.tag) == [0x80, 0x81, 0x82, 0x83]
+  expect stated[4..].map(field => model.bytes_at(return_file, field.offset))
+    == misplaced.map(field => model.bytes_at(file, field.offset))
 }
 
 // Checks that each fault's path leads to its offset, and that its scope and its returned_call agree

@@ -1,5 +1,6 @@
 // A stray is a misplaced record, or a code of the wrong size. It isn't read, so a code that it
 // holds can't be given a new number.
+import ./batch { Batch }
 import ./codes
 import ./fields
 import ./layout { Kind }
@@ -13,11 +14,17 @@ spec fn inside(record: Record) -> [Body] {
   children.flat_map(child => if is_stray(child, kind) { [child.body] } else { inside(child) })
 }
 
-pub fn are_in(record: Record) -> Bool {
+pub fn are_in(batch: Batch) -> Bool {
+  claim result == (all_in(batch.records()).size > 0)
+
+  are_inside(batch.header) or batch.calls.any(call => are_inside(call)) or are_inside(batch.trailer)
+}
+
+fn are_inside(record: Record) -> Bool {
   claim result == (inside(record).size > 0)
 
   :group(kind, children) = record.body else return false
-  children.any(child => is_stray(child, kind) or are_in(child))
+  children.any(child => is_stray(child, kind) or are_inside(child))
 }
 
 fn is_stray(field: Record, parent: Kind) -> Bool {

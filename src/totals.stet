@@ -24,7 +24,11 @@ pub spec fn charge_count(calls: [Record]) -> Int {
 
 // Whether a trailer has the counts and totals of these calls, and nothing else.
 pub spec fn states_totals_of(trailer: Record, calls: [Record]) -> Bool {
-  trailer.body is :group(:trailer, [first, second, third, fourth])
+  trailer.body is :group(:trailer, fields) and are_totals_of(fields, calls)
+}
+
+pub spec fn are_totals_of(fields: [Record], calls: [Record]) -> Bool {
+  fields is [first, second, third, fourth]
     and first.body is :number(:call_count, call_count)
     and call_count == calls.size
     and second.body is :number(:charge_count, charges)
