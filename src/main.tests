@@ -299,3 +299,26 @@ test "a call in the trailer, and one in an unused entry, are in the return file"
       == CommandResult { stdout: stray_returned.utf8_lossy() }
   })
 }
+
+const day_returned: [u8] = embed "golden/day_returned.txt"
+const day_accepted: [u8] = embed "golden/day_accepted.txt"
+
+test "the accepted batch is renumbered even when the return file isn't" with scenarios {
+  with_tool(() => {
+    expect run_command("sample day.rbat --calls 2 --seed 1 --fault misplaced") == CommandResult {}
+    done = run_command("split day.rbat out")
+    expect done.exit_code == 1
+    expect done.stdout.lines() == [
+      "call  /call[2]/sequence at byte 633: misplaced: doesn't belong in the call",
+      "1 fault, spoiling 1 of 2 calls",
+      "                calls      charges       amount          tax",
+      "accepted            1            1          683           61",
+      "returned            1            1           98            8",
+      "original            2            2          781           69",
+    ]
+    expect run_command("show out/returned.rret")
+      == CommandResult { stdout: day_returned.utf8_lossy() }
+    expect run_command("show out/accepted.rbat")
+      == CommandResult { stdout: day_accepted.utf8_lossy() }
+  })
+}

@@ -2,7 +2,7 @@ import ./builders { batch_of, call, charge, exchange_rate, time_offset }
 import ./damage
 import ./judge { Finding }
 import ./model
-import ./record { group, number, text }
+import ./record { group, number, raw, text }
 import ./sample
 import ./wire
 
@@ -334,4 +334,53 @@ test "a bad length inside an entry returns just the call that uses it" {
   expect outcome.report.entry_faults.map(fault => fault.line())
     == ["/header/exchange_rate[1] at byte 65: bad_length: a field runs past the end of the entry"]
   expect outcome.report.call_faults[1].map(fault => fault.reason) == [:undefined_code]
+}
+
+// A return file's bytes, apart from its faults.
+fn without_faults(return_file: [u8]) -> List<u8> {
+  records = wire.decode(return_file, "RRET").filter(record => not record.is_group(:fault))
+  wire.encode(records, "RBAT")
+}
+
+test "a stray in an unused entry keeps the whole header, though no call is returned" {
+  stray = each(number(:amount, 5), raw(Kind.offset_code.tag, [9]), raw(Kind.rate_code.tag, []))
+  entries = [
+    exchange_rate(7, 1_000_000_000),
+    group(:time_offset, [stray, number(:minutes, 0)]),
+    time_offset(8, 0),
+  ]
+  outcome = run(batch_of(entries, [call(8, [charge(5, 7, 5)])]).bytes())
+  expect without_faults(outcome.return_file) == batch_of(entries, []).bytes()
+  expect outcome.accepted_file
+    == batch_of([exchange_rate(1, 1_000_000_000), time_offset(1, 0)], [call(1, [charge(5, 1, 5)])])
+      .bytes()
+}
+
+test "a wrong size that isn't a code's leaves the return file renumbered" {
+  short = raw(Kind.amount.tag, [5])
+  entries = [exchange_rate(6, 1), exchange_rate(7, 1), time_offset(8, 0)]
+  outcome = run(batch_of(entries, [call(8, [charge(0, 7, 0, [short])])]).bytes())
+  expect without_faults(outcome.return_file)
+    == batch_of([exchange_rate(1, 1), time_offset(1, 0)], [call(1, [charge(0, 1, 0, [short])])])
+      .bytes()
+}
+
+test "a trailer's misplaced records follow its new totals, and nothing else of it does" {
+  right =
+    batch_of([exchange_rate(7, 1_000_000_000), time_offset(8, 0)], [call(8, [charge(5, 7, 5)])])
+
+  // The last one isn't looked into, so its bad length is no fault.
+  misplaced = [number(:amount, 9), right.trailer, right.calls[0], raw(Kind.call.tag, [1])]
+  trailer = group(:trailer, [
+    misplaced[0],
+    number(:call_count, 2),
+    raw(0x7f01, [1]),
+    misplaced[1],
+    raw(Kind.total_tax.tag, [0]),
+    misplaced[2],
+    misplaced[3],
+  ])
+  outcome = run(Batch { ..right, trailer }.bytes())
+  expect without_faults(outcome.return_file)
+    == Batch { ..right, trailer: group(:trailer, right.trailer.children() + misplaced) }.bytes()
 }
