@@ -8,10 +8,11 @@ import ./codes
 import ./encoding { are_alike, are_parsed, is_alike }
 import ./fields
 import ./layout { Kind }
-import ./rebuild { is_made_of }
+import ./rebuild { is_as_sent, is_made_of }
 import ./record { Record }
 import ./returns
 import ./split { Outcome, Parts, calls_where }
+import ./strays
 import ./tables
 import ./totals { sum_over }
 import ./wire
@@ -104,6 +105,38 @@ pub proof fn no_money_appears_or_vanishes(file: [u8], kind: Kind) {
       }
     }
   }
+}
+
+// If a batch has any strays, the return file has each of them, byte for byte. It also has the
+// header and the calls that were sent, so even a code that can't be read points to what it did.
+pub proof fn no_stray_is_lost_or_changed(file: [u8]) {
+  claim if batch.read(file) returns original
+      and strays.all_in(original.records()).size > 0
+      and split.run(file) returns outcome
+      and wire.decode(outcome.return_file, wire.return_magic) returns returned {
+    keeps_what_was_sent(returned, original, outcome.report)
+  }
+
+  if batch.read(file) returns original
+      and strays.all_in(original.records()).size > 0
+      and split.run(file) returns outcome
+      and wire.decode(outcome.return_file, wire.return_magic) returns returned {
+    prove every parts: Parts {
+      if outcome.holds(parts, original) { keeps_what_was_sent(returned, original, outcome.report) }
+    } by {
+      spec written = returns.records_of(parts.returned, outcome.report)
+      returns.notices_are_parsed(outcome.report)
+      wire.reads_back(outcome.return_file, wire.return_magic, written)
+      what_was_sent_reads_back(parts.returned, original, outcome.report, returned)
+    }
+  }
+}
+
+spec fn keeps_what_was_sent(returned: [Record], original: Batch, report: Report) -> Bool {
+  strays.all_in(returned) == strays.all_in(original.records())
+    and returned.first() is some(header)
+    and is_alike(original.header, header)
+    and are_alike(calls_where(original.calls, report, true), calls_among(returned))
 }
 
 // The returned_call that a return file gives for a call's fault is that call's place in the file.

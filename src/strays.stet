@@ -1,10 +1,14 @@
 // A stray is a misplaced record, or a code of the wrong size. It isn't read, so a code that it
 // holds can't be given a new number.
+part proofs/strays
+
 import ./batch { Batch }
 import ./codes
+import ./encoding
 import ./fields
 import ./layout { Kind }
 import ./record { Body, Record }
+import ./totals
 
 // The tag and the bytes of each stray in these records, at any depth and in their order.
 pub spec fn all_in(records: [Record]) -> [Body] { records.flat_map(record => inside(record)) }

@@ -3,7 +3,9 @@ part of returns
 
 pub spec fn are_faults(records: [Record]) -> Bool {
   every record in records {
-    record.is_group(:fault) and encoding.is_parsed(record, layout.top_level)
+    record.is_group(:fault)
+      and encoding.is_parsed(record, layout.top_level)
+      and every field in record.children() { field.body is :text(_, _) | :number(_, _) }
   }
 }
 

@@ -44,6 +44,40 @@ proof fn alike_have_alike_calls(first: [Record], second: [Record]) {
   }
 }
 
+// ## Why no stray is lost
+
+proof fn what_was_sent_reads_back(part: Batch, original: Batch, report: Report, found: [Record]) {
+  require original.is_parsed(), report.judges(original)
+  require is_as_sent(part, original, calls_where(original.calls, report, true))
+  require are_alike(returns.records_of(part, report), found)
+  claim keeps_what_was_sent(found, original, report)
+
+  spec written = returns.records_of(part, report)
+  returns.notices_are_parsed(report)
+  only_the_calls_are_calls(part, returns.notices(report))
+  alike_have_alike_calls(written, found)
+
+  strays.all_alike_have_the_same(written, found)
+  strays.plain_fields_are_none(returns.notices(report))
+  calls_with_strays_are_returned(original.calls, original.header, report)
+  strays.trailer_keeps_its_own(original.trailer, part.trailer, part.calls)
+}
+
+proof fn calls_with_strays_are_returned(all_calls: [Record], header: Record, report: Report) {
+  require all_calls.size <= report.call_faults.size
+  require every index, call in all_calls {
+    if report.call_faults[index].size == 0 { calls.is_sound(call, header) }
+  }
+
+  claim strays.all_in(calls_where(all_calls, report, true)) == strays.all_in(all_calls)
+
+  if all_calls.size > 0 {
+    last = all_calls.size - 1
+    calls_with_strays_are_returned(all_calls[..last], header, report)
+    if report.call_faults[last].size == 0 { strays.sound_record_has_none(all_calls[last]) }
+  }
+}
+
 // ## Why the accepted batch has no faults
 
 proof fn only_sound_calls_are_accepted(all_calls: [Record], header: Record, report: Report) {
