@@ -83,6 +83,8 @@ pub proof fn entries_are_ignored(header: Record) {
   spec all = header.children()
   spec own = codes.own_fields(header)
   own_fields_are_counted(all, Kind.cutoff.tag)
+
+  // Entries may come any number of times, and leaving them out changes no other count.
   prove every member in layout.members(:header) {
     comes_as_it_should(member, all) == comes_as_it_should(member, own)
   }

@@ -188,7 +188,10 @@ proof fn all_but_the_entries_read_back(original: Batch, changed: Batch, file: [u
     encoding.readings_agree(changed.calls[i], found.calls[i], layout.top_level)
   }
 
+  // The trailer has the same bytes, as each call has.
   encoding.readings_agree(changed.trailer, found.trailer, layout.top_level)
+
+  // The two headers have the same bytes too, but only their own fields have to be read alike.
   prove changed.records()[0] == changed.header and found.records()[0] == found.header
   own_fields_are_parsed(original, changed)
   encoding.cuts_agree(changed.header.children(), found.header.children())

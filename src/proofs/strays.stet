@@ -39,8 +39,6 @@ pub proof fn plain_fields_are_none(records: [Record]) {
   }
 
   claim all_in(records) == []
-
-  prove every record in records { inside(record) == [] }
 }
 
 // All of a trailer's strays are misplaced, since it has no codes and no groups of its own.
@@ -57,7 +55,6 @@ pub proof fn trailer_keeps_its_own(before: Record, after: Record, calls: [Record
   prove after.children() == own + rest
   prove in_trailer(own) == []
   misplaced_are_all(before.children())
-  prove inside(before) == in_trailer(before.children())
   prove inside(after) == in_trailer(own + rest)
 }
 
@@ -73,7 +70,5 @@ proof fn misplaced_are_all(children: [Record]) {
   if children.size > 0 {
     last = children.size - 1
     misplaced_are_all(children[..last])
-    prove children[last].body is not :group(_, _)
-    prove is_stray(children[last], :trailer) == fields.is_misplaced(children[last], :trailer)
   }
 }
