@@ -38,13 +38,13 @@ def tax(code):
     return record(0x70, int32(0x31, code) + int32(0x71, 0))
 
 
-def split(name, exit_code, entries, calls):
+def split(name, exit_code, entries, calls, in_trailer=b""):
     own = record(0x10, b"AAAAA") + record(0x11, b"BBBBB") + int32(0x12, 1) + record(0x13, b"EUR") + int64(0x14, 0)
     rate = record(0x20, int32(0x21, 1) + record(0x13, b"USD") + int64(0x22, 1))
     offset = record(0x40, int32(0x41, 1) + int32(0x42, 0))
     trailer = int64(0x80, len(calls)) + int64(0x81, len(calls)) + int64(0x82, 0) + int64(0x83, 0)
     with open(name + ".rbat", "wb") as file:
-        file.write(b"RBAT" + record(0x01, own + rate + offset + entries) + b"".join(calls) + record(0x03, trailer))
+        file.write(b"RBAT" + record(0x01, own + rate + offset + entries) + b"".join(calls) + record(0x03, trailer + in_trailer))
     return run(exit_code, "split", name + ".rbat", name)
 
 
@@ -60,3 +60,9 @@ one_code = record(0x30, int32(0x31, 1) + int32(0x32, 0)) * len(many)
 assert "0 faults" in split("wide_call", 0, tax_rates, [call(b"".join(tax(-code) for code in many))])
 assert "200,000 faults" in split("faulty_call", 1, b"", [call(b"".join(map(tax, many)))])
 assert "200,000 of 200,000 calls" in split("one_code", 1, one_code, [call(tax(1))] * len(many))
+
+strays = b"".join(call(tax(code)) for code in many)
+assert "200,000 faults" in split("strays", 3, tax_rates, [call(tax(-9))] * len(many), strays)
+with open("strays/returned.rret", "rb") as file:
+    returned = file.read()
+assert tax_rates in returned and call(tax(-9)) * len(many) in returned and returned.endswith(strays)
