@@ -1,13 +1,7 @@
 # Notes
 
 ## Open questions
-SPEC.md is a brief, so FORMAT.md's layout is ours. These choices are the ones most worth a second look.
-
-- **Is a wrong length inside one call a fault of that call?** Here it spoils the whole batch, since the charges and codes after it can be neither added up nor renumbered.
-- **What is a charge worth if its amount is missing or has the wrong size?** Nothing. Its call is returned, and if the trailer counted on that amount, the trailer is wrong and the whole batch goes back.
-- **What becomes of an unknown field in the trailer?** It's left out of both files, since it may be a total that we can't work out again.
-- **Should a damaged entry count as a duplicate?** An entry with a bad length, or with its code twice, defines no code. So if a good entry has that code too, calls are accepted at the good one's rate, though the two may disagree. The alternative is to return those calls.
-- **Should there be a limit on how many faults are listed?** There's none, so a sender can make 6 MB of empty calls cost 2 GB of memory and a return file of 550 MB. With a limit, the return file would no longer name each fault.
+There are none.
 
 ## Rules that must always hold
 1. **No money appears or vanishes.** The accepted and the returned charges add up to the original charges, to the minor unit, and so do the taxes.
@@ -21,6 +15,11 @@ SPEC.md is a brief, so FORMAT.md's layout is ours. These choices are the ones mo
 9. **Every record that's reported as misplaced is in the return file,** byte for byte.
 
 ## Other rules
+- A wrong length inside a call spoils the whole batch, since the charges and codes after it can be neither added up nor renumbered.
+- An amount that's missing or has the wrong size counts as nothing. Its call is returned, and if the trailer counted on that amount, the trailer is wrong and the whole batch goes back.
+- An unknown field in the trailer is left out of both files, since it may be a total that we can't work out again.
+- An entry that defines no code, such as one with a bad length or with its code twice, isn't a duplicate of any other. So if a good entry has that code too, calls are accepted at the good one's rate.
+- Every fault is listed, with no limit.
 - A bad entry that no call uses is reported, and makes the exit code 1, though every call is accepted.
 - `split` always writes a return file, even one with no faults, and writes an accepted batch with no calls if each call is faulty.
 - `split` saves before it prints, so its files are there even if its report can't be written.
