@@ -2,8 +2,10 @@
 
 Phone carriers bill each other for visiting customers in binary batches of calls. `roamsplit` checks
 such a batch, and splits it into a batch of the calls that are accepted and a return file that names
-each fault's path and offset. Each file gets its own code tables and control totals. The layout is
-invented, and [FORMAT.md](FORMAT.md) describes it and lists the faults.
+each fault's path and offset. Each file gets its own code tables and control totals. But if the batch
+has a *stray*, which is a misplaced record or a code of the wrong size, the return file keeps the tables
+and the codes that were sent. The layout is invented, and [FORMAT.md](FORMAT.md) describes it and lists
+the faults.
 
 Build it with `stet release -o out/roamsplit`, and put out/ on your PATH.
 
@@ -30,15 +32,15 @@ whole batch is spoiled, and 2 for a wrong command line or a file that can't be r
 command replaces a file or a folder. Amounts are whole minor units.
 
 A batch is held in memory. A million calls (157 MB) take about 5 seconds and 1 GB to split. Faults
-take more, and all are listed: five million of them, which fit in a batch of 6 MB, take 2 GB.
+take more, and all are listed: five million of them, which fit in a batch of 6 MB, take 2 GB, and make
+a return file of 550 MB.
 
 ## What's proved
 These hold for any file, from the bytes that `split` reads to the bytes that it hands over to be saved.
 They're about the runs that finish. src/rules.stet and `split.run` have the main claims.
 
 A record that's in the wrong group, or a number of the wrong size, is a fault and isn't read. So below
-it doesn't count as a call, an amount or a code. A code like that keeps its old number in the return
-file, where that number may belong to another entry.
+it doesn't count as a call, an amount or a code, except under "Strays".
 
 **Money and calls**
 - Both files can be read back. Their amounts add up to the original amounts, and so do their taxes.
@@ -47,8 +49,16 @@ file, where that number may belong to another entry.
   the batch is spoiled. A file that can't be read is returned whole.
 - A call changes in nothing but its codes, so its unknown fields stay where they were.
 - Each code in a call finds the same entries after renumbering as before, or none if it found none.
-  Each header keeps its own fields, known or not, and no entry that its calls don't use.
+  Each header keeps its own fields, known or not. It has no entry that its calls don't use, unless
+  it's the return file's and the batch has a stray.
 - The accepted file has no faults when it's read and checked again.
+
+**Strays,** in a batch that can be read
+- Every stray is in the return file, byte for byte and in its order, wherever in the batch it was.
+- If there's one, the return file's header and calls are the ones that were sent. So every code in a
+  returned call points to what it did, even if it's in the wrong place or has the wrong size.
+- That file's trailer has its four counts and totals, then the original trailer's misplaced records,
+  and nothing else.
 
 **Faults**
 - A call has no faults just when its fields are all there and valid, its codes have good entries, it
@@ -69,11 +79,12 @@ file, where that number may belong to another entry.
 
 ## What's only tested
 - What the proofs take from the code: the layout's tags and groups, the valid ranges and forms of text,
-  which fields are codes, and which code an entry defines.
+  which fields are codes, which records are strays, and which code an entry defines.
+- That the strays are just the records that are reported as `misplaced`, or as a code's `wrong_size`.
 - That a faulty call, entry or batch has *all* of its faults listed, with the right reasons, paths,
   offsets and details. The proofs only say that it has at least one.
 - That a file that can't be read goes back with its *first* fault. The proofs allow any fault there.
-- That codes are numbered from 1, in the table's order.
+- That renumbered codes go from 1, in the table's order.
 - That the bytes reach the files with the right names, and that a split saves all of its files or none,
   despite a kill, a power cut, a failing disk or a second split into the same folder.
 - That records are never read more than four deep, so the stack doesn't run out.
@@ -85,4 +96,5 @@ batches, and on ones whose bytes or whole fields are damaged.
 
 Apart from reading, it isn't proved that the program never panics. That every code has been given a new
 number, and that every length and number fits in its bytes, is checked at run time, before anything is
-saved.
+saved. One kind of batch is known to fail that check: if a trailer's misplaced records come within 56
+bytes of 4 GiB, no trailer can hold them and the four totals too, so `split` panics and saves nothing.
