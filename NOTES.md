@@ -1,18 +1,21 @@
 # Notes
 
 ## Open questions
-There are none.
+- **May a faulty credit cost me the bill after it?** Say that a batch has a bill, its credit and a corrected bill, and only the credit uses a bad table entry. Then the corrected bill goes back too, as a duplicate of the first, which stretches rule 3. Accepting it would break rules 6 and 10, so it's returned, and can be sent again with the credit.
+- **Should a copy of a split count twice?** Two folders that hold the same batch are two earlier batches, so its bills and credits count double, and a copied credit can let a second bill through. For now they do count twice, so keep copies outside the history.
 
 ## Rules that must always hold
 1. **No money appears or vanishes.** The accepted and the returned charges add up to the original charges, to the minor unit, and so do the taxes.
 2. **Every call ends up in exactly one file,** in its original order. It's returned if it has a fault or the batch is spoiled, and otherwise accepted.
-3. **A bad table entry costs me only the calls that use it.**
+3. **A bad table entry costs me only the calls that use it.** Any other call is returned only for a fault of its own, which may be that it's a duplicate.
 4. **A call changes in nothing but its codes.** Fields that the program doesn't know stay where they were.
 5. **A renumbered code means what it meant before,** and a code that pointed to nothing still points to nothing.
 6. **I can pass the accepted batch straight on:** it has no faults, and each file's trailer matches its calls.
 7. **I get all of a split's files or none,** and nothing that I already have is overwritten.
 8. **Every code in a returned call points to what it pointed to in my batch,** even if it's in the wrong place or has the wrong size.
 9. **Every record that's reported as misplaced is in the return file,** byte for byte.
+10. **I don't pay twice.** If I always split into and against one history, no batch is accepted twice, and no call's accepted bills outnumber its credits by more than one.
+11. **A call is returned as a duplicate only if the same call really was accepted before.**
 
 ## Other rules
 - A wrong length inside a call spoils the whole batch, since the charges and codes after it can be neither added up nor renumbered.
@@ -26,5 +29,8 @@ There are none.
 - Unknown fields in the header are copied to both files, and those in a table entry go with the entry. An unknown record at the top level spoils the batch, since it might hold charges.
 - The totals count every readable amount and tax in a call's charges, even a repeated one. A misplaced one isn't counted.
 - A rule that compares a field is skipped if that field is missing, repeated, the wrong size or out of range, or its code has no good entry. A tax is compared with its charge's stated amount, so one wrong amount can also make a `wrong_tax`.
-- Two identical calls are both accepted.
+- Every call in an earlier `accepted.rbat` counts as accepted, even one that would now be a `duplicate_call`, since it was paid.
+- The history is judged by its counts and not by its order. So a call whose credit came before its only bill was last a credit, and can be billed once more.
+- A batch that's spoiled for another reason still gets its `duplicate_batch`, unless its sequence number is itself faulty.
+- A batch whose calls were all returned has still used its sequence number, since it leaves an accepted batch with no calls.
 - `show` doesn't check a file. It exits with 3 only if the file's beginning is wrong, or a length that isn't inside a table entry.
