@@ -21,10 +21,14 @@ type Command =
   | show(file: cli.File)                     // list a file's records
 
 data Sample {
-  calls: Size = 10,      // how many calls it has
-  seed: Int = 1,         // the same seed gives the same batch
-  faults: List<Reason>,  // plant a fault, each in a call of its own
+  calls: Size = 10,        // how many calls it has
+  seed: Int = 1,           // the same seed gives the same batch
+  sequence: Sequence = 1,  // its sequence number
+  credit: Bool,            // negate every amount and tax
+  faults: List<Reason>,    // plant a fault, each in a call of its own
 } where faults.size <= calls, "each --fault needs a call of its own"
+
+type Sequence = Int where 1 <= it <= 2_147_483_647
 
 Command is cli.Cli
 Sample is cli.Cli { faults as "--fault" }
@@ -47,7 +51,8 @@ claim before file_trees.save_tree_with(_, options, _) {
 }
 
 fn save_sample(path: Path, options: Sample) -> u8 {
-  io.save_new(path, sample.build(options.calls, options.seed, options.faults))
+  file = sample.build(options.calls, options.seed, options.faults, options.sequence, options.credit)
+  io.save_new(path, file)
   exit_clean
 }
 

@@ -53,6 +53,20 @@ test "sample makes a new file, and never replaces one" with scenarios {
   })
 }
 
+test "sample takes any sequence number that a batch can have, and no other" with scenarios {
+  with_tool(() => {
+    expect run_command("sample first --calls 0") == CommandResult {}
+    expect run_command("show first").stdout.contains("sequence 1\n")
+    expect run_command("sample last --sequence 2147483647") == CommandResult {}
+    expect run_command("show last").stdout.contains("sequence 2147483647\n")
+    for wrong in ["0", "-1", "2147483648"] {
+      expect run_command("sample in --sequence {wrong}").exit_code == 2
+    }
+
+    expect read_file_bytes("in") is none
+  })
+}
+
 test "check names each fault, and its exit code says how bad they are" with scenarios {
   with_tool(() => {
     _ = run_command("sample sound")

@@ -31,11 +31,21 @@ const cutoff = 1_798_761_600  // The start of 2027.
 const week = 7 * 86_400
 
 // The same seed always gives the same batch. The faults are spread evenly over the calls.
-pub fn build(call_count: Size, seed: Int, faults: [Reason] = []) -> List<u8> {
+pub fn build(
+  call_count: Size,
+  seed: Int,
+  faults: [Reason] = [],
+  sequence: Int = 1,
+  is_credit: Bool = false,
+) -> List<u8> {
   require faults.size <= call_count
 
-  var rng = random.new(seed), header = make_header(), calls = List<Record>()
+  var rng = random.new(seed), header = make_header(sequence), calls = List<Record>()
   for _ in 0..call_count { calls.push(make_call(edit rng)) }
+  if is_credit {
+    for edit call in calls { negate(edit call) }
+  }
+
   for index, reason in faults {
     plant(reason, edit calls[(2 * index + 1) * call_count / (2 * faults.size)], edit header)
   }
@@ -46,6 +56,12 @@ pub fn build(call_count: Size, seed: Int, faults: [Reason] = []) -> List<u8> {
   if faults.has(:bad_length) { file.truncate(file.size - 1) }
   if faults.has(:not_a_batch) { file[0] = '?' }
   file
+}
+
+fn negate(edit call: Record) {
+  for kind in [Kind.local_amount, Kind.amount, Kind.tax_amount] {
+    set(edit call, kind, value => -value)
+  }
 }
 
 fn plant(reason: Reason, edit call: Record, edit header: Record) {
@@ -93,11 +109,11 @@ fn remove_field(edit record: Record, kind: Kind) {
   if edit record.body is :group(_, children) { children.retain(child => child.tag() != kind.tag) }
 }
 
-fn make_header() -> Record {
+fn make_header(sequence: Int) -> Record {
   var fields: List<Record> = [
     text(:sender, "VISIT"),
     text(:recipient, "HOME1"),
-    number(:sequence, 1),
+    number(:sequence, sequence),
     text(:currency, "EUR"),
     number(:cutoff, cutoff),
   ]
