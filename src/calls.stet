@@ -43,7 +43,7 @@ fn code_faults(record: Record, tables: Tables) -> List<Fault> {
 }
 
 // Returns the value that a group's code stands for, if both the code and its entry are sound.
-fn value_for(group: Record, table: Table, tables: Tables) -> Int? {
+pub fn value_for(group: Record, table: Table, tables: Tables) -> Int? {
   claim result == value_of_code(group, table, tables.header)
 
   code = try fields.sound_number(group, table.code)

@@ -1,6 +1,7 @@
 // Finds all the faults in a batch, and sorts them by what they spoil.
 import ./batch { Batch }
 import ./calls
+import ./duplicates
 import ./fault { Fault }
 import ./fields
 import ./layout { Kind }
@@ -44,6 +45,15 @@ pub spec fn Report.judges(self, batch: Batch) -> Bool {
 }
 
 pub fn report(batch: Batch) -> Report {
+  claim result.call_faults.size == batch.calls.size
+
+  var found = without_duplicates(batch)
+  if not found.is_spoiled() { duplicates.mark_calls(edit found.call_faults, batch) }
+  found
+}
+
+// Finds every fault that doesn't depend on what was accepted before.
+fn without_duplicates(batch: Batch) -> Report {
   claim result.judges(batch)
   claim result.call_faults.size == batch.calls.size
   claim every index, call in batch.calls {

@@ -42,7 +42,8 @@ test "each rule about a call spoils that call alone" {
     (call(1, [charge(49, 1, 25, [number(:amount, 7)])]), "/call[2]/charge[1]/amount[2] repeated"),
   ]
   for (tried, expected) in cases {
-    found = checked(batch_of(entries(), [call(1, [sound]), tried, call(1, [sound])]))
+    calls = [call(1, [sound], start: 1), tried, call(1, [sound], start: 2)]
+    found = checked(batch_of(entries(), calls))
     expect found.call_faults.map(faults => brief(faults)) == ["", expected, ""]
     expect brief(found.entry_faults) == "/header/exchange_rate[2]/rate bad_value"
     expect [0, 1, 2].map(index => found.returns_call(index)) == [false, expected != "", false]

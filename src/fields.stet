@@ -197,3 +197,11 @@ pub fn sound_number(group: Record, kind: Kind) -> Number? {
     none
   }
 }
+
+// Returns a group's text of this kind, unless `faults` objects to it.
+pub fn sound_text(group: Record, kind: Kind) -> [u8]? {
+  if group.children().count(child => child.tag() == kind.tag) != 1 { return none }
+  field = try group.children().first_where(child => child.tag() == kind.tag)
+  :text(found, text) = field.body else return none
+  if found == kind and text_problem(kind, text) is none { text } else { none }
+}

@@ -163,21 +163,59 @@ fn charge_faults(charge: Node, header: Node) -> List<Finding> {
   found
 }
 
+// `call` is the same for two calls just if they're the same call.
+pub data Booked { call: Text, is_credit: Bool }
+
+// The call mustn't have any fault but duplicate_call.
+fn booked(call: Node, header: Node) -> Booked {
+  minutes = value_of(call, 0x41, header) else panic("its offset has a good entry")
+  start = call.tagged(0x51)[0].number() - 60 * minutes
+  Booked {
+    call: "{call.tagged(0x50)[0].content.utf8_lossy()} at {start} for {call.int32s(0x52)}",
+    is_credit: call.tagged(0x60).sum(charge => charge.int32s(0x62).sum()) < 0,
+  }
+}
+
+// Returns the offset and the detail of each duplicate_call, in a batch that isn't spoiled.
+pub fn duplicate_calls(file: [u8]) -> List<(Int, Text)> {
+  header = model.top(file, 0x01)[0]
+  var accepted = List<(Booked, Int)>(), found = List<(Int, Text)>()
+  for index, call in model.top(file, 0x02) {
+    if not call_faults(call, header).is_empty() { continue }
+    this = booked(call, header)
+    verb = if this.is_credit { "credited" } else { "billed" }
+    if accepted.last_where(other => other.0.call == this.call) is some((last, position))
+        and last == this {
+      found.push((call.offset, "already {verb} in /call[{position}]"))
+    } else {
+      accepted.push((this, index + 1))
+    }
+  }
+
+  found
+}
+
 // Returns every fault of a batch that can be read.
 pub fn faults(file: [u8]) -> List<Finding> {
   (header, trailer) = (model.top(file, 0x01)[0], model.top(file, 0x03)[0])
   var found = field_faults(header) + field_faults(trailer)
-  for entry in header.all().filter(field => field.tag is 0x20 | 0x30 | 0x40) {
-    found += entry_faults(entry, header)
-  }
-
-  for call in model.top(file, 0x02) { found += call_faults(call, header) }
   for index, due in model.true_totals(file) {
     if sound(trailer, 0x80 + index) is some(stated) and stated.number() != due {
       found.push(at(stated, "wrong_total"))
     }
   }
 
+  is_spoiled = not found.is_empty()
+  if not is_spoiled {
+    found += duplicate_calls(file)
+      .map(((offset, _)) => Finding { offset, reason: "duplicate_call" })
+  }
+
+  for entry in header.all().filter(field => field.tag is 0x20 | 0x30 | 0x40) {
+    found += entry_faults(entry, header)
+  }
+
+  for call in model.top(file, 0x02) { found += call_faults(call, header) }
   in_order(found)
 }
 

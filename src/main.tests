@@ -102,7 +102,8 @@ test "check finds each fault that sample plants" with scenarios {
     if reason is :not_a_batch | :bad_length | :wrong_total {
       expect checked.exit_code == 3
     } else {
-      expect checked.exit_code == 1 and checked.stdout.ends_with("spoiling 1 of 10 calls\n")
+      calls = if reason == :duplicate_call { 11 } else { 10 }
+      expect checked.exit_code == 1 and checked.stdout.ends_with("spoiling 1 of {calls} calls\n")
     }
   })
 }

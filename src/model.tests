@@ -189,6 +189,7 @@ pub fn scaled(value: Int, by: Int, over: Int) -> Int {
 // `value` is none unless the code has one entry, and that's good.
 data Choice { code: Int, value: Int? }
 
+// A call is sound if it has no fault, apart from being a duplicate.
 pub data Made { file: List<u8>, is_sound: List<Bool> }
 
 type Maker { rng: random.Rng, entries: List<List<u8>> = [], is_sound: Bool = true }
@@ -282,18 +283,20 @@ fn Maker.slip(edit self) -> Int {
   1
 }
 
+// The calls differ only in their durations, so some are the same call.
 fn Maker.call(edit self, rates: [Choice], taxes: [Choice], offsets: [Choice]) -> List<u8> {
   (code, minutes) = @choose(offsets)
   start = 100_000 + minutes * 60 + @slip()
   var fields: List<List<u8>> = [wrap(0x50, "123456"), int64(0x51, start), int32(0x41, code)]
-  if @slip() == 0 { fields.push(int32(0x52, 0)) }
-  for _ in 0..@rng.between(1, 2) { fields.push(@charge(rates, taxes)) }
+  if @slip() == 0 { fields.push(int32(0x52, @rng.below(4))) }
+  sign = if @rng.below(3) == 0 { -1 } else { 1 }
+  for _ in 0..@rng.between(1, 2) { fields.push(@charge(rates, taxes, sign)) }
   @group(0x02, fields)
 }
 
-fn Maker.charge(edit self, rates: [Choice], taxes: [Choice]) -> List<u8> {
+fn Maker.charge(edit self, rates: [Choice], taxes: [Choice], sign: Int) -> List<u8> {
   (rate_code, rate) = @choose(rates)
-  local = @rng.between(-100_000, 700_000_000)
+  local = sign * @rng.between(-100_000, 700_000_000)
   amount = scaled(local, rate, 1_000_000_000) + @slip()
   var fields: List<List<u8>> = [int32(0x61, local), int32(0x21, rate_code), int32(0x62, amount)]
   if @slip() == 1 { fields.push(int32(0x62, -amount)) }

@@ -47,7 +47,9 @@ pub fn build(
   }
 
   for index, reason in faults {
-    plant(reason, edit calls[(2 * index + 1) * call_count / (2 * faults.size)], edit header)
+    at = (2 * index + 1) * call_count / (2 * faults.size)
+    plant(reason, edit calls[at], edit header)
+    if reason == :duplicate_call { calls.push(calls[at]) }
   }
 
   var stated = totals.of(calls)
@@ -88,7 +90,8 @@ fn plant(reason: Reason, edit call: Record, edit header: Record) {
       set(edit call, :offset_code, _ => code)
       for minutes in [60, 120] { add_field(edit header, time_offset(code, minutes)) }
     }
-    :wrong_total | :bad_length | :not_a_batch => {}  // These aren't in any one call.
+    // These aren't in any one call.
+    :wrong_total | :bad_length | :not_a_batch | :duplicate_call => {}
   }
 }
 

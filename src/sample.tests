@@ -1,5 +1,6 @@
 import ./batch
 import ./check
+import ./model
 
 test "a sample has the calls that were asked for, and depends only on its seed" (
   calls: u8,
@@ -28,4 +29,10 @@ test "a credit sample has every amount negated, and no faults" (seed: Int) {
 
 test "a credit is negated before its fault is planted" {
   expect money_in(batch.read(build(1, 1, [:wrong_tax], is_credit: true)).calls)[1..] == [-683, -60]
+}
+
+test "each duplicate is an exact copy of its call, after the last call" {
+  plain = model.top(build(4, 1), 0x02).map(call => call.content)
+  expect model.top(build(4, 1, [:duplicate_call, :duplicate_call]), 0x02).map(call => call.content)
+    == plain + [plain[1], plain[3]]
 }

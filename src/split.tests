@@ -205,7 +205,7 @@ fn expect_faults_point_at(file: [u8], outcome: Outcome, is_accepted: [Bool]) {
 
   var position = 0
   for index, is_passed_on in is_accepted {
-    own = faults.filter(fault => fault.path.starts_with("/call[{index + 1}]/"))
+    own = faults.filter(fault => fault.path.starts_with("/call[{index + 1}]"))
     if not is_passed_on { position += 1 }
     if outcome.accepted_file is not none { expect own.is_empty() == is_passed_on }
     expect own.all(fault => fault.returned_call == position)
@@ -217,10 +217,16 @@ test "a split agrees with the model" (seed: Int) {
   made = model.make(seed)
   outcome = run(made.file)
   expect outcome.accepted_file is not none
-  expect_rules(made.file, outcome, made.is_sound)
+  duplicates = judge.duplicate_calls(made.file)
+  var is_accepted = copy made.is_sound
+  for index, call in model.top(made.file, 0x02) {
+    if duplicates.any(((offset, _)) => offset == call.offset) { is_accepted[index] = false }
+  }
+
+  expect_rules(made.file, outcome, is_accepted)
 }
 
-test "spoiling a batch returns every call, and loses none of its other faults" (seed: Int) {
+test "spoiling a batch returns every call, and loses no fault but a duplicate_call" (seed: Int) {
   set_time_limit(120s)
   made = model.make(seed)
   var file = copy made.file
@@ -233,6 +239,7 @@ test "spoiling a batch returns every call, and loses none of its other faults" (
   expect listed[0].scope == "batch" and listed[0].path == "/trailer/total_amount"
   expect listed[1..].map(fault => model.Listed { ..fault, returned_call: none })
     == model.faults(run(made.file).return_file)
+      .filter(fault => fault.reason != "duplicate_call")
       .map(fault => model.Listed { ..fault, returned_call: none })
 }
 
@@ -240,6 +247,15 @@ test "the model makes both sound and faulty calls" {
   var verdicts = List<Bool>()
   for seed in 0..30 { verdicts += model.make(seed).is_sound }
   expect verdicts.count(is_sound => is_sound) > 20 and verdicts.count(is_sound => not is_sound) > 20
+}
+
+test "the model makes duplicates of both bills and credits" {
+  var details = List<Text>()
+  for seed in 0..200 {
+    details += judge.duplicate_calls(model.make(seed).file).map(found => found.1)
+  }
+
+  for verb in ["billed", "credited"] { expect details.count(detail => detail.contains(verb)) >= 3 }
 }
 
 fn expect_rules_after_damage(file: [u8]) {

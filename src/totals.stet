@@ -58,7 +58,7 @@ pub fn of(calls: [Record]) -> Totals {
 }
 
 // Amounts have 32 bits, so a sum can't overflow before there are four billion of them.
-fn add_up(records: [Record], kind: Kind) -> Int {
+pub fn add_up(records: [Record], kind: Kind) -> Int {
   claim result == sum_over(records, kind)
 
   var total = 0

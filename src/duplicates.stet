@@ -1,0 +1,34 @@
+// Finds the calls that were already accepted.
+import ./batch { Batch }
+import ./booking { Identity, Side }
+import ./fault { Fault }
+import ./layout { Kind }
+import ./tables { Tables }
+
+data Accepted { side: Side, index: Size }
+
+// Gives a fault to each call that has no other, and was last accepted on the same side.
+pub fn mark_calls(edit call_faults: List<List<Fault>>, batch: Batch) {
+  require call_faults.size == batch.calls.size
+  claim call_faults.size == batch.calls.size
+
+  tables = Tables(batch.header)
+  var latest = Map<Identity, Accepted>()
+  for index, call in batch.calls {
+    if not call_faults[index].is_empty() { continue }
+    booked = booking.of(call, tables) else panic("a call with no faults has all of its fields")
+    if latest.get(booked.identity) is some(earlier) and earlier.side == booked.side {
+      detail = "already {booked.side.participle} in {path_of_call(earlier.index)}"
+      call_faults[index].push(Fault {
+        reason: :duplicate_call,
+        path: path_of_call(index),
+        offset: call.offset,
+        detail,
+      })
+    } else {
+      latest[booked.identity] = Accepted { side: booked.side, index }
+    }
+  }
+}
+
+fn path_of_call(index: Size) -> Text { layout.path_step(Kind.call.tag, index) }

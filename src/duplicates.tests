@@ -1,0 +1,88 @@
+import ./batch
+import ./builders { batch_of, call, charge, exchange_rate, tax, tax_rate, time_offset }
+import ./check
+import ./record { Record, group, number, raw, text }
+
+fn entries() -> List<Record> {
+  [
+    exchange_rate(1, 1_000_000_000),
+    exchange_rate(2, 1_000_000_000),
+    exchange_rate(3, 0),
+    tax_rate(1, 1_000_000),
+    time_offset(1, 0),
+    time_offset(2, 60),
+  ]
+}
+
+fn priced(amount: Int) -> Record { call(1, [charge(amount, 1, amount)]) }
+
+// Returns a call with a new value for one of its own fields.
+fn with_field(original: Record, field: Record) -> Record {
+  group(:call, original.children().filter(other => other.tag() != field.tag()) + [field])
+}
+
+// For each call, the detail of its duplicate_call, or the reason of any other fault.
+fn verdicts(made: Batch) -> List<Text> {
+  check.report(batch.read(made.bytes())).call_faults.map(faults => {
+    faults
+      .map(fault => if fault.reason == :duplicate_call { fault.detail } else { "{fault.reason}" })
+      .join(", ")
+  })
+}
+
+fn verdicts_on(calls: [Record]) -> List<Text> { verdicts(batch_of(entries(), calls)) }
+
+test "a call is known by its subscriber, its duration and its start in UTC" {
+  same = "already billed in /call[1]"
+  cases: List<(Record, Str)> = [
+    (priced(5), same),
+    (call(2, [charge(5, 1, 5)], start: 3600), same),
+    (call(1, [charge(7, 2, 7), charge(1, 1, 1), raw(0x7f01, [1])]), same),
+    (call(2, [charge(5, 1, 5)]), ""),
+    (with_field(priced(5), number(:start, 1)), ""),
+    (with_field(priced(5), number(:duration, 61)), ""),
+    (with_field(priced(5), text(:subscriber, "123457")), ""),
+    (with_field(priced(5), text(:subscriber, "0123456")), ""),
+  ]
+  for (second, expected) in cases { expect verdicts_on([priced(5), second]) == ["", expected] }
+}
+
+test "a call is a credit just if its amounts, without taxes, come to less than zero" {
+  cases: List<(List<Record>, Bool)> = [
+    ([charge(0, 1, 0)], false),
+    ([charge(-1, 1, -1)], true),
+    ([charge(-5, 1, -5, [tax(1, -5)]), charge(5, 1, 5)], false),
+    ([charge(5, 1, 5, [tax(1, 5)]), charge(-6, 1, -6)], true),
+  ]
+  for (charges, is_credit) in cases {
+    expect verdicts_on([priced(-9), call(1, charges)])
+      == ["", if is_credit { "already credited in /call[1]" } else { "" }]
+  }
+}
+
+test "bills and credits take turns, and a duplicate names the latest call that was accepted" {
+  expect verdicts_on([5, 5, 5, -5, -5, 6, 5].map(amount => priced(amount))) == [
+    "",
+    "already billed in /call[1]",
+    "already billed in /call[1]",
+    "",
+    "already credited in /call[4]",
+    "",
+    "already billed in /call[6]",
+  ]
+}
+
+test "a call with another fault is no duplicate, and makes none" {
+  wrong = call(1, [charge(5, 1, 6)])
+  expect verdicts_on([wrong, priced(5), wrong]) == ["wrong_amount", "", "wrong_amount"]
+}
+
+test "a credit that's returned doesn't let a second bill through" {
+  expect verdicts_on([priced(5), call(1, [charge(-5, 3, -5)]), priced(6)])
+    == ["", "bad_entry", "already billed in /call[1]"]
+}
+
+test "a spoiled batch has no duplicate calls" {
+  made = batch_of(entries(), [priced(5), priced(5)])
+  expect verdicts(Batch { ..made, trailer: group(:trailer, []) }) == ["", ""]
+}
