@@ -55,3 +55,14 @@ pub fn call(offset_code: Int, more: [Record], start: Int = 0) -> Record {
 pub fn batch_of(entries: [Record], calls: [Record]) -> Batch {
   Batch { header: header(entries), calls, trailer: totals.of(calls).trailer() }
 }
+
+// Returns a group with this field at its end, in place of any with that tag.
+pub fn with_field(original: Record, field: Record) -> Record {
+  :group(kind, fields) = original.body else panic("only a group has fields")
+  group(kind, fields.filter(other => other.tag() != field.tag()) + [field])
+}
+
+// The same, for a batch's header.
+pub fn with_own(original: Batch, field: Record) -> Batch {
+  Batch { ..original, header: with_field(original.header, field) }
+}

@@ -4,6 +4,7 @@ import ./calls
 import ./duplicates
 import ./fault { Fault }
 import ./fields
+import ./history { History }
 import ./layout { Kind }
 import ./record { Record }
 import ./tables { Tables }
@@ -44,12 +45,29 @@ pub spec fn Report.judges(self, batch: Batch) -> Bool {
     }
 }
 
-pub fn report(batch: Batch) -> Report {
+pub fn report(batch: Batch, history: History = History.empty()) -> Report {
   claim result.call_faults.size == batch.calls.size
 
   var found = without_duplicates(batch)
+  if duplicates.batch_fault(batch.header, history) is some(repeat) {
+    found.batch_faults.push(repeat)
+    found.batch_faults.sort_by(fault => fault.offset)
+  }
+
   if not found.is_spoiled() { duplicates.mark_calls(edit found.call_faults, batch) }
   found
+}
+
+// Reads a batch for the history. Fails with one of its faults, unless they're all duplicate calls.
+pub fn read_earlier(file: [u8]) -> Batch {
+  earlier = batch.read(file)
+  found = without_duplicates(earlier)
+  if (found.batch_faults.first() else found.entry_faults.first()) is some(fault) { fail fault }
+  for faults in found.call_faults {
+    if faults.first() is some(fault) { fail fault }
+  }
+
+  earlier
 }
 
 // Finds every fault that doesn't depend on what was accepted before.

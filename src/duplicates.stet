@@ -1,9 +1,19 @@
-// Finds the calls that were already accepted.
+// Finds the batches and the calls that were already accepted.
 import ./batch { Batch }
 import ./booking { Identity, Side }
 import ./fault { Fault }
+import ./fields
+import ./history { History }
+import ./record { Record }
 import ./layout { Kind }
 import ./tables { Tables }
+
+pub fn batch_fault(header: Record, history: History) -> Fault? {
+  if not history.has_sequence { return none }
+  sequence = fields.sound_number(header, :sequence) else panic("the history is this batch's")
+  detail = "batch {sequence.value} was already accepted"
+  Fault { reason: :duplicate_batch, path: "/header/sequence", offset: sequence.offset, detail }
+}
 
 data Accepted { side: Side, index: Size }
 

@@ -1,5 +1,7 @@
 import ./batch
-import ./builders { batch_of, call, charge, exchange_rate, tax, tax_rate, time_offset }
+import ./builders {
+  batch_of, call, charge, exchange_rate, tax, tax_rate, time_offset, with_field, with_own,
+}
 import ./check
 import ./record { Record, group, number, raw, text }
 
@@ -7,7 +9,6 @@ fn entries() -> List<Record> {
   [
     exchange_rate(1, 1_000_000_000),
     exchange_rate(2, 1_000_000_000),
-    exchange_rate(3, 0),
     tax_rate(1, 1_000_000),
     time_offset(1, 0),
     time_offset(2, 60),
@@ -15,11 +16,6 @@ fn entries() -> List<Record> {
 }
 
 fn priced(amount: Int) -> Record { call(1, [charge(amount, 1, amount)]) }
-
-// Returns a call with a new value for one of its own fields.
-fn with_field(original: Record, field: Record) -> Record {
-  group(:call, original.children().filter(other => other.tag() != field.tag()) + [field])
-}
 
 // For each call, the detail of its duplicate_call, or the reason of any other fault.
 fn verdicts(made: Batch) -> List<Text> {
@@ -78,11 +74,49 @@ test "a call with another fault is no duplicate, and makes none" {
 }
 
 test "a credit that's returned doesn't let a second bill through" {
-  expect verdicts_on([priced(5), call(1, [charge(-5, 3, -5)]), priced(6)])
+  calls = [priced(5), call(1, [charge(-5, 3, -5)]), priced(6)]
+  expect verdicts(batch_of(entries() + [exchange_rate(3, 0)], calls))
     == ["", "bad_entry", "already billed in /call[1]"]
 }
 
 test "a spoiled batch has no duplicate calls" {
   made = batch_of(entries(), [priced(5), priced(5)])
   expect verdicts(Batch { ..made, trailer: group(:trailer, []) }) == ["", ""]
+}
+
+// ## Against a history
+
+// Returns how many earlier batches count, and the report.
+fn checked(made: Batch, earlier: [Batch]) -> (Int, check.Report) {
+  sent = batch.read(made.bytes())
+  var history = History(sent)
+  for other in earlier { history.add(check.read_earlier(other.bytes())) }
+  (history.batch_count, check.report(sent, history))
+}
+
+test "only a batch with the same sender and recipient counts, if they're sound" {
+  plain = batch_of([], [])
+  swapped = with_own(with_own(plain, text(:sender, "HOME1")), text(:recipient, "VISIT"))
+  cases: List<(Batch, Int, List<Text>)> = [
+    (plain, 1, ["duplicate_batch"]),
+    (with_own(plain, number(:sequence, 2)), 1, []),
+    (with_own(plain, text(:sender, "OTHER")), 0, []),
+    (with_own(plain, text(:recipient, "OTHER")), 0, []),
+    (swapped, 0, []),
+    (with_own(plain, text(:sender, "visit")), 0, ["bad_value"]),
+    (batch_of([text(:recipient, "HOME1")], []), 0, ["repeated"]),
+    (batch_of([number(:sequence, 1)], []), 1, ["repeated"]),
+  ]
+  for (made, count, reasons) in cases {
+    (found_count, report) = checked(made, [plain])
+    expect found_count == count
+    expect report.batch_faults.map(fault => "{fault.reason}") == reasons
+  }
+}
+
+test "a duplicate batch is listed among the other faults, and has no duplicate calls" {
+  made = batch_of(entries(), [priced(5), priced(5)])
+  (_, report) = checked(with_own(made, text(:currency, "?")), [made])
+  expect report.batch_faults.map(fault => fault.path) == ["/header/sequence", "/header/currency"]
+  expect checked(made, [made]).1.call_faults == [[], []]
 }

@@ -17,6 +17,7 @@ pub type Reason =
   | wrong_tax
   | after_cutoff
   | wrong_total
+  | duplicate_batch
   | duplicate_call
 
 // `path` and `offset` are those of the faulty record in the batch as it arrived. For a missing

@@ -7,6 +7,7 @@ import system
 import ./batch
 import ./check { Report }
 import ./fault { Fault, Reason }
+import ./history { History }
 import ./sample
 import ./show
 import ./split { Outcome }
@@ -15,10 +16,11 @@ import ./wire
 
 // Checks batches of roaming charges, and splits them into accepted and returned calls.
 type Command =
-  | sample(file: cli.File, Sample)           // make up a batch, and save it as a new file
-  | check(file: cli.File)                    // list a batch's faults
-  | split(file: cli.File, folder: cli.File)  // save accepted.rbat and returned.rret in a new folder
-  | show(file: cli.File)                     // list a file's records
+  | sample(file: cli.File, Sample)  // make up a batch, and save it as a new file
+  | check(file: cli.File, Against)  // list a batch's faults
+  // save accepted.rbat and returned.rret in a new folder
+  | split(file: cli.File, folder: cli.File, Against)
+  | show(file: cli.File)  // list a file's records
 
 data Sample {
   calls: Size = 10,        // how many calls it has
@@ -26,11 +28,18 @@ data Sample {
   sequence: Sequence = 1,  // its sequence number
   credit: Bool,            // negate every amount and tax
   faults: List<Reason>,    // plant a fault, each in a call of its own
-} where faults.size <= calls, "each --fault needs a call of its own"
+}
+  where faults.size <= calls, "each --fault needs a call of its own",
+    not faults.has(:duplicate_batch), "no batch is a duplicate by itself, so repeat a --sequence"
 
 type Sequence = Int where 1 <= it <= 2_147_483_647
 
+data Against {
+  history: cli.File?,  // return what the splits in this folder have already accepted
+}
+
 Command is cli.Cli
+Against is cli.Cli { history as "--history FOLDER" }
 Sample is cli.Cli { faults as "--fault" }
 
 const exit_clean: u8 = 0
@@ -56,26 +65,63 @@ fn save_sample(path: Path, options: Sample) -> u8 {
   exit_clean
 }
 
-fn check_file(path: Path) -> u8 {
-  report = check.report(batch.read(io.read(path))) catch Fault(fault) { check.unreadable(fault) }
+data FaultyHistory { message: Text }
+
+// Only one batch is taken apart at a time, so the new one is read again afterward.
+fn read_history(splits: Path?, file: [u8]) -> History {
+  folder = splits else return History.empty()
+  var history = History(batch.read(file)) catch _ { History.empty() }
+  for path in accepted_files(folder) {
+    earlier = check.read_earlier(io.read(path)) catch Fault(fault) {
+      fail FaultyHistory { message: "{path.display()}: {fault.line()}" }
+    }
+
+    history.add(earlier)
+  }
+
+  history
+}
+
+fn accepted_files(folder: Path) -> List<Path> {
+  var files = List<Path>()
+
+  // Links come last, so that one such as `latest` can't make a split count twice.
+  for entry in io.list(folder).sorted_by(entry => entry.stat.kind == :link) {
+    file: Path = "{folder}/{entry.name}/accepted.rbat"
+    if not io.exists(file) { continue }
+    if entry.stat.kind == :link and files.any(other => io.is_same_file(other, file)) { continue }
+    files.push(file)
+  }
+
+  files
+}
+
+fn check_file(path: Path, splits: Path?) -> u8 {
+  file = io.read(path)
+  history = read_history(splits, file)
+  report = check.report(batch.read(file), history) catch Fault(fault) { check.unreadable(fault) }
+  if splits is not none { io.write_stdout(summary.of_history(history)) }
   io.write_stdout(summary.of_report(report))
   exit_code(report)
 }
 
-fn split_file(path: Path, folder: Path) -> u8 {
+fn split_file(path: Path, folder: Path, splits: Path?) -> u8 {
   // It saves the split of the file that it read, and does so before it prints anything.
-  claim before split.run(bytes) {
+  claim before split.run(bytes, _) {
     any io.read(from, _) returned contents { from == path and contents == bytes }
   }
 
   claim before save_outcome(saved, to) { to == folder and split.run returned saved }
   claim before io.write_stdout(_) { save_outcome returned _ }
   claim if succeeds {
-    any split.run(_) returned made { is_exit_code_of(made.report, result) }
+    any split.run(_, _) returned made { is_exit_code_of(made.report, result) }
   }
 
-  outcome = split.run(io.read(path))
+  file = io.read(path)
+  history = read_history(splits, file)
+  outcome = split.run(file, history)
   save_outcome(outcome, folder)
+  if splits is not none { io.write_stdout(summary.of_history(history)) }
   io.write_stdout(summary.of_report(outcome.report))
   if outcome.balance is some(balance) { io.write_stdout(summary.of_balance(balance)) }
   exit_code(outcome.report)
@@ -127,6 +173,7 @@ fn main() -> u8 {
   run(command) catch failure {
     complain(exit_trouble, match failure {
       io.Error(e) => "{e}"
+      FaultyHistory(e) => e.message
       error.Error(e) => e.operator_message()  // Its plain text leaves out the folder's name.
     })
   }
@@ -135,8 +182,8 @@ fn main() -> u8 {
 fn run(command: Command) -> u8 {
   match command {
     :sample(file, options) => save_sample(file.path(), options)
-    :check(file) => check_file(file.path())
-    :split(file, folder) => split_file(file.path(), folder.path())
+    :check(file, against) => check_file(file.path(), against.history?.path())
+    :split(file, folder, against) => split_file(file.path(), folder.path(), against.history?.path())
     :show(file) => show_file(file.path())
   }
 }

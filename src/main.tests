@@ -4,7 +4,7 @@ import server/scenarios {
   write_file,
 }
 import ./batch { Batch }
-import ./builders { batch_of, call, charge, exchange_rate, tax, tax_rate, time_offset }
+import ./builders { batch_of, call, charge, exchange_rate, tax, tax_rate, time_offset, with_own }
 import ./layout { Kind }
 import ./model
 import ./record { Record, group, number, raw, text }
@@ -93,7 +93,7 @@ test "check names each fault, and its exit code says how bad they are" with scen
 }
 
 test "check finds each fault that sample plants" with scenarios {
-  reason = each(Reason.all)
+  reason = each(Reason.all.filter(other => other != :duplicate_batch))
   with_tool(() => {
     expect run_command("sample in --calls 0 --fault {reason}").exit_code == 2
     expect run_command("sample in --fault {reason}") == CommandResult {}
@@ -335,5 +335,92 @@ test "the accepted batch is renumbered even when the return file isn't" with sce
       == CommandResult { stdout: day_returned.utf8_lossy() }
     expect run_command("show out/accepted.rbat")
       == CommandResult { stdout: day_accepted.utf8_lossy() }
+  })
+}
+
+// ## The history
+
+// Makes a sample and splits it, into splits/NAME and against splits.
+fn split_sample(name: Str, options: Str) -> CommandResult {
+  write_file("splits/notes.txt", "Not a split.\n")
+  expect run_command("sample {name}.rbat {options}") == CommandResult {}
+  run_command("split {name}.rbat splits/{name} --history splits")
+}
+
+test "a batch is accepted once, whatever the order of the sequence numbers" with scenarios {
+  with_tool(() => {
+    expect split_sample("a", "--sequence 7 --seed 1").exit_code == 0
+    expect split_sample("b", "--sequence 2 --seed 2").exit_code == 0
+    again = split_sample("c", "--sequence 7 --seed 3")
+    expect again.exit_code == 3
+      and again.stdout.lines()[..3] == [
+        "earlier batches: 2",
+        "batch /header/sequence at byte 32: duplicate_batch: batch 7 was already accepted",
+        "1 fault, and the whole batch is spoiled",
+      ]
+    expect read_file_bytes("splits/c/accepted.rbat") is none
+    expect run_command("show splits/c/returned.rret").stdout.contains("reason \"duplicate_batch\"")
+    expect run_command("check c.rbat")
+      == CommandResult { stdout: "0 faults, spoiling 0 of 10 calls\n" }
+  })
+}
+
+test "a spoiled batch can be sent again under its number" with scenarios {
+  with_tool(() => {
+    expect split_sample("spoiled", "--fault wrong-total").exit_code == 3
+    mended = split_sample("mended", "--calls 10")
+    expect mended.exit_code == 0 and mended.stdout.starts_with("earlier batches: 0\n")
+  })
+}
+
+test "sample can't plant a duplicate batch" with scenarios {
+  with_tool(() => {
+    expect run_command("sample in --fault duplicate-batch").exit_code == 2
+    expect read_file_bytes("in") is none
+  })
+}
+
+test "an unreadable batch has no earlier ones" with scenarios {
+  with_tool(() => {
+    _ = split_sample("a", "--calls 1")
+    cut = split_sample("b", "--fault bad-length")
+    expect cut.exit_code == 3 and cut.stdout.starts_with("earlier batches: 0\nbatch /trailer")
+  })
+}
+
+test "a history that can't be trusted stops everything, whatever the new batch holds"
+    with scenarios {
+  sound = [exchange_rate(1, 1_000_000_000), time_offset(1, 0)]
+
+  // None of these is from the new batch's sender.
+  from_other = with_own(batch_of(sound, [call(1, [charge(5, 1, 5)])]), text(:sender, "OTHER"))
+  (earlier, reason) = each(
+    (copy from_other.bytes()[..20], "bad_length"),
+    (Batch { ..from_other, calls: [] }.bytes(), "wrong_total"),
+    (with_own(from_other, tax_rate(1, -1)).bytes(), "bad_value"),
+    (Batch { ..from_other, calls: [call(1, [charge(6, 1, 5)])] }.bytes(), "wrong_amount"),
+  )
+  new_file = each(batch_of([], []).bytes(), copy "Not a batch.".bytes)
+  with_tool(() => {
+    write_file("in", new_file)
+    write_file("splits/old/accepted.rbat", earlier)
+    for command in ["check in", "split in splits/new"] {
+      done = run_command("{command} --history splits")
+      expect done.exit_code == 2 and done.stdout == ""
+      expect done.stderr.contains("splits/old/accepted.rbat") and done.stderr.contains(reason)
+    }
+
+    expect read_file_bytes("splits/new/returned.rret") is none
+  })
+}
+
+test "a history that can't be listed or read is named" with scenarios {
+  (folder, named) = each(("nowhere", "nowhere"), ("in", "in"), ("splits", "splits/a/accepted.rbat"))
+  with_tool(() => {
+    _ = run_command("sample in")
+    write_file("splits/a/accepted.rbat/inside", "So accepted.rbat is a folder.")
+    done = run_command("split in out --history {folder}")
+    expect done.exit_code == 2 and done.stdout == "" and done.stderr.contains("\"{named}\"")
+    expect read_file_bytes("out/returned.rret") is none
   })
 }

@@ -38,7 +38,7 @@ pub fn build(
   sequence: Int = 1,
   is_credit: Bool = false,
 ) -> List<u8> {
-  require faults.size <= call_count
+  require faults.size <= call_count, not faults.has(:duplicate_batch)
 
   var rng = random.new(seed), header = make_header(sequence), calls = List<Record>()
   for _ in 0..call_count { calls.push(make_call(edit rng)) }
@@ -91,7 +91,7 @@ fn plant(reason: Reason, edit call: Record, edit header: Record) {
       for minutes in [60, 120] { add_field(edit header, time_offset(code, minutes)) }
     }
     // These aren't in any one call.
-    :wrong_total | :bad_length | :not_a_batch | :duplicate_call => {}
+    :wrong_total | :bad_length | :not_a_batch | :duplicate_batch | :duplicate_call => {}
   }
 }
 

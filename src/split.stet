@@ -3,6 +3,7 @@ import ./batch { Batch }
 import ./check { Report }
 import ./encoding
 import ./fault { Fault }
+import ./history { History }
 import ./layout { Kind }
 import ./rebuild { is_as_sent, is_made_of }
 import ./record { Record }
@@ -117,7 +118,7 @@ pub spec fn Outcome.sends_back(self, file: [u8], fault: Fault) -> Bool {
       == wire.return_magic.bytes + encoding.bytes_of_all(returns.records_of_unreadable(file, fault))
 }
 
-pub fn run(file: [u8]) -> Outcome {
+pub fn run(file: [u8], history: History = History.empty()) -> Outcome {
   claim if batch.read(file) returns found { result.is_split_of(found) }
   claim if batch.read(file) fails fault { result.sends_back(file, fault) }
 
@@ -131,7 +132,7 @@ pub fn run(file: [u8]) -> Outcome {
     }
   }
 
-  report = check.report(original)
+  report = check.report(original, history)
   original_totals = totals.of(original.calls)
   spec whole = original
   parts = divide(take original, report)

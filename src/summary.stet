@@ -1,8 +1,11 @@
 // What check and split print.
 import ./check { Report }
 import ./fault { Fault, Scope }
+import ./history { History }
 import ./split { Balance }
 import ./totals { Totals }
+
+pub fn of_history(history: History) -> Text { "earlier batches: {history.batch_count}\n" }
 
 // Returns a line for each fault, and then the verdict.
 pub fn of_report(report: Report) -> Text {

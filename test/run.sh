@@ -41,3 +41,17 @@ expect_text err 'no such file or folder'
 
 expect_exit 0 "$PROGRAM" --help
 expect_text out usage
+
+# A link inside the history counts a split once at most, and one that leaves it isn't passed over.
+mkdir splits splits/old
+expect_exit 0 "$PROGRAM" sample next.rbat --sequence 2 --seed 2
+expect_exit 1 "$PROGRAM" split day.rbat splits/day --history splits
+ln -s day splits/current
+expect_exit 0 "$PROGRAM" split next.rbat splits/old/next --history splits
+expect_text out 'earlier batches: 1'
+ln -s old/next splits/next
+expect_exit 3 "$PROGRAM" check next.rbat --history splits
+expect_text out 'earlier batches: 2'
+ln -s ../day splits/outside
+expect_exit 2 "$PROGRAM" check next.rbat --history splits
+expect_text err 'splits/outside'
