@@ -54,7 +54,10 @@ pub fn report(batch: Batch, history: History = History.empty()) -> Report {
     found.batch_faults.sort_by(fault => fault.offset)
   }
 
-  if not found.is_spoiled() { duplicates.mark_calls(edit found.call_faults, batch) }
+  if not found.is_spoiled() {
+    duplicates.mark_calls(edit found.call_faults, batch, history)
+  }
+
   found
 }
 

@@ -1,6 +1,6 @@
 // Finds the batches and the calls that were already accepted.
 import ./batch { Batch }
-import ./booking { Identity, Side }
+import ./booking { Booking, Identity, Side }
 import ./fault { Fault }
 import ./fields
 import ./history { History }
@@ -18,7 +18,7 @@ pub fn batch_fault(header: Record, history: History) -> Fault? {
 data Accepted { side: Side, index: Size }
 
 // Gives a fault to each call that has no other, and was last accepted on the same side.
-pub fn mark_calls(edit call_faults: List<List<Fault>>, batch: Batch) {
+pub fn mark_calls(edit call_faults: List<List<Fault>>, batch: Batch, history: History) {
   require call_faults.size == batch.calls.size
   claim call_faults.size == batch.calls.size
 
@@ -27,8 +27,8 @@ pub fn mark_calls(edit call_faults: List<List<Fault>>, batch: Batch) {
   for index, call in batch.calls {
     if not call_faults[index].is_empty() { continue }
     booked = booking.of(call, tables) else panic("a call with no faults has all of its fields")
-    if latest.get(booked.identity) is some(earlier) and earlier.side == booked.side {
-      detail = "already {booked.side.participle} in {path_of_call(earlier.index)}"
+    if place_of_original(booked, latest, history) is some(place) {
+      detail = "already {booked.side.participle} in {place}"
       call_faults[index].push(Fault {
         reason: :duplicate_call,
         path: path_of_call(index),
@@ -39,6 +39,12 @@ pub fn mark_calls(edit call_faults: List<List<Fault>>, batch: Batch) {
       latest[booked.identity] = Accepted { side: booked.side, index }
     }
   }
+}
+
+// If a call is a duplicate, returns where it was accepted. Its own batch outranks the history.
+fn place_of_original(booked: Booking, latest: Map<Identity, Accepted>, history: History) -> Text? {
+  earlier = latest.get(booked.identity) else return "batch {try history.batch_that_has(booked)}"
+  if earlier.side == booked.side { path_of_call(earlier.index) } else { none }
 }
 
 fn path_of_call(index: Size) -> Text { layout.path_step(Kind.call.tag, index) }

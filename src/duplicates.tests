@@ -18,8 +18,8 @@ fn entries() -> List<Record> {
 fn priced(amount: Int) -> Record { call(1, [charge(amount, 1, amount)]) }
 
 // For each call, the detail of its duplicate_call, or the reason of any other fault.
-fn verdicts(made: Batch) -> List<Text> {
-  check.report(batch.read(made.bytes())).call_faults.map(faults => {
+fn verdicts(made: Batch, earlier: [Batch] = []) -> List<Text> {
+  checked(made, earlier).1.call_faults.map(faults => {
     faults
       .map(fault => if fault.reason == :duplicate_call { fault.detail } else { "{fault.reason}" })
       .join(", ")
@@ -119,4 +119,46 @@ test "a duplicate batch is listed among the other faults, and has no duplicate c
   (_, report) = checked(with_own(made, text(:currency, "?")), [made])
   expect report.batch_faults.map(fault => fault.path) == ["/header/sequence", "/header/currency"]
   expect checked(made, [made]).1.call_faults == [[], []]
+}
+
+fn numbered(sequence: Int, amounts: [Int]) -> Batch {
+  with_own(batch_of(entries(), amounts.map(amount => priced(amount))), number(:sequence, sequence))
+}
+
+test "the history's counts say what a call was last, and its highest number says where" {
+  cases: List<(List<Batch>, Str, Str)> = [
+    ([], "", ""),
+    ([numbered(7, [5])], "already billed in batch 7", ""),
+    ([numbered(7, [-5])], "", "already credited in batch 7"),
+    ([numbered(7, [5]), numbered(3, [-5])], "", "already credited in batch 3"),
+    ([numbered(7, [-5, 5])], "", "already credited in batch 7"),
+    ([numbered(7, [5]), numbered(8, [-5]), numbered(2, [5])], "already billed in batch 7", ""),
+    ([numbered(2, [5]), numbered(8, [-5]), numbered(7, [5])], "already billed in batch 7", ""),
+
+    // An earlier version accepted both of these bills, so both count.
+    ([numbered(7, [5, 5]), numbered(8, [-5])], "already billed in batch 7", ""),
+    ([with_own(numbered(7, [5]), text(:sender, "OTHER"))], "", ""),
+  ]
+  for (earlier, of_bill, of_credit) in cases {
+    expect verdicts(numbered(1, [6]), earlier) == [of_bill]
+    expect verdicts(numbered(1, [-6]), earlier) == [of_credit]
+  }
+}
+
+test "once a batch has accepted a call, that decides and not the history" {
+  expect verdicts(numbered(1, [5, 5, -5, 6, 6]), [numbered(7, [5])]) == [
+    "already billed in batch 7",
+    "already billed in batch 7",
+    "",
+    "",
+    "already billed in /call[4]",
+  ]
+}
+
+test "an earlier call's start is worked out by its own batch's table" {
+  earlier =
+    batch_of([exchange_rate(1, 1), time_offset(1, -60)], [call(1, [charge(0, 1, 0)], start: 0)])
+  calls = [call(1, [charge(5, 1, 5)], start: 0), call(1, [charge(5, 1, 5)], start: 3600)]
+  expect verdicts(with_own(batch_of(entries(), calls), number(:sequence, 2)), [earlier])
+    == ["", "already billed in batch 1"]
 }

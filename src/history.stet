@@ -1,14 +1,21 @@
 // What the batches that were accepted earlier say about one new batch. It keeps nothing else of
 // them, so it doesn't grow with their number.
 import ./batch { Batch }
+import ./booking { Booking, Identity, Side }
+import ./tables { Tables }
 import ./fields
 import ./record { Record }
 
 data Carriers { sender: List<u8>, recipient: List<u8> }
 
+// How often a call was accepted on one side, and the highest sequence number that has it there.
+data Tally { times: Int = 0, highest_batch: Int = 0 }
+data Account { bills: Tally = Tally {}, credits: Tally = Tally {} }
+
 pub type History {
-  carriers: Carriers? = none,  // the new batch's, unless either is faulty
-  sequence: Int? = none,       // the new batch's, unless it's faulty
+  carriers: Carriers? = none,                // the new batch's, unless either is faulty
+  sequence: Int? = none,                     // the new batch's, unless it's faulty
+  accounts: Map<Identity, Account> = Map(),  // for just the new batch's calls
   pub readonly batch_count: Int = 0,
   pub readonly has_sequence: Bool = false,
 }
@@ -18,7 +25,14 @@ pub fn History.empty() -> History { History {} }
 
 // A history of this batch, with no earlier batches yet.
 pub fn History.new(batch: Batch) -> History {
+  tables = Tables(batch.header)
+  var accounts = Map<Identity, Account>()
+  for call in batch.calls {
+    if booking.of(call, tables) is some(booked) { accounts[booked.identity] = Account {} }
+  }
+
   History {
+    accounts,
     carriers: carriers_of(batch.header),
     sequence: fields.sound_number(batch.header, :sequence)?.value,
   }
@@ -31,6 +45,27 @@ pub fn History.add(edit self, earlier: Batch) {
     else panic("a batch with no faults has a sequence number")
   @batch_count += 1
   if sequence.value == @sequence { @has_sequence = true }
+
+  tables = Tables(earlier.header)
+  for call in earlier.calls {
+    booked = booking.of(call, tables) else panic("a call with no faults has all of its fields")
+    edit account = @accounts.get(booked.identity) else continue
+    edit tally = if booked.side == :bill { account.bills } else { account.credits }
+    tally.times += 1
+    tally.highest_batch = max(tally.highest_batch, sequence.value)
+  }
+}
+
+// If one of the new batch's calls was last accepted on this side, returns the highest sequence
+// number that has it there.
+pub fn History.batch_that_has(self, booked: Booking) -> Int? {
+  account = try @accounts.get(booked.identity)
+  is_billed = account.bills.times > account.credits.times
+  match booked.side {
+    :bill if is_billed => account.bills.highest_batch
+    :credit if not is_billed and account.credits.times > 0 => account.credits.highest_batch
+    else => none
+  }
 }
 
 fn carriers_of(header: Record) -> Carriers? {

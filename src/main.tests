@@ -424,3 +424,77 @@ test "a history that can't be listed or read is named" with scenarios {
     expect read_file_bytes("out/returned.rret") is none
   })
 }
+
+test "resent calls and batches are returned, and credits get through" with scenarios {
+  with_tool(() => {
+    write_file("splits/notes.txt", "Not a split.\n")
+    write_file("splits/spoiled/returned.rret", "RRET")
+    write_file("splits/old/deeper/accepted.rbat", "Too deep to be read.\n")
+
+    expect run_command("sample mon.rbat --calls 4 --fault wrong-tax") == CommandResult {}
+    expect run_command("split mon.rbat splits/mon --history splits") == CommandResult {
+      exit_code: 1,
+      stdout: """
+        earlier batches: 0
+        call  /call[3]/charge[1]/tax[1]/tax_amount at byte 746: wrong_tax: is 155, but the tax rate gives 154
+        1 fault, spoiling 1 of 4 calls
+                        calls      charges       amount          tax
+        accepted            3            4         2126          247
+        returned            1            1         2003          155
+        original            4            5         4129          402
+
+        """,
+    }
+
+    expect run_command("check mon.rbat --history splits") == CommandResult {
+      exit_code: 3,
+      stdout: """
+        earlier batches: 1
+        batch /header/sequence at byte 32: duplicate_batch: batch 1 was already accepted
+        call  /call[3]/charge[1]/tax[1]/tax_amount at byte 746: wrong_tax: is 155, but the tax rate gives 154
+        2 faults, and the whole batch is spoiled
+
+        """,
+    }
+
+    expect run_command("sample tue.rbat --calls 10 --sequence 2 --fault duplicate-call")
+      == CommandResult {}
+    expect run_command("split tue.rbat splits/tue --history splits") == CommandResult {
+      exit_code: 1,
+      stdout: """
+        earlier batches: 1
+        call  /call[1] at byte 377: duplicate_call: already billed in batch 1
+        call  /call[2] at byte 510: duplicate_call: already billed in batch 1
+        call  /call[4] at byte 756: duplicate_call: already billed in batch 1
+        call  /call[11] at byte 1927: duplicate_call: already billed in /call[6]
+        4 faults, spoiling 4 of 11 calls
+                        calls      charges       amount          tax
+        accepted            7           11        13599         1569
+        returned            4            6         4970          815
+        original           11           17        18569         2384
+
+        """,
+    }
+
+    expect run_command("sample wed.rbat --calls 2 --sequence 3 --credit --fault duplicate-call")
+      == CommandResult {}
+    expect run_command("split wed.rbat splits/wed --history splits") == CommandResult {
+      exit_code: 1,
+      stdout: """
+        earlier batches: 2
+        call  /call[3] at byte 633: duplicate_call: already credited in /call[2]
+        1 fault, spoiling 1 of 3 calls
+                        calls      charges       amount          tax
+        accepted            2            2         -781          -69
+        returned            1            1          -98           -8
+        original            3            3         -879          -77
+
+        """,
+    }
+
+    write_file("day.rbat", "Not a batch.\n")
+    write_file("splits/cut/accepted.rbat", "RBAT")
+    done = run_command("split day.rbat splits/day --history splits")
+    expect done.exit_code == 2 and done.stdout == "" and done.stderr.contains("cut/accepted.rbat")
+  })
+}
