@@ -176,19 +176,48 @@ fn booked(call: Node, header: Node) -> Booked {
   }
 }
 
+// The calls of an accepted batch.
+pub fn all_booked(file: [u8]) -> List<Booked> {
+  model.top(file, 0x02).map(call => booked(call, model.top(file, 0x01)[0]))
+}
+
+pub fn sequence(file: [u8]) -> Int { model.top(file, 0x01)[0].int32s(0x12)[0] }
+
+pub fn have_same_carriers(first: [u8], second: [u8]) -> Bool {
+  (one, other) = (model.top(first, 0x01)[0], model.top(second, 0x01)[0])
+  [0x10, 0x11].all(tag => one.tagged(tag)[0].content == other.tagged(tag)[0].content)
+}
+
+// Returns the batch to name, if the history last accepted this call as the same kind.
+fn earlier_batch(this: Booked, history: [List<u8>]) -> Int? {
+  same = history.flat_map(file => all_booked(file)).filter(other => other.call == this.call)
+  credits = same.count(other => other.is_credit)
+  was_credit = if same.size - credits > credits {
+    false
+  } else if credits > 0 {
+    true
+  } else {
+    return none
+  }
+
+  if was_credit != this.is_credit { return none }
+  history.filter(file => all_booked(file).has(this)).map(file => sequence(file)).max()
+}
+
 // Returns the offset and the detail of each duplicate_call, in a batch that isn't spoiled.
-pub fn duplicate_calls(file: [u8]) -> List<(Int, Text)> {
+// `history` has the accepted batches that count.
+pub fn duplicate_calls(file: [u8], history: [List<u8>] = []) -> List<(Int, Text)> {
   header = model.top(file, 0x01)[0]
   var accepted = List<(Booked, Int)>(), found = List<(Int, Text)>()
   for index, call in model.top(file, 0x02) {
     if not call_faults(call, header).is_empty() { continue }
     this = booked(call, header)
     verb = if this.is_credit { "credited" } else { "billed" }
-    if accepted.last_where(other => other.0.call == this.call) is some((last, position))
-        and last == this {
-      found.push((call.offset, "already {verb} in /call[{position}]"))
-    } else {
-      accepted.push((this, index + 1))
+    match (accepted.last_where(other => other.0.call == this.call), earlier_batch(this, history)) {
+      (some((last, position)), _) if last == this =>
+        found.push((call.offset, "already {verb} in /call[{position}]"))
+      (none, some(number)) => found.push((call.offset, "already {verb} in batch {number}"))
+      else => accepted.push((this, index + 1))
     }
   }
 

@@ -1,10 +1,12 @@
 // These tests run the real main on a simulated machine.
+import random
 import server/scenarios {
   CommandResult, check_all_or_nothing, check_concurrent, read_file, read_file_bytes, run_command,
   write_file,
 }
 import ./batch { Batch }
 import ./builders { batch_of, call, charge, exchange_rate, tax, tax_rate, time_offset, with_own }
+import ./judge
 import ./layout { Kind }
 import ./model
 import ./record { Record, group, number, raw, text }
@@ -496,5 +498,97 @@ test "resent calls and batches are returned, and credits get through" with scena
     write_file("splits/cut/accepted.rbat", "RBAT")
     done = run_command("split day.rbat splits/day --history splits")
     expect done.exit_code == 2 and done.stdout == "" and done.stderr.contains("cut/accepted.rbat")
+  })
+}
+
+// Checks a split's report against the judge. `earlier` has the accepted batches that count.
+fn expect_judged(made: model.Made, earlier: [List<u8>], done: CommandResult, accepted: [u8]?) {
+  expect done.stdout.starts_with("earlier batches: {earlier.size}\n")
+  is_repeat = earlier.any(other => judge.sequence(other) == judge.sequence(made.file))
+  expect (done.exit_code == 3) == is_repeat and done.stdout.contains("duplicate_batch") == is_repeat
+  expect (accepted is none) == is_repeat
+
+  duplicates = if is_repeat {
+    List<(Int, Text)>()
+  } else {
+    judge.duplicate_calls(made.file, earlier)
+  }
+
+  var lines = List<Text>(), kept = List<Text>()
+  for index, call in model.top(made.file, 0x02) {
+    if duplicates.first_where(found => found.0 == call.offset) is some((offset, detail)) {
+      lines.push("call  /call[{index + 1}] at byte {offset}: duplicate_call: {detail}")
+    } else if made.is_sound[index] {
+      kept.push(model.meanings(made.file)[index])
+    }
+  }
+
+  expect done.stdout.lines().filter(line => line.contains("duplicate_call")).join("\n")
+    == lines.join("\n")
+  if accepted is some(file) { expect model.meanings(file) == kept }
+}
+
+// Looks only at what was accepted from one sender, and not at the rules for duplicates.
+fn expect_nothing_is_paid_twice(accepted: [List<u8>]) {
+  expect Set.of(accepted.map(file => judge.sequence(file))).size == accepted.size
+  var owed = Map<Text, Int>()
+  for booked in accepted.flat_map(file => judge.all_booked(file)) {
+    owed.get_or_insert(booked.call, 0) += if booked.is_credit { -1 } else { 1 }
+  }
+
+  expect owed.all((_, times) => times <= 1)
+}
+
+test "a run of splits into one history agrees with the judge, and pays for nothing twice" (
+  seed: Int,
+) with scenarios {
+  set_time_limit(120s)
+  with_tool(() => {
+    var rng = random.new(seed), accepted = List<List<u8>>()
+    write_file("splits/notes.txt", "")
+    for day in 0..8 {
+      sender = if rng.below(5) == 0 { "OTHER" } else { "AAAA1" }
+      made = model.make(rng.below(1 << 30), rng.between(1, 16), sender)
+      write_file("in", made.file)
+      checked = run_command("check in --history splits")
+      done = run_command("split in splits/{day} --history splits")
+      expect checked.exit_code == done.exit_code and done.stdout.starts_with(checked.stdout)
+
+      saved = read_file_bytes("splits/{day}/accepted.rbat")
+      expect_judged(
+        made,
+        accepted.filter(file => judge.have_same_carriers(file, made.file)),
+        done,
+        saved,
+      )
+      if saved is some(file) { accepted.push(file) }
+      expect_nothing_is_paid_twice(
+        accepted.filter(file => judge.have_same_carriers(file, made.file))
+      )
+    }
+  })
+}
+
+test "what an interrupted split leaves in the history doesn't count as accepted" with scenarios {
+  with_tool(() => {
+    _ = split_sample("a", "--calls 1")
+    _ = run_command("sample in --calls 2 --sequence 2")
+    check_all_or_nothing("split in splits/b --history splits", reads: [
+      "show splits/b/accepted.rbat",
+      "check in --history splits",
+    ])
+  })
+}
+
+test "a check sees all of a split that's being saved in its history, or none" with scenarios {
+  (first, second) = each(
+    ("split b splits/b --history splits", "check c --history splits"),
+    ("check c --history splits", "split b splits/b --history splits"),
+  )
+  with_tool(() => {
+    _ = split_sample("a", "--calls 1")
+    _ = run_command("sample b --calls 2 --sequence 2")
+    _ = run_command("sample c --calls 3 --sequence 3")
+    check_concurrent(first, second, reads: ["show splits/b/accepted.rbat"])
   })
 }

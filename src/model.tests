@@ -195,15 +195,15 @@ pub data Made { file: List<u8>, is_sound: List<Bool> }
 type Maker { rng: random.Rng, entries: List<List<u8>> = [], is_sound: Bool = true }
 
 // Makes a batch with a sound header and trailer, in which any entry or call may be faulty.
-pub fn make(seed: Int) -> Made {
+pub fn make(seed: Int, sequence: Int = 1, sender: Str = "AAAA1") -> Made {
   var maker = Maker { rng: random.new(seed) }
   rates = maker.table(0x20, 1, 3_000_000_000)
   taxes = maker.table(0x30, 0, 1_000_000)
   offsets = maker.table(0x40, -720, 840)
   own = [
-    wrap(0x10, "AAAA1"),
+    wrap(0x10, sender),
     wrap(0x11, "BBBB2"),
-    int32(0x12, 1),
+    int32(0x12, sequence),
     wrap(0x13, "EUR"),
     int64(0x14, 100_000),
   ]
