@@ -54,12 +54,21 @@ accepted, returned = stated_totals("big/accepted.rbat"), stated_totals("big/retu
 assert tuple(map(sum, zip(accepted, returned))) == stated_totals("big.rbat")
 assert run(0, "check", "big/accepted.rbat") == "0 faults, spoiling 0 of 999,998 calls\n"
 
+# The same calls come again under a new number, and the two that were faulty are now right.
+os.mkdir("splits")
+os.rename("big", "splits/big")
+run(0, "sample", "resent.rbat", "--calls", "1000000", "--sequence", "2")
+resent = run(1, "split", "resent.rbat", "splits/resent", "--history", "splits")
+assert resent.startswith("earlier batches: 1\n") and resent.count("already billed in batch 1\n") == 999_998
+assert stated_totals("splits/resent/accepted.rbat")[0] == 2
+
 many = range(200_000)
 tax_rates = b"".join(record(0x30, int32(0x31, -code) + int32(0x32, 0)) for code in many)
 one_code = record(0x30, int32(0x31, 1) + int32(0x32, 0)) * len(many)
 assert "0 faults" in split("wide_call", 0, tax_rates, [call(b"".join(tax(-code) for code in many))])
 assert "200,000 faults" in split("faulty_call", 1, b"", [call(b"".join(map(tax, many)))])
 assert "200,000 of 200,000 calls" in split("one_code", 1, one_code, [call(tax(1))] * len(many))
+assert "199,999 of 200,000 calls" in split("one_call", 1, b"", [call(b"")] * len(many))
 
 strays = b"".join(call(tax(code)) for code in many)
 assert "200,000 faults" in split("strays", 3, tax_rates, [call(tax(-9))] * len(many), strays)
