@@ -1,5 +1,8 @@
 // Which call a record is about, and whether it bills that call or credits it.
 import ./calls
+import ./codes
+import ./encoding
+import ./layout
 import ./fields
 import ./record { Record }
 import ./tables { Tables }
@@ -15,8 +18,26 @@ pub table Side | participle: Str {
 
 pub data Booking { identity: Identity, side: Side }
 
+// What a call books, in a batch with this header.
+pub spec fn made_by(call: Record, header: Record) -> Booking? {
+  subscriber = try fields.text_in(call.children(), :subscriber)
+  start = try fields.number_in(call.children(), :start)
+  minutes = try calls.value_of_code(call, :time_offsets, header)
+  duration = try fields.number_in(call.children(), :duration)
+  Booking {
+    identity: Identity { subscriber, start_utc: start - 60 * minutes, duration },
+    side: if totals.sum_over(call.children(), :amount) >= 0 { :bill } else { :credit },
+  }
+}
+
+pub spec fn all_in(all_calls: [Record], header: Record) -> [Booking] {
+  all_calls.filter_map(call => made_by(call, header))
+}
+
 // Returns none if a field that it needs is faulty.
 pub fn of(call: Record, tables: Tables) -> Booking? {
+  claim result == made_by(call, tables.header)
+
   subscriber = try fields.sound_text(call, :subscriber)
   start = try fields.sound_number(call, :start)
   minutes = try calls.value_for(call, :time_offsets, tables)
@@ -29,4 +50,20 @@ pub fn of(call: Record, tables: Tables) -> Booking? {
     },
     side: if totals.add_up(call.children(), :amount) < 0 { :credit } else { :bill },
   }
+}
+
+// Renumbering a sound call changes neither which call it is, nor its side.
+pub proof fn is_kept(before: Record, old_header: Record, after: Record, new_header: Record) {
+  require calls.is_sound(before, old_header), codes.differ_only_in_codes(before, after)
+  require codes.point_to_the_same(before, old_header, after, new_header)
+  require calls.is_sound(after, new_header),
+    after.is_group(:call),
+    encoding.is_parsed(after, layout.top_level)
+  claim made_by(after, new_header) == made_by(before, old_header)
+
+  fields.text_follows(before.children(), after.children(), :subscriber)
+  fields.number_follows(before.children(), after.children(), :start)
+  fields.number_follows(before.children(), after.children(), :duration)
+  calls.offset_follows(before, old_header, after, new_header)
+  totals.amounts_follow(before, after)
 }

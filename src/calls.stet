@@ -125,7 +125,7 @@ spec fn has_right_tax(tax: Record, amount: Int, header: Record) -> Bool {
   pricing.is_rounded(stated, amount * millionths, 1_000_000)
 }
 
-spec fn value_of_code(group: Record, table: Table, header: Record) -> Int? {
+pub spec fn value_of_code(group: Record, table: Table, header: Record) -> Int? {
   number = try fields.number_in(group.children(), table.code)
   if meaning_in(header, Code { table, number }) is :good(value) { value } else { none }
 }

@@ -34,19 +34,37 @@ spec fn agrees(trailer: Record, kind: Kind, due: Int) -> Bool {
   stated == due
 }
 
-// Whether a report has faults for just the parts of a batch that aren't sound.
-pub spec fn Report.judges(self, batch: Batch) -> Bool {
-  (@batch_faults.size == 0) == is_usable(batch)
-    and (@entry_faults.size == 0)
-      == (every entry in batch.header.children() { tables.is_sound_entry(entry, batch.header) })
+// Whether a report has faults for just the parts of a batch that aren't sound, or are duplicates.
+pub spec fn Report.judges(self, batch: Batch, history: History) -> Bool {
+  (@batch_faults.size == 0) == (is_usable(batch) and not history.has_sequence)
+    and (@entry_faults.size == 0) == has_sound_entries(batch.header)
     and @call_faults.size == batch.calls.size
     and every index, call in batch.calls {
-      (@call_faults[index].size == 0) == calls.is_sound(call, batch.header)
+      (@call_faults[index].size == 0)
+        == (calls.is_sound(call, batch.header) and not @has_duplicate_at(index, batch, history))
     }
 }
 
+// A spoiled batch has none.
+pub spec fn Report.has_duplicate_at(self, index: Int, batch: Batch, history: History) -> Bool {
+  @batch_faults.size == 0 and duplicates.is_duplicate(batch, index, history)
+}
+
+pub spec fn has_sound_entries(header: Record) -> Bool {
+  every entry in header.children() { tables.is_sound_entry(entry, header) }
+}
+
 pub fn report(batch: Batch, history: History = History.empty()) -> Report {
+  claim result.judges(batch, history)
   claim result.call_faults.size == batch.calls.size
+  claim every index, call in batch.calls {
+    result.call_faults[index].size
+      == calls.faults(
+        call,
+        Tables(batch.header),
+        fields.sound_number(batch.header, :cutoff)?.value,
+      ).size + if result.has_duplicate_at(index, batch, history) { 1 } else { 0 }
+  }
 
   var found = without_duplicates(batch)
   if duplicates.batch_fault(batch.header, history) is some(repeat) {
@@ -75,8 +93,13 @@ pub fn read_earlier(file: [u8]) -> Batch {
 
 // Finds every fault that doesn't depend on what was accepted before.
 fn without_duplicates(batch: Batch) -> Report {
-  claim result.judges(batch)
+  claim (result.batch_faults.size == 0) == is_usable(batch)
+  claim (result.entry_faults.size == 0) == has_sound_entries(batch.header)
   claim result.call_faults.size == batch.calls.size
+  claim every index, call in batch.calls {
+    (result.call_faults[index].size == 0) == calls.is_sound(call, batch.header)
+  }
+
   claim every index, call in batch.calls {
     result.call_faults[index].size
       == calls.faults(

@@ -198,8 +198,20 @@ pub fn sound_number(group: Record, kind: Kind) -> Number? {
   }
 }
 
+// The text of this kind among some fields, if it's the only field with its tag, and is valid.
+pub spec fn text_in(fields: [Record], kind: Kind) -> [u8]? {
+  [field] = fields.filter(field => field.tag() == kind.tag) else return none
+  if field.body is :text(found, text) and found == kind and text_problem(kind, text) is none {
+    text
+  } else {
+    none
+  }
+}
+
 // Returns a group's text of this kind, unless `faults` objects to it.
 pub fn sound_text(group: Record, kind: Kind) -> [u8]? {
+  claim result == text_in(group.children(), kind)
+
   if group.children().count(child => child.tag() == kind.tag) != 1 { return none }
   field = try group.children().first_where(child => child.tag() == kind.tag)
   :text(found, text) = field.body else return none

@@ -18,10 +18,31 @@ pub type History {
   accounts: Map<Identity, Account> = Map(),  // for just the new batch's calls
   pub readonly batch_count: Int = 0,
   pub readonly has_sequence: Bool = false,
+  pub readonly counted: ProofOnly<List<Batch>> = proof_only([]),
+}
+  claim @batch_count == @counted.size
+  claim @has_sequence
+    == (@sequence is not none and any earlier in @counted { sequence_of(earlier) == @sequence })
+  claim every identity, account in @accounts {
+    account.bills.times == times_in(@counted, Booking { identity, side: :bill })
+      and account.credits.times == times_in(@counted, Booking { identity, side: :credit })
+  }
+
+pub spec fn sequence_of(batch: Batch) -> Int? {
+  fields.number_in(batch.header.children(), :sequence)
+}
+
+// How many calls in these batches make this booking.
+pub spec fn times_in(batches: [Batch], booked: Booking) -> Int {
+  batches.sum(batch => booking.all_in(batch.calls, batch.header).count(other => other == booked))
 }
 
 // A history in which no batch counts.
-pub fn History.empty() -> History { History {} }
+pub fn History.empty() -> History {
+  claim result.counted.size == 0
+
+  History {}
+}
 
 // A history of this batch, with no earlier batches yet.
 pub fn History.new(batch: Batch) -> History {
@@ -43,11 +64,24 @@ pub fn History.add(edit self, earlier: Batch) {
   if @carriers is none or carriers_of(earlier.header) != @carriers { return }
   sequence = fields.sound_number(earlier.header, :sequence)
     else panic("a batch with no faults has a sequence number")
+  @counted = proof_only(@counted + [earlier])
   @batch_count += 1
   if sequence.value == @sequence { @has_sequence = true }
 
   tables = Tables(earlier.header)
-  for call in earlier.calls {
+  for index, call in earlier.calls {
+    invariant every identity: Identity { @accounts.has(identity) == (old @accounts).has(identity) }
+    invariant every identity, account in @accounts {
+      account.bills.times
+          == (old @accounts)[identity].bills.times
+            + booking.all_in(earlier.calls[..index], earlier.header)
+              .count(other => other == Booking { identity, side: :bill })
+        and account.credits.times
+          == (old @accounts)[identity].credits.times
+            + booking.all_in(earlier.calls[..index], earlier.header)
+              .count(other => other == Booking { identity, side: :credit })
+    }
+
     booked = booking.of(call, tables) else panic("a call with no faults has all of its fields")
     edit account = @accounts.get(booked.identity) else continue
     edit tally = if booked.side == :bill { account.bills } else { account.credits }
@@ -56,9 +90,19 @@ pub fn History.add(edit self, earlier: Batch) {
   }
 }
 
+// The side on which the counts say that a call was last accepted.
+pub spec fn History.last_side(self, identity: Identity) -> Side? {
+  if not @accounts.has(identity) { return none }
+  bills = times_in(@counted, Booking { identity, side: :bill })
+  credits = times_in(@counted, Booking { identity, side: :credit })
+  if bills > credits { :bill } else if credits > 0 { :credit } else { none }
+}
+
 // If one of the new batch's calls was last accepted on this side, returns the highest sequence
 // number that has it there.
 pub fn History.batch_that_has(self, booked: Booking) -> Int? {
+  claim (result is not none) == (@last_side(booked.identity) == booked.side)
+
   account = try @accounts.get(booked.identity)
   is_billed = account.bills.times > account.credits.times
   match booked.side {

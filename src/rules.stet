@@ -6,6 +6,9 @@ import ./calls
 import ./check { Report }
 import ./codes
 import ./encoding { are_alike, are_parsed, is_alike }
+import ./booking { Booking }
+import ./duplicates
+import ./history { History }
 import ./fields
 import ./layout { Kind }
 import ./rebuild { is_as_sent, is_made_of }
@@ -18,22 +21,22 @@ import ./totals { sum_over }
 import ./wire
 
 // The accepted file can be read, and has just the calls that weren't returned.
-pub proof fn the_accepted_file_reads_back(file: [u8]) {
+pub proof fn the_accepted_file_reads_back(file: [u8], history: History) {
   claim if batch.read(file) returns _
-      and split.run(file) returns outcome
+      and split.run(file, history) returns outcome
       and outcome.accepted_file is some(passed_on) {
     batch.read(passed_on) never fails
   }
 
   claim if batch.read(file) returns original
-      and split.run(file) returns outcome
+      and split.run(file, history) returns outcome
       and outcome.accepted_file is some(passed_on)
       and batch.read(passed_on) returns accepted {
     is_made_of(accepted, original.header, calls_where(original.calls, outcome.report, false))
   }
 
   if batch.read(file) returns original
-      and split.run(file) returns outcome
+      and split.run(file, history) returns outcome
       and outcome.accepted_file is some(passed_on) {
     prove every parts: Parts {
       if outcome.holds(parts, original) { batch.read(passed_on) never fails }
@@ -60,14 +63,14 @@ spec fn calls_among(records: [Record]) -> [Record] {
 
 // The return file can be read, and its amounts and the accepted file's add up to the original's. So
 // do their taxes.
-pub proof fn no_money_appears_or_vanishes(file: [u8], kind: Kind) {
+pub proof fn no_money_appears_or_vanishes(file: [u8], history: History, kind: Kind) {
   require kind is :amount | :tax_amount
-  claim if batch.read(file) returns _ and split.run(file) returns outcome {
+  claim if batch.read(file) returns _ and split.run(file, history) returns outcome {
     wire.decode(outcome.return_file, wire.return_magic) never fails
   }
 
   claim if batch.read(file) returns original
-      and split.run(file) returns outcome
+      and split.run(file, history) returns outcome
       and wire.decode(outcome.return_file, wire.return_magic) returns returned {
     due = sum_over(original.calls, kind) - sum_over(calls_among(returned), kind)
     if outcome.accepted_file is some(passed_on) {
@@ -77,7 +80,7 @@ pub proof fn no_money_appears_or_vanishes(file: [u8], kind: Kind) {
     }
   }
 
-  if batch.read(file) returns original and split.run(file) returns outcome {
+  if batch.read(file) returns original and split.run(file, history) returns outcome {
     prove every parts: Parts {
       if outcome.holds(parts, original) {
         wire.decode(outcome.return_file, wire.return_magic) never fails
@@ -109,17 +112,17 @@ pub proof fn no_money_appears_or_vanishes(file: [u8], kind: Kind) {
 
 // If a batch has any strays, the return file has each of them, byte for byte. It also has the
 // header and the calls that were sent, so even a code that can't be read points to what it did.
-pub proof fn no_stray_is_lost_or_changed(file: [u8]) {
+pub proof fn no_stray_is_lost_or_changed(file: [u8], history: History) {
   claim if batch.read(file) returns original
       and strays.all_in(original.records()).size > 0
-      and split.run(file) returns outcome
+      and split.run(file, history) returns outcome
       and wire.decode(outcome.return_file, wire.return_magic) returns returned {
     keeps_what_was_sent(returned, original, outcome.report)
   }
 
   if batch.read(file) returns original
       and strays.all_in(original.records()).size > 0
-      and split.run(file) returns outcome
+      and split.run(file, history) returns outcome
       and wire.decode(outcome.return_file, wire.return_magic) returns returned {
     prove every parts: Parts {
       if outcome.holds(parts, original) { keeps_what_was_sent(returned, original, outcome.report) }
@@ -152,9 +155,9 @@ pub proof fn a_fault_names_its_own_call(all_calls: [Record], report: Report, ind
 }
 
 // The accepted file has no faults at all when it's read and checked again.
-pub proof fn the_accepted_file_has_no_faults(file: [u8]) {
+pub proof fn the_accepted_file_has_no_faults(file: [u8], history: History) {
   claim if batch.read(file) returns _
-      and split.run(file) returns outcome
+      and split.run(file, history) returns outcome
       and outcome.accepted_file is some(passed_on)
       and batch.read(passed_on) returns accepted
       and check.report(accepted) returns again {
@@ -163,9 +166,9 @@ pub proof fn the_accepted_file_has_no_faults(file: [u8]) {
       and every faults in again.call_faults { faults.is_empty() }
   }
 
-  the_accepted_file_reads_back(file)
+  the_accepted_file_reads_back(file, history)
   if batch.read(file) returns original
-      and split.run(file) returns outcome
+      and split.run(file, history) returns outcome
       and outcome.accepted_file is some(passed_on)
       and batch.read(passed_on) returns accepted {
     only_sound_calls_are_accepted(original.calls, original.header, outcome.report)
@@ -174,16 +177,26 @@ pub proof fn the_accepted_file_has_no_faults(file: [u8]) {
       original.header,
       calls_where(original.calls, outcome.report, false),
     )
+    the_accepted_file_has_what_was_booked(file, history)
+    duplicates.accepted_take_turns(original.calls, original.header, history)
+    if History.empty() returns nothing {
+      duplicates.none_if_they_take_turns(accepted, accepted.calls.size, nothing)
+    }
   }
 }
 
 // Put any entries at all in the header of a batch that isn't spoiled, even ones that are only an
 // entry's tag and some bytes. The file can still be read, and still isn't spoiled.
-pub proof fn no_entry_spoils_the_batch(original: Batch, changed: Batch, file: [u8]) {
-  require original.is_parsed(), check.is_usable(original)
+pub proof fn no_entry_spoils_the_batch(
+  original: Batch,
+  changed: Batch,
+  file: [u8],
+  history: History,
+) {
+  require original.is_parsed(), check.is_usable(original), not history.has_sequence
   require differ_only_in_entries(original, changed), changed.is_written_as(file)
   claim batch.read(file) never fails
-  claim if batch.read(file) returns _ and split.run(file) returns outcome {
+  claim if batch.read(file) returns _ and split.run(file, history) returns outcome {
     outcome.accepted_file is not none
   }
 

@@ -105,9 +105,9 @@ pub spec fn Outcome.holds(self, parts: Parts, original: Batch) -> Bool {
     and balance.returned.are_those_of(parts.returned.calls)
 }
 
-pub spec fn Outcome.is_split_of(self, original: Batch) -> Bool {
-  @report.judges(original)
-    and (@accepted_file is not none) == check.is_usable(original)
+pub spec fn Outcome.is_split_of(self, original: Batch, history: History) -> Bool {
+  @report.judges(original, history)
+    and (@accepted_file is not none) == (check.is_usable(original) and not history.has_sequence)
     and any parts: Parts { @holds(parts, original) }
 }
 
@@ -119,7 +119,7 @@ pub spec fn Outcome.sends_back(self, file: [u8], fault: Fault) -> Bool {
 }
 
 pub fn run(file: [u8], history: History = History.empty()) -> Outcome {
-  claim if batch.read(file) returns found { result.is_split_of(found) }
+  claim if batch.read(file) returns found { result.is_split_of(found, history) }
   claim if batch.read(file) fails fault { result.sends_back(file, fault) }
 
   original = batch.read(file) catch fault {

@@ -1,6 +1,7 @@
 // The control totals that a trailer states.
 part proofs/totals
 
+import ./codes
 import ./encoding
 import ./layout { Kind }
 import ./record { Record }

@@ -224,3 +224,17 @@ proof fn charge_is_fair(charge: Record, header: Record) {
     }
   }
 }
+
+// A sound call keeps its time offset when it's renumbered.
+pub proof fn offset_follows(before: Record, old_header: Record, after: Record, new_header: Record) {
+  require is_sound(before, old_header), codes.differ_only_in_codes(before, after)
+  require codes.point_to_the_same(before, old_header, after, new_header)
+  require is_sound(after, new_header),
+    after.is_group(:call),
+    encoding.is_parsed(after, layout.top_level)
+  claim value_of_code(after, :time_offsets, new_header)
+    == value_of_code(before, :time_offsets, old_header)
+
+  has_its_value(after, :call, :time_offsets, new_header)
+  value_follows(before, old_header, after, new_header, :time_offsets)
+}

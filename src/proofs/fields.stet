@@ -119,3 +119,30 @@ pub proof fn has_its_number(fields: [Record], group: Kind, kind: Kind) {
     number_is_at(fields, kind, index)
   }
 }
+
+// ## The same, for texts
+
+proof fn text_is_at(fields: [Record], kind: Kind, index: Int) {
+  require 0 <= index < fields.size, fields[index].tag() == kind.tag
+  claim text_in(fields, kind)
+    == if fields.count(field => field.tag() == kind.tag) == 1
+        and fields[index].body is :text(found, text)
+        and found == kind
+        and text_problem(kind, text) is none {
+          some(text[..])
+        } else {
+          none
+        }
+}
+
+pub proof fn text_follows(before: [Record], after: [Record], kind: Kind) {
+  require each_differs_only_in_codes(before, after)
+  claim text_in(after, kind) == text_in(before, kind)
+
+  counts_follow(before, after, kind.tag)
+  prove every i in 0..before.size { before[i].tag() == after[i].tag() }
+  if before.find_where(field => field.tag() == kind.tag) is some(index) {
+    text_is_at(before, kind, index)
+    text_is_at(after, kind, index)
+  }
+}

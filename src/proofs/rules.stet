@@ -47,7 +47,11 @@ proof fn alike_have_alike_calls(first: [Record], second: [Record]) {
 // ## Why no stray is lost
 
 proof fn what_was_sent_reads_back(part: Batch, original: Batch, report: Report, found: [Record]) {
-  require original.is_parsed(), report.judges(original)
+  require original.is_parsed(), report.call_faults.size == original.calls.size
+  require every index, call in original.calls {
+    if report.call_faults[index].size == 0 { calls.is_sound(call, original.header) }
+  }
+
   require is_as_sent(part, original, calls_where(original.calls, report, true))
   require are_alike(returns.records_of(part, report), found)
   claim keeps_what_was_sent(found, original, report)
@@ -99,7 +103,7 @@ proof fn sound_calls_make_a_sound_batch(part: Batch, header: Record, kept: [Reco
   require every call in kept { calls.is_sound(call, header) }
   claim check.is_usable(part)
   claim every call in part.calls { calls.is_sound(call, part.header) }
-  claim every entry in part.header.children() { tables.is_sound_entry(entry, part.header) }
+  claim check.has_sound_entries(part.header)
 
   header_stays_sound(header, part.header)
   true_trailer_is_right(part.trailer, part.calls)
@@ -140,6 +144,53 @@ proof fn used_entries_are_sound(header: Record, all_calls: [Record]) {
         calls.its_codes_are_good(call, header, code)
       }
     }
+  }
+}
+
+// ## Why the accepted file books just what wasn't a duplicate
+
+proof fn the_accepted_file_has_what_was_booked(file: [u8], history: History) {
+  claim if batch.read(file) returns original
+      and split.run(file, history) returns outcome
+      and outcome.accepted_file is some(passed_on)
+      and batch.read(passed_on) returns accepted {
+    booking.all_in(accepted.calls, accepted.header)
+      == duplicates.accepted_among(original.calls, original.header, history)
+  }
+
+  the_accepted_file_reads_back(file, history)
+  if batch.read(file) returns original
+      and split.run(file, history) returns outcome
+      and outcome.accepted_file is some(passed_on)
+      and batch.read(passed_on) returns accepted {
+    spec kept = calls_where(original.calls, outcome.report, false)
+    only_sound_calls_are_accepted(original.calls, original.header, outcome.report)
+    kept_calls_are_booked(original, original.calls.size, outcome.report, history)
+    bookings_are_kept(accepted, original.header, kept)
+  }
+}
+
+proof fn kept_calls_are_booked(original: Batch, count: Int, report: Report, history: History) {
+  require 0 <= count <= original.calls.size,
+    report.judges(original, history),
+    report.batch_faults.size == 0
+  claim booking.all_in(calls_where(original.calls[..count], report, false), original.header)
+    == duplicates.accepted_among(original.calls[..count], original.header, history)
+
+  if count > 0 { kept_calls_are_booked(original, count - 1, report, history) }
+}
+
+proof fn bookings_are_kept(part: Batch, header: Record, kept: [Record]) {
+  require is_made_of(part, header, kept), part.is_parsed()
+  require header.is_group(:header), fields.is_sound(header)
+  require every call in kept { calls.is_sound(call, header) }
+  claim booking.all_in(part.calls, part.header) == booking.all_in(kept, header)
+
+  sound_calls_make_a_sound_batch(part, header, kept)
+  prove every i in 0..kept.size {
+    booking.made_by(part.calls[i], part.header) == booking.made_by(kept[i], header)
+  } by {
+    booking.is_kept(kept[i], header, part.calls[i], part.header)
   }
 }
 

@@ -1,4 +1,4 @@
-// Why records that differ only in their offsets have the same totals.
+// Why records that differ only in their offsets or codes have the same totals.
 part of totals
 
 pub proof fn all_alike_have_the_same_sum(first: [Record], second: [Record], kind: Kind) {
@@ -13,6 +13,19 @@ pub proof fn all_alike_have_as_many_charges(first: [Record], second: [Record]) {
   prove every i in 0..first.size {
     first[i].children().count(child => child.is_group(:charge))
       == second[i].children().count(child => child.is_group(:charge))
+  }
+}
+
+pub proof fn amounts_follow(before: Record, after: Record) {
+  require codes.differ_only_in_codes(before, after)
+  claim sum_in(after, :amount) == sum_in(before, :amount)
+
+  if before.body is :group(_, fields) and after.body is :group(_, new_fields) {
+    prove every i in 0..fields.size {
+      sum_in(new_fields[i], :amount) == sum_in(fields[i], :amount)
+    } by {
+      amounts_follow(fields[i], new_fields[i])
+    }
   }
 }
 
