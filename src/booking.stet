@@ -67,3 +67,14 @@ pub proof fn is_kept(before: Record, old_header: Record, after: Record, new_head
   calls.offset_follows(before, old_header, after, new_header)
   totals.amounts_follow(before, after)
 }
+
+// Every sound call has a booking, so none escapes being compared with the others.
+pub proof fn is_made_by_every_sound_call(call: Record, header: Record, cutoff: Int) {
+  require call.is_group(:call), encoding.is_parsed(call, layout.top_level)
+  require calls.is_sound(call, header), fields.number_in(header.children(), :cutoff) == cutoff
+  claim made_by(call, header) is not none
+
+  calls.no_rule_is_skipped(call, header, cutoff)
+  fields.has_its_text(call.children(), :call, :subscriber)
+  fields.has_its_number(call.children(), :call, :duration)
+}

@@ -34,7 +34,28 @@ pub spec fn sequence_of(batch: Batch) -> Int? {
 
 // How many calls in these batches make this booking.
 pub spec fn times_in(batches: [Batch], booked: Booking) -> Int {
+  claim result >= 0
+
   batches.sum(batch => booking.all_in(batch.calls, batch.header).count(other => other == booked))
+}
+
+// Whether two batches have the same sound sender, and the same sound recipient.
+pub spec fn have_same_carriers(first: Batch, second: Batch) -> Bool {
+  carriers_in(first.header) is not none and carriers_in(first.header) == carriers_in(second.header)
+}
+
+spec fn carriers_in(header: Record) -> Carriers? {
+  Carriers {
+    sender: try fields.text_in(header.children(), :sender),
+    recipient: try fields.text_in(header.children(), :recipient),
+  }
+}
+
+// Whether a history was made for this batch, so that it has looked for its number and its calls.
+pub spec fn History.is_of(self, batch: Batch) -> Bool {
+  @carriers == carriers_in(batch.header)
+    and @sequence == sequence_of(batch)
+    and every booked in booking.all_in(batch.calls, batch.header) { @accounts.has(booked.identity) }
 }
 
 // A history in which no batch counts.
@@ -46,6 +67,8 @@ pub fn History.empty() -> History {
 
 // A history of this batch, with no earlier batches yet.
 pub fn History.new(batch: Batch) -> History {
+  claim result.is_of(batch) and result.counted.size == 0
+
   tables = Tables(batch.header)
   var accounts = Map<Identity, Account>()
   for call in batch.calls {
@@ -61,6 +84,18 @@ pub fn History.new(batch: Batch) -> History {
 
 // Adds a batch that has no faults but duplicate calls, if it has the same sender and recipient.
 pub fn History.add(edit self, earlier: Batch) {
+  claim every batch: Batch {
+    if (old self).is_of(batch) {
+      @is_of(batch)
+        and @counted
+          == if have_same_carriers(batch, earlier) {
+            old @counted + [earlier]
+          } else {
+            old @counted
+          }
+    }
+  }
+
   if @carriers is none or carriers_of(earlier.header) != @carriers { return }
   sequence = fields.sound_number(earlier.header, :sequence)
     else panic("a batch with no faults has a sequence number")
@@ -113,6 +148,8 @@ pub fn History.batch_that_has(self, booked: Booking) -> Int? {
 }
 
 fn carriers_of(header: Record) -> Carriers? {
+  claim result == carriers_in(header)
+
   Carriers {
     sender: try fields.sound_text(header, :sender),
     recipient: try fields.sound_text(header, :recipient),

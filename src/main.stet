@@ -69,6 +69,9 @@ data FaultyHistory { message: Text }
 
 // Only one batch is taken apart at a time, so the new one is read again afterward.
 fn read_history(splits: Path?, file: [u8]) -> History {
+  claim never uses files except [files.read]
+  claim if succeeds and splits is not none and batch.read(file) returns sent { result.is_of(sent) }
+
   folder = splits else return History.empty()
   var history = History(batch.read(file)) catch _ { History.empty() }
   for path in accepted_files(folder) {
@@ -111,6 +114,7 @@ fn split_file(path: Path, folder: Path, splits: Path?) -> u8 {
     any io.read(from, _) returned contents { from == path and contents == bytes }
   }
 
+  claim before split.run(bytes, against) { read_history(splits, bytes) returned against }
   claim before save_outcome(saved, to) { to == folder and split.run returned saved }
   claim before io.write_stdout(_) { save_outcome returned _ }
   claim if succeeds {

@@ -6,9 +6,9 @@ import ./calls
 import ./check { Report }
 import ./codes
 import ./encoding { are_alike, are_parsed, is_alike }
-import ./booking { Booking }
+import ./booking { Booking, Identity }
 import ./duplicates
-import ./history { History }
+import ./history { History, have_same_carriers, sequence_of, times_in }
 import ./fields
 import ./layout { Kind }
 import ./rebuild { is_as_sent, is_made_of }
@@ -182,6 +182,78 @@ pub proof fn the_accepted_file_has_no_faults(file: [u8], history: History) {
     if History.empty() returns nothing {
       duplicates.none_if_they_take_turns(accepted, accepted.calls.size, nothing)
     }
+  }
+}
+
+// The accepted file will count in the history of any later batch between these carriers, and its
+// sequence number isn't that of any batch that counts already.
+pub proof fn no_batch_is_accepted_twice(file: [u8], history: History) {
+  claim if batch.read(file) returns original
+      and history.is_of(original)
+      and split.run(file, history) returns outcome
+      and outcome.accepted_file is some(passed_on)
+      and batch.read(passed_on) returns accepted {
+    have_same_carriers(original, accepted)
+      and sequence_of(accepted) == sequence_of(original)
+      and every earlier in history.counted { sequence_of(earlier) != sequence_of(accepted) }
+  }
+
+  the_accepted_file_reads_back(file, history)
+  if batch.read(file) returns original
+      and split.run(file, history) returns outcome
+      and outcome.accepted_file is some(passed_on)
+      and batch.read(passed_on) returns accepted {
+    keeps_its_name(original, accepted)
+  }
+}
+
+// By how many a call's bills outnumber its credits in these batches.
+pub spec fn times_paid(batches: [Batch], identity: Identity) -> Int {
+  times_in(batches, Booking { identity, side: :bill })
+    - times_in(batches, Booking { identity, side: :credit })
+}
+
+// If no call had been paid for twice, none has once the accepted file joins the history.
+pub proof fn no_call_is_paid_twice(file: [u8], history: History, identity: Identity) {
+  require times_paid(history.counted, identity) <= 1
+  claim if batch.read(file) returns original
+      and history.is_of(original)
+      and split.run(file, history) returns outcome
+      and outcome.accepted_file is some(passed_on)
+      and batch.read(passed_on) returns accepted {
+    times_paid(history.counted + [accepted], identity) <= 1
+  }
+
+  the_accepted_file_has_what_was_booked(file, history)
+  if batch.read(file) returns original and history.is_of(original) {
+    is_paid_once_at_most(original, original.calls.size, history, identity)
+  }
+}
+
+// If a call has no fault of its own and is still returned, the same call was accepted on the same
+// side: in a batch of the history, or earlier in this one.
+pub proof fn a_duplicate_was_really_accepted(file: [u8], history: History, index: Int) {
+  claim if batch.read(file) returns original
+      and split.run(file, history) returns outcome
+      and original.calls.get(index) is some(call)
+      and calls.is_sound(call, original.header)
+      and outcome.report.call_faults[index].size > 0 {
+    accepted_before = calls_where(original.calls[..index], outcome.report, false)
+    booking.made_by(call, original.header) is some(booked)
+      and (times_in(history.counted, booked) > 0
+        or booking.all_in(accepted_before, original.header).has(booked))
+  }
+
+  if batch.read(file) returns original
+      and split.run(file, history) returns outcome
+      and original.calls.get(index) is some(call)
+      and outcome.report.batch_faults.size == 0
+      and booking.made_by(call, original.header) is some(booked) {
+    kept_calls_are_booked(original, index, outcome.report, history)
+    duplicates.last_side_was_booked(
+      duplicates.accepted_among(original.calls[..index], original.header, history),
+      booked,
+    )
   }
 }
 

@@ -26,3 +26,9 @@ pub proof fn none_if_they_take_turns(batch: Batch, count: Int, history: History)
 
   if count > 0 { none_if_they_take_turns(batch, count - 1, history) }
 }
+
+pub proof fn last_side_was_booked(accepted: [Booking], booked: Booking) {
+  claim if last_side(accepted, booked.identity) == booked.side { accepted.has(booked) }
+
+  if accepted.size > 0 { last_side_was_booked(accepted[..accepted.size - 1], booked) }
+}

@@ -146,3 +146,33 @@ pub proof fn text_follows(before: [Record], after: [Record], kind: Kind) {
     text_is_at(after, kind, index)
   }
 }
+
+pub proof fn has_its_text(fields: [Record], group: Kind, kind: Kind) {
+  require are_sound(fields, group), encoding.are_parsed(fields, layout.members(group))
+  require layout.members(group).has(kind), kind.occurs == :once, kind.form == :text
+  claim text_in(fields, kind) is not none
+
+  prove comes_as_it_should(kind, fields)
+
+  layout.is_found_by_its_tag(layout.members(group), kind)
+  layout.is_found_by_its_tag(Kind.all, kind)
+  if fields.find_where(field => field.tag() == kind.tag) is some(index) {
+    prove is_valid(fields[index], group)
+      and encoding.is_parsed(fields[index], layout.members(group))
+    prove not layout.is_entry_tag(kind.tag)
+    text_is_at(fields, kind, index)
+  }
+}
+
+// A rebuilt header has the same sender, recipient and sequence number.
+pub proof fn own_field_follows(before: Record, after: Record, kind: Kind) {
+  require kind is :sender | :recipient | :sequence
+  require each_differs_only_in_codes(codes.own_fields(before), codes.own_fields(after))
+  claim text_in(after.children(), kind) == text_in(before.children(), kind)
+  claim number_in(after.children(), kind) == number_in(before.children(), kind)
+
+  own_fields_are_counted(before.children(), kind.tag)
+  own_fields_are_counted(after.children(), kind.tag)
+  text_follows(codes.own_fields(before), codes.own_fields(after), kind)
+  number_follows(codes.own_fields(before), codes.own_fields(after), kind)
+}

@@ -194,6 +194,47 @@ proof fn bookings_are_kept(part: Batch, header: Record, kept: [Record]) {
   }
 }
 
+// ## Why nothing is paid for twice
+
+proof fn keeps_its_name(original: Batch, accepted: Batch) {
+  require original.is_parsed(), check.is_usable(original)
+  require codes.each_differs_only_in_codes(
+    codes.own_fields(original.header),
+    codes.own_fields(accepted.header),
+  )
+  claim have_same_carriers(original, accepted)
+  claim sequence_of(original) is not none and sequence_of(accepted) == sequence_of(original)
+
+  fields.has_its_text(original.header.children(), :header, :sender)
+  fields.has_its_text(original.header.children(), :header, :recipient)
+  fields.has_its_number(original.header.children(), :header, :sequence)
+  fields.own_field_follows(original.header, accepted.header, :sender)
+  fields.own_field_follows(original.header, accepted.header, :recipient)
+  fields.own_field_follows(original.header, accepted.header, :sequence)
+}
+
+proof fn is_paid_once_at_most(original: Batch, count: Int, history: History, identity: Identity) {
+  require 0 <= count <= original.calls.size, history.is_of(original)
+  require times_paid(history.counted, identity) <= 1
+
+  spec accepted = duplicates.accepted_among(original.calls[..count], original.header, history)
+  spec bill = Booking { identity, side: :bill }
+  spec credit = Booking { identity, side: :credit }
+  spec paid = times_paid(history.counted, identity)
+    + accepted.count(other => other == bill)
+    - accepted.count(other => other == credit)
+
+  claim paid <= 1
+
+  // Whenever another bill would be accepted, there's room for it.
+  claim if booking.all_in(original.calls, original.header).has(bill)
+      and not duplicates.repeats(bill, accepted, history) {
+    paid <= 0
+  }
+
+  if count > 0 { is_paid_once_at_most(original, count - 1, history, identity) }
+}
+
 // ## Why no entry spoils a batch
 
 proof fn own_fields_are_parsed(original: Batch, changed: Batch) {
