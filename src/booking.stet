@@ -2,8 +2,8 @@
 import ./calls
 import ./codes
 import ./encoding
-import ./layout
 import ./fields
+import ./layout
 import ./record { Record }
 import ./tables { Tables }
 import ./totals
@@ -32,6 +32,10 @@ pub spec fn made_by(call: Record, header: Record) -> Booking? {
 
 pub spec fn all_in(all_calls: [Record], header: Record) -> [Booking] {
   all_calls.filter_map(call => made_by(call, header))
+}
+
+pub spec fn times_among(bookings: [Booking], identity: Identity, side: Side) -> Int {
+  bookings.count(booked => booked == Booking { identity, side })
 }
 
 // Returns none if a field that it needs is faulty.

@@ -7,8 +7,8 @@ import ./calls
 import ./fault { Fault }
 import ./fields
 import ./history { History }
-import ./record { Record }
 import ./layout { Kind }
+import ./record { Record }
 import ./tables { Tables }
 
 pub fn batch_fault(header: Record, history: History) -> Fault? {

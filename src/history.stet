@@ -2,9 +2,9 @@
 // them, so it doesn't grow with their number.
 import ./batch { Batch }
 import ./booking { Booking, Identity, Side }
-import ./tables { Tables }
 import ./fields
 import ./record { Record }
+import ./tables { Tables }
 
 data Carriers { sender: List<u8>, recipient: List<u8> }
 
@@ -107,14 +107,11 @@ pub fn History.add(edit self, earlier: Batch) {
   for index, call in earlier.calls {
     invariant every identity: Identity { @accounts.has(identity) == (old @accounts).has(identity) }
     invariant every identity, account in @accounts {
-      account.bills.times
-          == (old @accounts)[identity].bills.times
-            + booking.all_in(earlier.calls[..index], earlier.header)
-              .count(other => other == Booking { identity, side: :bill })
+      before = (old @accounts)[identity]
+      done = booking.all_in(earlier.calls[..index], earlier.header)
+      account.bills.times == before.bills.times + booking.times_among(done, identity, :bill)
         and account.credits.times
-          == (old @accounts)[identity].credits.times
-            + booking.all_in(earlier.calls[..index], earlier.header)
-              .count(other => other == Booking { identity, side: :credit })
+          == before.credits.times + booking.times_among(done, identity, :credit)
     }
 
     booked = booking.of(call, tables) else panic("a call with no faults has all of its fields")

@@ -2,14 +2,14 @@
 part proofs/rules
 
 import ./batch { Batch }
+import ./booking { Booking, Identity }
 import ./calls
 import ./check { Report }
 import ./codes
-import ./encoding { are_alike, are_parsed, is_alike }
-import ./booking { Booking, Identity }
 import ./duplicates
-import ./history { History, have_same_carriers, sequence_of, times_in }
+import ./encoding { are_alike, are_parsed, is_alike }
 import ./fields
+import ./history { History, have_same_carriers, sequence_of, times_in }
 import ./layout { Kind }
 import ./rebuild { is_as_sent, is_made_of }
 import ./record { Record }

@@ -219,10 +219,9 @@ proof fn is_paid_once_at_most(original: Batch, count: Int, history: History, ide
 
   spec accepted = duplicates.accepted_among(original.calls[..count], original.header, history)
   spec bill = Booking { identity, side: :bill }
-  spec credit = Booking { identity, side: :credit }
   spec paid = times_paid(history.counted, identity)
-    + accepted.count(other => other == bill)
-    - accepted.count(other => other == credit)
+    + booking.times_among(accepted, identity, :bill)
+    - booking.times_among(accepted, identity, :credit)
 
   claim paid <= 1
 
