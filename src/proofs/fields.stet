@@ -140,11 +140,6 @@ pub proof fn text_follows(before: [Record], after: [Record], kind: Kind) {
   claim text_in(after, kind) == text_in(before, kind)
 
   counts_follow(before, after, kind.tag)
-  prove every i in 0..before.size { before[i].tag() == after[i].tag() }
-  if before.find_where(field => field.tag() == kind.tag) is some(index) {
-    text_is_at(before, kind, index)
-    text_is_at(after, kind, index)
-  }
 }
 
 pub proof fn has_its_text(fields: [Record], group: Kind, kind: Kind) {
@@ -155,11 +150,7 @@ pub proof fn has_its_text(fields: [Record], group: Kind, kind: Kind) {
   prove comes_as_it_should(kind, fields)
 
   layout.is_found_by_its_tag(layout.members(group), kind)
-  layout.is_found_by_its_tag(Kind.all, kind)
   if fields.find_where(field => field.tag() == kind.tag) is some(index) {
-    prove is_valid(fields[index], group)
-      and encoding.is_parsed(fields[index], layout.members(group))
-    prove not layout.is_entry_tag(kind.tag)
     text_is_at(fields, kind, index)
   }
 }

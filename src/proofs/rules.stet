@@ -205,8 +205,9 @@ proof fn keeps_its_name(original: Batch, accepted: Batch) {
   claim have_same_carriers(original, accepted)
   claim sequence_of(original) is not none and sequence_of(accepted) == sequence_of(original)
 
-  fields.has_its_text(original.header.children(), :header, :sender)
+  // A header that's sound has all three, and rebuilding it keeps them.
   fields.has_its_text(original.header.children(), :header, :recipient)
+  fields.has_its_text(original.header.children(), :header, :sender)
   fields.has_its_number(original.header.children(), :header, :sequence)
   fields.own_field_follows(original.header, accepted.header, :sender)
   fields.own_field_follows(original.header, accepted.header, :recipient)
