@@ -114,3 +114,24 @@ Where a fault is decides what it spoils.
 | wrong_tax | A tax isn't its charge's amount at its tax rate |
 | after_cutoff | A call starts after the batch's cutoff |
 | wrong_total | One of the trailer's counts or totals doesn't match the calls |
+| duplicate_batch | An earlier batch has this one's sequence number. It's at `/header/sequence`, so it spoils the batch |
+| duplicate_call | The same call was last accepted as the same kind. It's at the call's own path and offset |
+
+## Duplicates
+The earlier batches are those in the history that have this batch's sender and recipient. There are
+none without `--history`, or if either of those fields is faulty. Sequence numbers may have gaps, and
+come in any order.
+
+Two calls are the same call if they have the same subscriber, duration and start in UTC, which is the
+start less its offset. A call is a *credit* if its amounts, without taxes, add up to less than zero, and
+otherwise a *bill*. Those are the two kinds. The calls are taken in order:
+
+- If this batch has already accepted the same call, the latest such one decides. The detail is
+  `already billed in /call[6]`.
+- Otherwise the earlier batches decide. The call was last a bill if they have more bills than credits of
+  it, and otherwise a credit if they have any. The detail is `already billed in batch 7`, with the highest
+  sequence number that holds it as that kind.
+- For a credit, the detail has `credited` for `billed`.
+
+A call with any other fault is never a duplicate, and never makes another one a duplicate. A spoiled
+batch has no `duplicate_call`.

@@ -30,7 +30,7 @@
 - The totals count every readable amount and tax in a call's charges, even a repeated one. A misplaced one isn't counted.
 - A rule that compares a field is skipped if that field is missing, repeated, the wrong size or out of range, or its code has no good entry. A tax is compared with its charge's stated amount, so one wrong amount can also make a `wrong_tax`.
 - Every call in an earlier `accepted.rbat` counts as accepted, even one that would now be a `duplicate_call`, since it was paid.
-- The history is judged by its counts and not by its order. So a call whose credit came before its only bill was last a credit, and can be billed once more.
+- The history is judged by its counts and not by its order. So a call whose credit came before its only bill was last a credit: it can be billed once more, and another credit is a duplicate.
 - A batch that's spoiled for another reason still gets its `duplicate_batch`, unless its sequence number is itself faulty.
 - A batch whose calls were all returned has still used its sequence number, since it leaves an accepted batch with no calls.
 - `show` doesn't check a file. It exits with 3 only if the file's beginning is wrong, or a length that isn't inside a table entry.

@@ -22,22 +22,56 @@ Build it with `stet release -o out/roamsplit`, and put out/ on your PATH.
 
 | Command | What it does |
 |-|-|
-| `sample FILE [--calls N] [--seed N] [--fault REASON]...` | Makes up a batch, with any faults that you ask for |
-| `check FILE` | Lists a batch's faults |
-| `split FILE FOLDER` | Also saves accepted.rbat and returned.rret in a new folder. A spoiled batch has no accepted.rbat |
+| `sample FILE [--calls N] [--seed N] [--sequence N] [--credit] [--fault REASON]...` | Makes up a batch, with any faults that you ask for but `duplicate-batch`. `--credit` negates its amounts and taxes, and `--fault duplicate-call` adds a copy of a call, on top of `--calls` |
+| `check FILE [--history FOLDER]` | Lists a batch's faults |
+| `split FILE FOLDER [--history FOLDER]` | Also saves accepted.rbat and returned.rret in a new folder. A spoiled batch has no accepted.rbat |
 | `show FILE` | Lists the records of a batch or a return file, with their offsets |
 
 The exit code is 0 if there are no faults, 1 if there are faults in calls or table entries, 3 if the
-whole batch is spoiled, and 2 for a wrong command line or a file that can't be read or written. No
-command replaces a file or a folder. Amounts are whole minor units.
+whole batch is spoiled, and 2 for a wrong command line, a file that can't be read or written, or a
+faulty history. No command replaces a file or a folder. Amounts are whole minor units.
 
 A batch is held in memory. A million calls (157 MB) take about 5 seconds and 1 GB to split. Faults
 take more, and all are listed: five million of them, which fit in a batch of 6 MB, take 2 GB, and make
 a return file of 550 MB.
 
+## Not paying twice
+A call that's repeated within a batch is always returned. To also return what was accepted on earlier
+days, keep your splits in one folder, and name it with `--history`.
+
+    $ mkdir splits
+    $ roamsplit sample mon.rbat --calls 2
+    $ roamsplit split mon.rbat splits/mon --history splits > mon.txt
+    $ roamsplit sample tue.rbat --calls 3 --sequence 2
+    $ roamsplit check tue.rbat --history splits
+    earlier batches: 1
+    call  /call[1] at byte 377: duplicate_call: already billed in batch 1
+    call  /call[2] at byte 510: duplicate_call: already billed in batch 1
+    2 faults, spoiling 2 of 3 calls
+
+The history is the accepted.rbat of each folder directly inside that one. Only batches with the new
+one's sender and recipient count, and the report's first line says how many do. A batch whose sequence
+number is among them is spoiled. A call is returned if it was last accepted as the same kind, bill or
+credit, so a bill, its credit and a new bill all get through. FORMAT.md has the exact rules.
+
+If the folder can't be listed, or any accepted.rbat in it can't be read or has a fault other than
+`duplicate_call`, the command names it, prints no report, saves nothing and exits with 2. So does a
+link that leads out of the folder. A link that stays inside is followed, but makes no split count twice.
+
+There are two limits:
+- **Only what's in the history is known.** A split that was saved elsewhere, moved deeper or removed
+  can be paid for again.
+- **Two splits that run at once don't see each other,** so both may accept the same batch or call. Run
+  them one after the other.
+
+Earlier batches are read one at a time, and each takes about as long as checking it does. Splitting a
+million calls against thirty batches of a million takes about a minute and 1.2 GB, which is the same
+memory as against one. slow/month.py measures that.
+
 ## What's proved
-These hold for any file, from the bytes that `split` reads to the bytes that it hands over to be saved.
-They're about the runs that finish. src/rules.stet and `split.run` have the main claims.
+These hold for any file and any history, from the bytes that `split` reads to the bytes that it hands
+over to be saved. They're about the runs that finish. src/rules.stet and `split.run` have the main
+claims.
 
 A record that's in the wrong group, or a number of the wrong size, is a fault and isn't read. So below
 it doesn't count as a call, an amount or a code, except under "Strays".
@@ -51,7 +85,16 @@ it doesn't count as a call, an amount or a code, except under "Strays".
 - Each code in a call finds the same entries after renumbering as before, or none if it found none.
   Each header keeps its own fields, known or not. It has no entry that its calls don't use, unless
   it's the return file's and the batch has a stray.
-- The accepted file has no faults when it's read and checked again.
+- The accepted file has no faults when it's read and checked again, without a history.
+
+**Duplicates,** going by the earlier batches that were found. Finding them is only tested.
+- An accepted file never has the sequence number of an earlier batch that counts. It keeps its sender,
+  recipient and number, and each of its calls is still the same call and the same kind.
+- If a call's bills didn't outnumber its credits by more than one, they still don't with the new
+  accepted file.
+- A call with no other fault is returned from an unspoiled batch just if it was last accepted as the
+  same kind, by FORMAT.md's rules. Then that call really was accepted as that kind, earlier in this
+  batch or in one that counts.
 
 **Strays,** in a batch that can be read
 - Every stray is in the return file, byte for byte and in its order, wherever in the batch it was.
@@ -62,20 +105,22 @@ it doesn't count as a call, an amount or a code, except under "Strays".
 
 **Faults**
 - A call has no faults just when its fields are all there and valid, its codes have good entries, it
-  starts by the cutoff, and each amount and tax is what its rate gives, with halves rounded away from
-  zero. None of those tests is skipped for a call that's accepted.
-- A batch is spoiled just when it can't be read, the header's own fields are faulty, or the trailer is
-  faulty or wrong. Nothing inside a table entry can spoil it, even a bad length.
-- A sound call stays sound whatever happens to the entries that it doesn't use. A call that uses a bad
-  entry, or a code with no entry, always has a fault.
+  starts by the cutoff, each amount and tax is what its rate gives, with halves rounded away from
+  zero, and it isn't a duplicate. None of those tests is skipped for a call that's accepted.
+- A batch is spoiled just when it can't be read, the header's own fields are faulty, the trailer is
+  faulty or wrong, or the history has its number. Nothing inside a table entry can spoil it, even a bad
+  length.
+- A sound call stays sound whatever happens to the entries that it doesn't use, apart from being a
+  duplicate, which depends on the other calls that are accepted. A call that uses a bad entry, or a code
+  with no entry, always has a fault.
 - The return file lists every fault that the check found, and each `returned_call` names the right call.
 - `split` exits with 3 for a spoiled batch, 1 for any other fault, even in an unused entry, and 0 for
-  none, unless a file or its report can't be read or written.
+  none, unless a file or its report can't be read or written, or the history is faulty.
 
 **Files**
 - Reading a file's records always ends, and can't panic except by running out of stack.
 - `split` saves before it prints. Files are only saved by two of std's calls, and neither is allowed to
-  replace anything.
+  replace anything. Reading the history changes nothing.
 
 ## What's only tested
 - What the proofs take from the code: the layout's tags and groups, the valid ranges and forms of text,
@@ -84,6 +129,9 @@ it doesn't count as a call, an amount or a code, except under "Strays".
 - That a faulty call, entry or batch has *all* of its faults listed, with the right reasons, paths,
   offsets and details. The proofs only say that it has at least one.
 - That a file that can't be read goes back with its *first* fault. The proofs allow any fault there.
+- That every accepted.rbat in the history is found and added once, that a faulty one stops the
+  command, and that what an interrupted split leaves behind doesn't count.
+- Which batch or call a duplicate's detail names.
 - That renumbered codes go from 1, in the table's order.
 - That the bytes reach the files with the right names, and that a split saves all of its files or none,
   despite a kill, a power cut, a failing disk or a second split into the same folder.
@@ -92,7 +140,8 @@ it doesn't count as a call, an amount or a code, except under "Strays".
   `sample` and `show`.
 
 The tests compare splits and their faults with a separate plain reading of FORMAT.md, on generated
-batches, and on ones whose bytes or whole fields are damaged.
+batches, and on ones whose bytes or whole fields are damaged. They do the same for runs of splits into
+one history.
 
 Apart from reading, it isn't proved that the program never panics. That every code has been given a new
 number, and that every length and number fits in its bytes, is checked at run time, before anything is
