@@ -1,13 +1,13 @@
 # Notes
 
 ## Open questions
-- **May a faulty credit cost me the bill after it?** Say that a batch has a bill, its credit and a corrected bill, and only the credit uses a bad table entry. Then the corrected bill goes back too, as a duplicate of the first, which stretches rule 3. Accepting it would break rules 6 and 10, so it's returned, and can be sent again with the credit.
-- **Should a copy of a split count twice?** Two folders that hold the same batch are two earlier batches, so its bills and credits count double, and a copied credit can let a second bill through. For now they do count twice, so keep copies outside the history.
+- **May a split with `--sequence` keep a third file?** The history knew a batch by the number in its `accepted.rbat`. With my number there, a resent batch would get through, against rule 10, and a partner's new batch that happened to have my number would be spoiled. The return file has their number, but it goes back to them. So such a split also saves `sent_sequence.txt`, which has to stay beside `accepted.rbat`.
+- **Are two accepted files still one batch if the partner sent them under different numbers?** They can be byte for byte the same if I use one N twice. Taking one for a copy could pay a call twice, and rule 10 comes first. So they're one in the report's first line, but the numbers and the calls of both count.
 
 ## Rules that must always hold
 1. **No money appears or vanishes.** The accepted and the returned charges add up to the original charges, to the minor unit, and so do the taxes.
 2. **Every call ends up in exactly one file,** in its original order. It's returned if it has a fault or the batch is spoiled, and otherwise accepted.
-3. **A bad table entry costs me only the calls that use it.** Any other call is returned only for a fault of its own, which may be that it's a duplicate.
+3. **A bad table entry costs me only the calls that use it.** Any other call is returned only for a fault of its own, which may be that it's a duplicate. So a faulty credit may cost me the bill after it.
 4. **A call changes in nothing but its codes.** Fields that the program doesn't know stay where they were.
 5. **A renumbered code means what it meant before,** and a code that pointed to nothing still points to nothing.
 6. **I can pass the accepted batch straight on:** it has no faults, and each file's trailer matches its calls.
@@ -16,6 +16,9 @@
 9. **Every record that's reported as misplaced is in the return file,** byte for byte.
 10. **I don't pay twice.** If I always split into and against one history, no batch is accepted twice, and no call's accepted bills outnumber its credits by more than one.
 11. **A call is returned as a duplicate only if the same call really was accepted before.**
+12. **With `--sequence N`, any accepted batch has the number N,** and the same calls as without it.
+13. **The return file is the same, byte for byte, with `--sequence` or without.**
+14. **Copying a split's folder within the history changes no answer.**
 
 ## Other rules
 - A wrong length inside a call spoils the whole batch, since the charges and codes after it can be neither added up nor renumbered.
@@ -33,4 +36,5 @@
 - The history is judged by its counts and not by its order. So a call whose credit came before its only bill was last a credit: it can be billed once more, and another credit is a duplicate.
 - A batch that's spoiled for another reason still gets its `duplicate_batch`, unless its sequence number is itself faulty.
 - A batch whose calls were all returned has still used its sequence number, since it leaves an accepted batch with no calls.
+- The history goes by the number that the partner sent, and never by mine, in a duplicate's detail too.
 - `show` doesn't check a file. It exits with 3 only if the file's beginning is wrong, or a length that isn't inside a table entry.
