@@ -1,3 +1,4 @@
+import sha256
 import ./batch
 import ./builders {
   batch_of, call, charge, exchange_rate, tax, tax_rate, time_offset, with_field, with_own,
@@ -90,8 +91,11 @@ test "a spoiled batch has no duplicate calls" {
 fn checked(made: Batch, earlier: [Batch]) -> (Int, check.Report) {
   sent = batch.read(made.bytes())
   var history = History(sent)
-  for other in earlier { history.add(check.read_earlier(other.bytes())) }
-  (history.batch_count, check.report(sent, history))
+  for file in earlier.map(other => other.bytes()) {
+    history.add(check.read_earlier(file), sha256.sha256(file))
+  }
+
+  (history.batch_count(), check.report(sent, history))
 }
 
 test "only a batch with the same sender and recipient counts, if they're sound" {
@@ -143,6 +147,18 @@ test "the history's counts say what a call was last, and its highest number says
     expect verdicts(numbered(1, [6]), earlier) == [of_bill]
     expect verdicts(numbered(1, [-6]), earlier) == [of_credit]
   }
+}
+
+test "a copy counts once, but a batch that differs in one byte is no copy" {
+  bills = [numbered(1, [5]), numbered(3, [5])]
+  credit = with_own(numbered(2, [-5]), text(:currency, "EUR"))
+  new = numbered(4, [5])
+  expect checked(new, bills + [credit, credit]).0 == 3
+  expect verdicts(new, bills + [credit, credit]) == ["already billed in batch 3"]
+
+  other_credit = with_own(credit, text(:currency, "EUS"))
+  expect checked(new, bills + [credit, other_credit]).0 == 4
+  expect verdicts(new, bills + [credit, other_credit]) == [""]
 }
 
 test "once a batch has accepted a call, that decides and not the history" {

@@ -1,5 +1,5 @@
 // What the batches that were accepted earlier say about one new batch. It keeps nothing else of
-// them, so it doesn't grow with their number.
+// them but a few bytes each, by which it knows a copy.
 import ./batch { Batch }
 import ./booking { Booking, Identity, Side }
 import ./fields
@@ -12,15 +12,18 @@ data Carriers { sender: List<u8>, recipient: List<u8> }
 data Tally { times: Int = 0, highest_batch: Int = 0 }
 data Account { bills: Tally = Tally {}, credits: Tally = Tally {} }
 
+// The SHA-256 of an accepted file.
+pub type Digest = [u8; 32]
+
 pub type History {
-  carriers: Carriers? = none,                // the new batch's, unless either is faulty
-  sequence: Int? = none,                     // the new batch's, unless it's faulty
-  accounts: Map<Identity, Account> = Map(),  // for just the new batch's calls
-  pub readonly batch_count: Int = 0,
+  carriers: Carriers? = none,                 // the new batch's, unless either is faulty
+  sequence: Int? = none,                      // the new batch's, unless it's faulty
+  accounts: Map<Identity, Account> = Map(),   // for just the new batch's calls
+  pub readonly digests: Set<Digest> = Set(),  // of the batches that count
   pub readonly has_sequence: Bool = false,
   pub readonly counted: ProofOnly<List<Batch>> = proof_only([]),
 }
-  claim @batch_count == @counted.size
+  claim @digests.size == @counted.size
   claim @has_sequence
     == (@sequence is not none and any earlier in @counted { sequence_of(earlier) == @sequence })
   claim every identity, account in @accounts {
@@ -82,13 +85,14 @@ pub fn History.new(batch: Batch) -> History {
   }
 }
 
-// Adds a batch that has no faults but duplicate calls, if it has the same sender and recipient.
-pub fn History.add(edit self, earlier: Batch) {
+// Adds a batch that has no faults but duplicate calls, if it has the same sender and recipient and
+// isn't a copy of one that's been added.
+pub fn History.add(edit self, earlier: Batch, digest: Digest) {
   claim every batch: Batch {
     if (old self).is_of(batch) {
       @is_of(batch)
         and @counted
-          == if have_same_carriers(batch, earlier) {
+          == if have_same_carriers(batch, earlier) and not (old @digests).has(digest) {
             old @counted + [earlier]
           } else {
             old @counted
@@ -99,8 +103,9 @@ pub fn History.add(edit self, earlier: Batch) {
   if @carriers is none or carriers_of(earlier.header) != @carriers { return }
   sequence = fields.sound_number(earlier.header, :sequence)
     else panic("a batch with no faults has a sequence number")
+  if @digests.has(digest) { return }
+  @digests.add(digest)
   @counted = proof_only(@counted + [earlier])
-  @batch_count += 1
   if sequence.value == @sequence { @has_sequence = true }
 
   tables = Tables(earlier.header)
@@ -121,6 +126,8 @@ pub fn History.add(edit self, earlier: Batch) {
     tally.highest_batch = max(tally.highest_batch, sequence.value)
   }
 }
+
+pub fn History.batch_count(self) -> Int { @digests.size }
 
 // The side on which the counts say that a call was last accepted.
 pub spec fn History.last_side(self, identity: Identity) -> Side? {

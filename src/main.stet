@@ -3,6 +3,7 @@ import cli
 import error
 import file_trees
 import io
+import sha256
 import system
 import ./batch
 import ./check { Report }
@@ -75,11 +76,12 @@ fn read_history(splits: Path?, file: [u8]) -> History {
   folder = splits else return History.empty()
   var history = History(batch.read(file)) catch _ { History.empty() }
   for path in accepted_files(folder) {
-    earlier = check.read_earlier(io.read(path)) catch Fault(fault) {
+    accepted = io.read(path)
+    earlier = check.read_earlier(accepted) catch Fault(fault) {
       fail FaultyHistory { message: "{path.display()}: {fault.line()}" }
     }
 
-    history.add(earlier)
+    history.add(earlier, sha256.sha256(accepted))
   }
 
   history
@@ -88,7 +90,7 @@ fn read_history(splits: Path?, file: [u8]) -> History {
 fn accepted_files(folder: Path) -> List<Path> {
   var files = List<Path>()
 
-  // Links come last, so that one such as `latest` can't make a split count twice.
+  // Links come last, so that one such as `latest` doesn't have a split read twice.
   for entry in io.list(folder).sorted_by(entry => entry.stat.kind == :link) {
     file: Path = "{folder}/{entry.name}/accepted.rbat"
     if not io.exists(file) { continue }

@@ -501,6 +501,31 @@ test "resent calls and batches are returned, and credits get through" with scena
   })
 }
 
+fn copy_split(from: Str, to: Str) {
+  for name in ["accepted.rbat", "returned.rret"] {
+    if read_file_bytes("splits/{from}/{name}") is some(file) {
+      write_file("splits/{to}/{name}", file)
+    }
+  }
+}
+
+test "copying a bill's split or a credit's changes no answer" with scenarios {
+  copied = each("bill", "credit", "corrected")
+  with_tool(() => {
+    expect split_sample("bill", "--sequence 1").exit_code == 0
+    expect split_sample("credit", "--sequence 2 --credit").exit_code == 0
+    expect split_sample("corrected", "--sequence 3").exit_code == 0
+    _ = run_command("sample again.rbat --sequence 4")
+    before = run_command("check again.rbat --history splits")
+    expect before.stdout.starts_with("earlier batches: 3\n")
+      and before.stdout.count("already billed in batch 3\n") == 10
+
+    copy_split(copied, "backup")
+    copy_split(copied, "old")
+    expect run_command("check again.rbat --history splits") == before
+  })
+}
+
 // Checks a split's report against the judge. `earlier` has the accepted batches that count.
 fn expect_judged(made: model.Made, earlier: [List<u8>], done: CommandResult, accepted: [u8]?) {
   expect done.stdout.starts_with("earlier batches: {earlier.size}\n")

@@ -5,7 +5,7 @@ import ./history { History }
 import ./split { Balance }
 import ./totals { Totals }
 
-pub fn of_history(history: History) -> Text { "earlier batches: {history.batch_count}\n" }
+pub fn of_history(history: History) -> Text { "earlier batches: {history.batch_count()}\n" }
 
 // Returns a line for each fault, and then the verdict.
 pub fn of_report(report: Report) -> Text {
