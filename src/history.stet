@@ -4,6 +4,7 @@ import ./batch { Batch }
 import ./booking { Booking, Identity, Side }
 import ./fields
 import ./record { Record }
+import ./sequencing { Sequence }
 import ./tables { Tables }
 
 data Carriers { sender: List<u8>, recipient: List<u8> }
@@ -15,17 +16,21 @@ data Account { bills: Tally = Tally {}, credits: Tally = Tally {} }
 // The SHA-256 of an accepted file.
 pub type Digest = [u8; 32]
 
+// What a copy of a split shares with it. The digest alone isn't enough, since two of the partner's
+// batches can make the same accepted file if they're given the same number.
+pub data Fingerprint { digest: Digest, sent_as: Int }
+
 pub type History {
-  carriers: Carriers? = none,                 // the new batch's, unless either is faulty
-  sequence: Int? = none,                      // the new batch's, unless it's faulty
-  accounts: Map<Identity, Account> = Map(),   // for just the new batch's calls
-  pub readonly digests: Set<Digest> = Set(),  // of the batches that count
+  carriers: Carriers? = none,                           // the new batch's, unless either is faulty
+  sequence: Int? = none,                                // the new batch's, unless it's faulty
+  accounts: Map<Identity, Account> = Map(),             // for just the new batch's calls
+  pub readonly fingerprints: Set<Fingerprint> = Set(),  // of the batches that count
   pub readonly has_sequence: Bool = false,
   pub readonly counted: ProofOnly<List<Batch>> = proof_only([]),
 }
-  claim @digests.size == @counted.size
+  claim @fingerprints.size == @counted.size
   claim @has_sequence
-    == (@sequence is not none and any earlier in @counted { sequence_of(earlier) == @sequence })
+    == (@sequence is not none and any earlier in @fingerprints { earlier.sent_as == @sequence })
   claim every identity, account in @accounts {
     account.bills.times == times_in(@counted, Booking { identity, side: :bill })
       and account.credits.times == times_in(@counted, Booking { identity, side: :credit })
@@ -33,6 +38,15 @@ pub type History {
 
 pub spec fn sequence_of(batch: Batch) -> Int? {
   fields.number_in(batch.header.children(), :sequence)
+}
+
+// The number that the partner gave an accepted batch. It's in the note, if the split has one.
+pub spec fn sent_as(accepted: Batch, noted: Sequence?) -> Int? {
+  if noted is some(number) { number } else { sequence_of(accepted) }
+}
+
+pub spec fn fingerprint_of(accepted: Batch, digest: Digest, noted: Sequence?) -> Fingerprint? {
+  Fingerprint { digest, sent_as: try sent_as(accepted, noted) }
 }
 
 // How many calls in these batches make this booking.
@@ -87,26 +101,23 @@ pub fn History.new(batch: Batch) -> History {
 
 // Adds a batch that has no faults but duplicate calls, if it has the same sender and recipient and
 // isn't a copy of one that's been added.
-pub fn History.add(edit self, earlier: Batch, digest: Digest) {
+pub fn History.add(edit self, earlier: Batch, digest: Digest, noted: Sequence? = none) {
   claim every batch: Batch {
-    if (old self).is_of(batch) {
-      @is_of(batch)
-        and @counted
-          == if have_same_carriers(batch, earlier) and not (old @digests).has(digest) {
-            old @counted + [earlier]
-          } else {
-            old @counted
-          }
+    if (old self).is_of(batch) and fingerprint_of(earlier, digest, noted) is some(added) {
+      is_new = have_same_carriers(batch, earlier) and not (old @fingerprints).has(added)
+      @is_of(batch) and @counted == if is_new { old @counted + [earlier] } else { old @counted }
     }
   }
 
   if @carriers is none or carriers_of(earlier.header) != @carriers { return }
-  sequence = fields.sound_number(earlier.header, :sequence)
+  stated = fields.sound_number(earlier.header, :sequence)
     else panic("a batch with no faults has a sequence number")
-  if @digests.has(digest) { return }
-  @digests.add(digest)
+  sequence: Int = noted else stated.value
+  fingerprint = Fingerprint { digest, sent_as: sequence }
+  if @fingerprints.has(fingerprint) { return }
+  @fingerprints.add(fingerprint)
   @counted = proof_only(@counted + [earlier])
-  if sequence.value == @sequence { @has_sequence = true }
+  if sequence == @sequence { @has_sequence = true }
 
   tables = Tables(earlier.header)
   for index, call in earlier.calls {
@@ -123,11 +134,14 @@ pub fn History.add(edit self, earlier: Batch, digest: Digest) {
     edit account = @accounts.get(booked.identity) else continue
     edit tally = if booked.side == :bill { account.bills } else { account.credits }
     tally.times += 1
-    tally.highest_batch = max(tally.highest_batch, sequence.value)
+    tally.highest_batch = max(tally.highest_batch, sequence)
   }
 }
 
-pub fn History.batch_count(self) -> Int { @digests.size }
+// Accepted files that are byte for byte the same are one batch here, whatever they were sent as.
+pub fn History.batch_count(self) -> Int {
+  Set.of(@fingerprints.map(earlier => earlier.digest)).size
+}
 
 // The side on which the counts say that a call was last accepted.
 pub spec fn History.last_side(self, identity: Identity) -> Side? {

@@ -10,6 +10,7 @@ import ./check { Report }
 import ./fault { Fault, Reason }
 import ./history { History }
 import ./sample
+import ./sequencing { Sequence }
 import ./show
 import ./split { Outcome }
 import ./summary
@@ -32,8 +33,6 @@ data Sample {
 }
   where faults.size <= calls, "each --fault needs a call of its own",
     not faults.has(:duplicate_batch), "no batch is a duplicate by itself, so repeat a --sequence"
-
-type Sequence = Int where 1 <= it <= 2_147_483_647
 
 data Against {
   history: cli.File?,  // return what the splits in this folder have already accepted
@@ -75,30 +74,42 @@ fn read_history(splits: Path?, file: [u8]) -> History {
 
   folder = splits else return History.empty()
   var history = History(batch.read(file)) catch _ { History.empty() }
-  for path in accepted_files(folder) {
+  for split_folder in split_folders(folder) {
+    path: Path = "{split_folder}/accepted.rbat"
     accepted = io.read(path)
     earlier = check.read_earlier(accepted) catch Fault(fault) {
       fail FaultyHistory { message: "{path.display()}: {fault.line()}" }
     }
 
-    history.add(earlier, sha256.sha256(accepted))
+    history.add(earlier, sha256.sha256(accepted), noted_sequence(split_folder))
   }
 
   history
 }
 
-fn accepted_files(folder: Path) -> List<Path> {
-  var files = List<Path>()
+fn split_folders(splits: Path) -> List<Path> {
+  var folders = List<Path>()
 
   // Links come last, so that one such as `latest` doesn't have a split read twice.
-  for entry in io.list(folder).sorted_by(entry => entry.stat.kind == :link) {
-    file: Path = "{folder}/{entry.name}/accepted.rbat"
-    if not io.exists(file) { continue }
-    if entry.stat.kind == :link and files.any(other => io.is_same_file(other, file)) { continue }
-    files.push(file)
+  for entry in io.list(splits).sorted_by(entry => entry.stat.kind == :link) {
+    folder: Path = "{splits}/{entry.name}"
+    if not io.exists("{folder}/accepted.rbat") { continue }
+    if entry.stat.kind == :link and folders.any(other => io.is_same_file(other, folder)) {
+      continue
+    }
+
+    folders.push(folder)
   }
 
-  files
+  folders
+}
+
+// Returns none if the split has no note, and so its accepted batch still has the partner's number.
+fn noted_sequence(split_folder: Path) -> Sequence? {
+  path: Path = "{split_folder}/sent_sequence.txt"
+  note = io.read(path) catch io.Error { reason: :missing, .. } { return none }
+  sequencing.read_note(note)
+    else fail FaultyHistory { message: "{path.display()}: isn't a sequence number" }
 }
 
 fn check_file(path: Path, splits: Path?) -> u8 {

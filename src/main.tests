@@ -502,7 +502,7 @@ test "resent calls and batches are returned, and credits get through" with scena
 }
 
 fn copy_split(from: Str, to: Str) {
-  for name in ["accepted.rbat", "returned.rret"] {
+  for name in ["accepted.rbat", "returned.rret", "sent_sequence.txt"] {
     if read_file_bytes("splits/{from}/{name}") is some(file) {
       write_file("splits/{to}/{name}", file)
     }
@@ -523,6 +523,30 @@ test "copying a bill's split or a credit's changes no answer" with scenarios {
     copy_split(copied, "backup")
     copy_split(copied, "old")
     expect run_command("check again.rbat --history splits") == before
+  })
+}
+
+test "the history knows a split by the number in its note, and not by its accepted file's"
+    with scenarios {
+  with_tool(() => {
+    expect split_sample("a", "--calls 1 --sequence 7").exit_code == 0
+    write_file("splits/a/sent_sequence.txt", "41\n")
+    resent = split_sample("b", "--calls 1 --sequence 41")
+    expect resent.exit_code == 3 and resent.stdout.contains("batch 41 was already accepted\n")
+    new = split_sample("c", "--calls 2 --sequence 7")
+    expect new.exit_code == 1 and new.stdout.contains("already billed in batch 41\n")
+  })
+}
+
+test "a note that's damaged or can't be read stops everything" with scenarios {
+  damaged = each("sent_sequence.txt", "sent_sequence.txt/inside")
+  with_tool(() => {
+    _ = split_sample("a", "--calls 1")
+    write_file("splits/a/{damaged}", "forty-one\n")
+    done = split_sample("b", "--sequence 2")
+    expect done.exit_code == 2 and done.stdout == ""
+    expect done.stderr.contains("splits/a/sent_sequence.txt")
+    expect read_file_bytes("splits/b/returned.rret") is none
   })
 }
 
