@@ -21,7 +21,7 @@ type Command =
   | sample(file: cli.File, Sample)  // make up a batch, and save it as a new file
   | check(file: cli.File, Against)  // list a batch's faults
   // save accepted.rbat and returned.rret in a new folder
-  | split(file: cli.File, folder: cli.File, Against)
+  | split(file: cli.File, folder: cli.File, Split)
   | show(file: cli.File)  // list a file's records
 
 data Sample {
@@ -38,7 +38,13 @@ data Against {
   history: cli.File?,  // return what the splits in this folder have already accepted
 }
 
+data Split {
+  history: cli.File?,   // return what the splits in this folder have already accepted
+  sequence: Sequence?,  // give the accepted batch this number, from 1 to 2147483647
+}
+
 Command is cli.Cli
+Split is cli.Cli { history as "--history FOLDER", sequence as "--sequence N" }
 Against is cli.Cli { history as "--history FOLDER" }
 Sample is cli.Cli { faults as "--fault" }
 
@@ -121,22 +127,23 @@ fn check_file(path: Path, splits: Path?) -> u8 {
   exit_code(report)
 }
 
-fn split_file(path: Path, folder: Path, splits: Path?) -> u8 {
+fn split_file(path: Path, folder: Path, splits: Path?, sequence: Sequence?) -> u8 {
   // It saves the split of the file that it read, and does so before it prints anything.
-  claim before split.run(bytes, _) {
+  claim before split.run(bytes, _, _) {
     any io.read(from, _) returned contents { from == path and contents == bytes }
   }
 
-  claim before split.run(bytes, against) { read_history(splits, bytes) returned against }
+  claim before split.run(bytes, against, _) { read_history(splits, bytes) returned against }
+  claim before split.run(_, _, number) { number == sequence }
   claim before save_outcome(saved, to) { to == folder and split.run returned saved }
   claim before io.write_stdout(_) { save_outcome returned _ }
   claim if succeeds {
-    any split.run(_, _) returned made { is_exit_code_of(made.report, result) }
+    any split.run(_, _, _) returned made { is_exit_code_of(made.report, result) }
   }
 
   file = io.read(path)
   history = read_history(splits, file)
-  outcome = split.run(file, history)
+  outcome = split.run(file, history, sequence)
   save_outcome(outcome, folder)
   if splits is not none { io.write_stdout(summary.of_history(history)) }
   io.write_stdout(summary.of_report(outcome.report))
@@ -151,6 +158,10 @@ fn save_outcome(outcome: Outcome, folder: Path) {
   file_trees.save_tree_with(folder, options, tree => {
     if outcome.accepted_file is some(file) {
       tree.add_file("accepted.rbat", fill: add => add(file))
+    }
+
+    if outcome.sent_sequence is some(number) {
+      tree.add_file("sent_sequence.txt", fill: add => add(sequencing.note_of(number)))
     }
 
     tree.add_file("returned.rret", fill: add => add(outcome.return_file))
@@ -200,7 +211,8 @@ fn run(command: Command) -> u8 {
   match command {
     :sample(file, options) => save_sample(file.path(), options)
     :check(file, against) => check_file(file.path(), against.history?.path())
-    :split(file, folder, against) => split_file(file.path(), folder.path(), against.history?.path())
+    :split(file, folder, options) =>
+      split_file(file.path(), folder.path(), options.history?.path(), options.sequence)
     :show(file) => show_file(file.path())
   }
 }

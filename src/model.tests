@@ -231,6 +231,12 @@ pub fn with_true_trailer(file: [u8]) -> List<u8> {
   concat([file[..top(file, 0x03)[0].offset], wrap(0x03, stated)])
 }
 
+// Returns a batch with its sequence number patched, as if by hand.
+pub fn with_sequence(file: [u8], sequence: Int) -> List<u8> {
+  at = top(file, 0x01)[0].tagged(0x12)[0].offset
+  concat([file[..at], int32(0x12, sequence), file[at + 10..]])
+}
+
 // Shuffles the fields, and sometimes adds an unknown one.
 fn Maker.group(edit self, tag: u16, take fields: List<List<u8>>) -> List<u8> {
   if @rng.below(4) == 0 { fields.push(wrap(0x7f00, int32(0x21, @rng.below(4)))) }

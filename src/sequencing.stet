@@ -1,6 +1,16 @@
 // A batch's sequence number, and the note that keeps the partner's when it has been replaced.
+import ./record { Record }
 
 pub type Sequence = Int where 1 <= it <= 2_147_483_647
+
+// Returns a header with this number in its sequence field, and nothing else changed.
+pub fn set_in(header: Record, sequence: Sequence) -> Record {
+  record.group(:header, header.children().map(field => {
+    if field.body is :number(:sequence, _) { record.number(:sequence, sequence) } else { field }
+  }))
+}
+
+pub fn note_of(sent_as: Int) -> Text { "{sent_as}\n" }
 
 pub fn read_note(note: [u8]) -> Sequence? { Sequence.of(try note.trim().parse_digits(10)) }
 

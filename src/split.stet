@@ -3,11 +3,13 @@ import ./batch { Batch }
 import ./check { Report }
 import ./encoding
 import ./fault { Fault }
+import ./fields
 import ./history { History }
 import ./layout { Kind }
 import ./rebuild { is_as_sent, is_made_of }
 import ./record { Record }
 import ./returns
+import ./sequencing { Sequence }
 import ./strays
 import ./totals { Totals, sum_over }
 import ./wire
@@ -81,6 +83,7 @@ pub data Outcome {
   report: Report,
   balance: Balance?,         // none if the file can't be read
   accepted_file: List<u8>?,  // none if the batch is spoiled
+  sent_sequence: Int?,       // the partner's number, if the accepted file was given another
   return_file: List<u8>,
 }
 
@@ -118,7 +121,8 @@ pub spec fn Outcome.sends_back(self, file: [u8], fault: Fault) -> Bool {
       == wire.return_magic.bytes + encoding.bytes_of_all(returns.records_of_unreadable(file, fault))
 }
 
-pub fn run(file: [u8], history: History = History.empty()) -> Outcome {
+// `sequence` is the number to give the accepted batch, in place of the one that was sent.
+pub fn run(file: [u8], history: History = History.empty(), sequence: Sequence? = none) -> Outcome {
   claim if batch.read(file) returns found { result.is_split_of(found, history) }
   claim if batch.read(file) fails fault { result.sends_back(file, fault) }
 
@@ -128,6 +132,7 @@ pub fn run(file: [u8], history: History = History.empty()) -> Outcome {
       report: check.unreadable(fault),
       balance: none,
       accepted_file: none,
+      sent_sequence: none,
       return_file,
     }
   }
@@ -135,7 +140,7 @@ pub fn run(file: [u8], history: History = History.empty()) -> Outcome {
   report = check.report(original, history)
   original_totals = totals.of(original.calls)
   spec whole = original
-  parts = divide(take original, report)
+  var parts = divide(take original, report)
   proof if report.is_spoiled() { spoiled_batch_has_nothing_accepted(whole.calls, report) }
   balance = Balance {
     original: original_totals,
@@ -143,9 +148,15 @@ pub fn run(file: [u8], history: History = History.empty()) -> Outcome {
     returned: totals.of(parts.returned.calls),
   }
 
+  var sent_sequence: Int? = none
+  if sequence is some(number) and not report.is_spoiled() {
+    sent_sequence = fields.sound_number(parts.accepted.header, :sequence)?.value
+    parts.accepted.header = sequencing.set_in(parts.accepted.header, number)
+  }
+
   accepted_file = if report.is_spoiled() { none } else { some(parts.accepted.bytes()) }
   return_file = returns.file_of(parts.returned, report)
-  Outcome { report, balance, accepted_file, return_file }
+  Outcome { report, balance, accepted_file, sent_sequence, return_file }
 }
 
 proof fn spoiled_batch_has_nothing_accepted(calls: [Record], report: Report) {

@@ -243,6 +243,22 @@ test "spoiling a batch returns every call, and loses no fault but a duplicate_ca
       .map(fault => model.Listed { ..fault, returned_call: none })
 }
 
+test "a sequence number changes four bytes of the accepted file, and nothing else" (
+  seed: Int,
+  sequence: Sequence,
+  is_damaged: Bool,
+) {
+  set_time_limit(120s)
+  made = model.make(seed, 41).file
+  file = if is_damaged { damage.at_random(made, seed, 40) } else { made }
+  plain = run(file)
+  expect run(file, sequence: sequence) == Outcome {
+    ..plain,
+    accepted_file: plain.accepted_file.map(accepted => model.with_sequence(accepted, sequence)),
+    sent_sequence: plain.accepted_file.map(_ => judge.sequence(file)),
+  }
+}
+
 test "the model makes both sound and faulty calls" {
   var verdicts = List<Bool>()
   for seed in 0..30 { verdicts += model.make(seed).is_sound }
