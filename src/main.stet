@@ -40,7 +40,7 @@ data Against {
 
 data Split {
   history: cli.File?,   // return what the splits in this folder have already accepted
-  sequence: Sequence?,  // give the accepted batch this number, from 1 to 2147483647
+  sequence: Sequence?,  // give the accepted batch this sequence number
 }
 
 Command is cli.Cli

@@ -726,3 +726,82 @@ test "--sequence doesn't mend a sequence that's missing or faulty" with scenario
     expect read_file_bytes("out/sent_sequence.txt") is none
   })
 }
+
+fn split_numbered(name: Str, options: Str, sequence: Int) -> CommandResult {
+  write_file("splits/notes.txt", "Not a split.\n")
+  expect run_command("sample {name}.rbat {options}") == CommandResult {}
+  run_command("split {name}.rbat splits/{name} --history splits --sequence {sequence}")
+}
+
+test "my numbers neither let a resent batch through nor spoil a new one" with scenarios {
+  with_tool(() => {
+    expect split_numbered("first", "--sequence 41", 7).exit_code == 0
+    write_file("splits/first/returned.rret", "It has gone back to the partner.\n")
+    resent = split_numbered("resent", "--sequence 41", 8)
+    expect resent.exit_code == 3 and resent.stdout.contains("batch 41 was already accepted\n")
+    expect split_numbered("new", "--sequence 7 --seed 2", 41).exit_code == 0
+  })
+}
+
+test "a corrected bill isn't taken for a copy of the first, though I gave both one number"
+    with scenarios {
+  with_tool(() => {
+    expect split_numbered("bill", "--calls 1 --sequence 41", 7).exit_code == 0
+    expect split_numbered("credit", "--calls 1 --sequence 42 --credit", 8).exit_code == 0
+    expect split_numbered("corrected", "--calls 1 --sequence 43", 7).exit_code == 0
+    expect read_file_bytes("splits/corrected/accepted.rbat")
+      == read_file_bytes("splits/bill/accepted.rbat")
+    expect split_numbered("third", "--calls 1 --sequence 44", 9).stdout.lines()[..2] == [
+      "earlier batches: 2",
+      "call  /call[1] at byte 377: duplicate_call: already billed in batch 43",
+    ]
+    for name in ["bill", "corrected"] {
+      expect run_command("check {name}.rbat --history splits").exit_code == 3
+    }
+  })
+}
+
+test "a history with my numbers and with copies gives the answers of one with neither" (seed: Int)
+    with scenarios {
+  set_time_limit(120s)
+  with_tool(() => {
+    var rng = random.new(seed), files = Set<List<u8>>()
+    write_file("plain/notes.txt", "")
+    write_file("splits/notes.txt", "")
+
+    // There are few batches and few numbers, so that some accepted files come out the same.
+    batches = List.filled_by(3, _ => rng.below(1 << 30))
+    for day in 0..6 {
+      write_file("in", model.make(batches[rng.below(3)], rng.between(1, 8)).file)
+      number = if rng.below(4) == 0 { none } else { some(rng.between(1, 2)) }
+      option = if number is some(mine) { " --sequence {mine}" } else { "" }
+      plain = run_command("split in plain/{day} --history plain")
+      done = run_command("split in splits/{day} --history splits{option}")
+      expect done.exit_code == plain.exit_code
+        and done.stdout.lines()[1..] == plain.stdout.lines()[1..]
+      expect done.stdout.starts_with("earlier batches: {files.size}\n")
+      expect read_file_bytes("splits/{day}/returned.rret")
+        == read_file_bytes("plain/{day}/returned.rret")
+
+      saved = read_file_bytes("splits/{day}/accepted.rbat")
+      expect saved == read_file_bytes("plain/{day}/accepted.rbat")
+        .map(file => model.with_sequence(file, number else judge.sequence(file)))
+      if saved is some(file) { files.add(file) }
+      if rng.below(2) == 0 {
+        copy_split("{rng.below(day + 1)}", "{rng.below(9)}-copy-{day}")
+      }
+    }
+  })
+}
+
+test "whatever fails, a numbered batch isn't saved without the partner's number" with scenarios {
+  with_tool(() => {
+    write_file("splits/notes.txt", "")
+    _ = run_command("sample in --calls 1 --sequence 41")
+    check_all_or_nothing("split in splits/a --sequence 7", reads: [
+      "show splits/a/accepted.rbat",
+      "show splits/a/returned.rret",
+      "check in --history splits",
+    ])
+  })
+}

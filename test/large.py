@@ -49,12 +49,13 @@ def split(name, exit_code, entries, calls, in_trailer=b""):
 
 
 run(0, "sample", "big.rbat", "--calls", "1000000", "--fault", "bad-entry", "--fault", "wrong-amount")
-assert "spoiling 2 of 1,000,000 calls" in run(1, "split", "big.rbat", "big")
+assert "spoiling 2 of 1,000,000 calls" in run(1, "split", "big.rbat", "big", "--sequence", "2")
 accepted, returned = stated_totals("big/accepted.rbat"), stated_totals("big/returned.rret")
 assert tuple(map(sum, zip(accepted, returned))) == stated_totals("big.rbat")
 assert run(0, "check", "big/accepted.rbat") == "0 faults, spoiling 0 of 999,998 calls\n"
 
-# The same calls come again under a new number, and the two that were faulty are now right.
+# The same calls come again under a new number, and the two that were faulty are now right. The
+# history has to know the first split as batch 1, though it was numbered 2.
 os.mkdir("splits")
 os.rename("big", "splits/big")
 run(0, "sample", "resent.rbat", "--calls", "1000000", "--sequence", "2")

@@ -55,3 +55,13 @@ expect_text out 'earlier batches: 2'
 ln -s ../day splits/outside
 expect_exit 2 "$PROGRAM" check next.rbat --history splits
 expect_text err 'splits/outside'
+rm splits/outside
+
+# A numbered split is still known by the partner's number, and so are a copy of it and a link to it.
+expect_exit 0 "$PROGRAM" sample late.rbat --sequence 41 --seed 3
+expect_exit 0 "$PROGRAM" split late.rbat splits/late --history splits --sequence 3
+cp -R splits/late splits/backup
+ln -s late splits/latest
+expect_exit 3 "$PROGRAM" check late.rbat --history splits
+expect_text out 'earlier batches: 3'
+expect_text out 'batch 41 was already accepted'
