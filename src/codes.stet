@@ -107,6 +107,12 @@ pub spec fn finds_alike_entries(record: Record, first: Record, second: Record) -
   }
 }
 
+pub spec fn have_same_entries(first: Record, second: Record) -> Bool {
+  every code: Code {
+    entries_for(first.children(), code) == entries_for(second.children(), code)
+  }
+}
+
 pub fn is_entry(record: Record) -> Bool { layout.is_entry_tag(record.tag()) }
 
 // A header's fields other than its table entries, whether they're known or not.

@@ -4,7 +4,6 @@ import ./batch { Batch }
 import ./booking { Booking, Identity, Side }
 import ./fields
 import ./record { Record }
-import ./sequencing { Sequence }
 import ./tables { Tables }
 
 data Carriers { sender: List<u8>, recipient: List<u8> }
@@ -40,13 +39,9 @@ pub spec fn sequence_of(batch: Batch) -> Int? {
   fields.number_in(batch.header.children(), :sequence)
 }
 
-// The number that the partner gave an accepted batch. It's in the note, if the split has one.
-pub spec fn sent_as(accepted: Batch, noted: Sequence?) -> Int? {
-  if noted is some(number) { number } else { sequence_of(accepted) }
-}
-
-pub spec fn fingerprint_of(accepted: Batch, digest: Digest, noted: Sequence?) -> Fingerprint? {
-  Fingerprint { digest, sent_as: try sent_as(accepted, noted) }
+// The partner's number for an accepted batch is in its split's note, if it has one.
+pub spec fn fingerprint_of(accepted: Batch, digest: Digest, noted: Int?) -> Fingerprint? {
+  Fingerprint { digest, sent_as: try (noted else sequence_of(accepted)) }
 }
 
 // How many calls in these batches make this booking.
@@ -101,18 +96,27 @@ pub fn History.new(batch: Batch) -> History {
 
 // Adds a batch that has no faults but duplicate calls, if it has the same sender and recipient and
 // isn't a copy of one that's been added.
-pub fn History.add(edit self, earlier: Batch, digest: Digest, noted: Sequence? = none) {
+pub fn History.add(edit self, earlier: Batch, digest: Digest, noted: Int? = none) {
+  spec added = fingerprint_of(earlier, digest, noted)
+  spec is_copy = added is some(known) and (old @fingerprints).has(known)
   claim every batch: Batch {
-    if (old self).is_of(batch) and fingerprint_of(earlier, digest, noted) is some(added) {
-      is_new = have_same_carriers(batch, earlier) and not (old @fingerprints).has(added)
-      @is_of(batch) and @counted == if is_new { old @counted + [earlier] } else { old @counted }
+    if (old self).is_of(batch) {
+      is_new = have_same_carriers(batch, earlier) and not is_copy
+      @is_of(batch)
+        and @counted == (if is_new { old @counted + [earlier] } else { old @counted })
+        and every other: Fingerprint {
+          @fingerprints.has(other)
+            == ((old @fingerprints).has(other) or (is_new and other == added))
+        }
     }
   }
+
+  claim if is_copy { identical(self, old self) }
 
   if @carriers is none or carriers_of(earlier.header) != @carriers { return }
   stated = fields.sound_number(earlier.header, :sequence)
     else panic("a batch with no faults has a sequence number")
-  sequence: Int = noted else stated.value
+  sequence = noted else stated.value
   fingerprint = Fingerprint { digest, sent_as: sequence }
   if @fingerprints.has(fingerprint) { return }
   @fingerprints.add(fingerprint)

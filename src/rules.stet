@@ -9,11 +9,12 @@ import ./codes
 import ./duplicates
 import ./encoding { are_alike, are_parsed, is_alike }
 import ./fields
-import ./history { History, have_same_carriers, sequence_of, times_in }
+import ./history { History, Digest, fingerprint_of, have_same_carriers, sequence_of, times_in }
 import ./layout { Kind }
 import ./rebuild { is_as_sent, is_made_of }
 import ./record { Record }
 import ./returns
+import ./sequencing { Sequence, numbered }
 import ./split { Outcome, Parts, calls_where }
 import ./strays
 import ./tables
@@ -21,37 +22,42 @@ import ./totals { sum_over }
 import ./wire
 
 // The accepted file can be read, and has just the calls that weren't returned.
-pub proof fn the_accepted_file_reads_back(file: [u8], history: History) {
+pub proof fn the_accepted_file_reads_back(file: [u8], history: History, sequence: Sequence?) {
   claim if batch.read(file) returns _
-      and split.run(file, history) returns outcome
+      and split.run(file, history, sequence) returns outcome
       and outcome.accepted_file is some(passed_on) {
     batch.read(passed_on) never fails
   }
 
   claim if batch.read(file) returns original
-      and split.run(file, history) returns outcome
+      and split.run(file, history, sequence) returns outcome
       and outcome.accepted_file is some(passed_on)
       and batch.read(passed_on) returns accepted {
-    is_made_of(accepted, original.header, calls_where(original.calls, outcome.report, false))
+    is_made_of(
+      accepted,
+      numbered(original.header, sequence),
+      calls_where(original.calls, outcome.report, false),
+    )
   }
 
   if batch.read(file) returns original
-      and split.run(file, history) returns outcome
+      and split.run(file, history, sequence) returns outcome
       and outcome.accepted_file is some(passed_on) {
     prove every parts: Parts {
-      if outcome.holds(parts, original) { batch.read(passed_on) never fails }
+      if outcome.holds(parts, original, sequence) { batch.read(passed_on) never fails }
     } by {
       batch.reads_back(passed_on, parts.accepted)
     }
 
     if batch.read(passed_on) returns accepted {
+      spec header = numbered(original.header, sequence)
       spec kept = calls_where(original.calls, outcome.report, false)
       prove every parts: Parts {
-        if outcome.holds(parts, original) { is_made_of(accepted, original.header, kept) }
+        if outcome.holds(parts, original, sequence) { is_made_of(accepted, header, kept) }
       } by {
         // Reading it gives the part that was written, at new offsets.
         batch.reads_back(passed_on, parts.accepted)
-        rebuild.offsets_are_ignored(parts.accepted, accepted, original.header, kept)
+        rebuild.offsets_are_ignored(parts.accepted, accepted, header, kept)
       }
     }
   }
@@ -63,14 +69,19 @@ spec fn calls_among(records: [Record]) -> [Record] {
 
 // The return file can be read, and its amounts and the accepted file's add up to the original's. So
 // do their taxes.
-pub proof fn no_money_appears_or_vanishes(file: [u8], history: History, kind: Kind) {
+pub proof fn no_money_appears_or_vanishes(
+  file: [u8],
+  history: History,
+  sequence: Sequence?,
+  kind: Kind,
+) {
   require kind is :amount | :tax_amount
-  claim if batch.read(file) returns _ and split.run(file, history) returns outcome {
+  claim if batch.read(file) returns _ and split.run(file, history, sequence) returns outcome {
     wire.decode(outcome.return_file, wire.return_magic) never fails
   }
 
   claim if batch.read(file) returns original
-      and split.run(file, history) returns outcome
+      and split.run(file, history, sequence) returns outcome
       and wire.decode(outcome.return_file, wire.return_magic) returns returned {
     due = sum_over(original.calls, kind) - sum_over(calls_among(returned), kind)
     if outcome.accepted_file is some(passed_on) {
@@ -80,9 +91,9 @@ pub proof fn no_money_appears_or_vanishes(file: [u8], history: History, kind: Ki
     }
   }
 
-  if batch.read(file) returns original and split.run(file, history) returns outcome {
+  if batch.read(file) returns original and split.run(file, history, sequence) returns outcome {
     prove every parts: Parts {
-      if outcome.holds(parts, original) {
+      if outcome.holds(parts, original, sequence) {
         wire.decode(outcome.return_file, wire.return_magic) never fails
       }
     } by {
@@ -91,7 +102,7 @@ pub proof fn no_money_appears_or_vanishes(file: [u8], history: History, kind: Ki
 
     if wire.decode(outcome.return_file, wire.return_magic) returns returned {
       prove every parts: Parts {
-        if outcome.holds(parts, original) {
+        if outcome.holds(parts, original, sequence) {
           sum_over(calls_among(returned), kind) == sum_over(parts.returned.calls, kind)
         }
       }
@@ -99,7 +110,7 @@ pub proof fn no_money_appears_or_vanishes(file: [u8], history: History, kind: Ki
 
     if outcome.accepted_file is some(passed_on) and batch.read(passed_on) returns accepted {
       prove every parts: Parts {
-        if outcome.holds(parts, original) {
+        if outcome.holds(parts, original, sequence) {
           sum_over(accepted.calls, kind) == sum_over(parts.accepted.calls, kind)
         }
       } by {
@@ -112,20 +123,22 @@ pub proof fn no_money_appears_or_vanishes(file: [u8], history: History, kind: Ki
 
 // If a batch has any strays, the return file has each of them, byte for byte. It also has the
 // header and the calls that were sent, so even a code that can't be read points to what it did.
-pub proof fn no_stray_is_lost_or_changed(file: [u8], history: History) {
+pub proof fn no_stray_is_lost_or_changed(file: [u8], history: History, sequence: Sequence?) {
   claim if batch.read(file) returns original
       and strays.all_in(original.records()).size > 0
-      and split.run(file, history) returns outcome
+      and split.run(file, history, sequence) returns outcome
       and wire.decode(outcome.return_file, wire.return_magic) returns returned {
     keeps_what_was_sent(returned, original, outcome.report)
   }
 
   if batch.read(file) returns original
       and strays.all_in(original.records()).size > 0
-      and split.run(file, history) returns outcome
+      and split.run(file, history, sequence) returns outcome
       and wire.decode(outcome.return_file, wire.return_magic) returns returned {
     prove every parts: Parts {
-      if outcome.holds(parts, original) { keeps_what_was_sent(returned, original, outcome.report) }
+      if outcome.holds(parts, original, sequence) {
+        keeps_what_was_sent(returned, original, outcome.report)
+      }
     } by {
       spec written = returns.records_of(parts.returned, outcome.report)
       returns.notices_are_parsed(outcome.report)
@@ -155,9 +168,9 @@ pub proof fn a_fault_names_its_own_call(all_calls: [Record], report: Report, ind
 }
 
 // The accepted file has no faults at all when it's read and checked again.
-pub proof fn the_accepted_file_has_no_faults(file: [u8], history: History) {
+pub proof fn the_accepted_file_has_no_faults(file: [u8], history: History, sequence: Sequence?) {
   claim if batch.read(file) returns _
-      and split.run(file, history) returns outcome
+      and split.run(file, history, sequence) returns outcome
       and outcome.accepted_file is some(passed_on)
       and batch.read(passed_on) returns accepted
       and check.report(accepted) returns again {
@@ -166,18 +179,16 @@ pub proof fn the_accepted_file_has_no_faults(file: [u8], history: History) {
       and every faults in again.call_faults { faults.is_empty() }
   }
 
-  the_accepted_file_reads_back(file, history)
+  the_accepted_file_reads_back(file, history, sequence)
   if batch.read(file) returns original
-      and split.run(file, history) returns outcome
+      and split.run(file, history, sequence) returns outcome
       and outcome.accepted_file is some(passed_on)
       and batch.read(passed_on) returns accepted {
+    spec kept = calls_where(original.calls, outcome.report, false)
     only_sound_calls_are_accepted(original.calls, original.header, outcome.report)
-    sound_calls_make_a_sound_batch(
-      accepted,
-      original.header,
-      calls_where(original.calls, outcome.report, false),
-    )
-    the_accepted_file_has_what_was_booked(file, history)
+    number_changes_no_verdict(original.header, kept, sequence)
+    sound_calls_make_a_sound_batch(accepted, numbered(original.header, sequence), kept)
+    the_accepted_file_has_what_was_booked(file, history, sequence)
     duplicates.accepted_take_turns(original.calls, original.header, history)
     if History.empty() returns nothing {
       duplicates.none_if_they_take_turns(accepted, accepted.calls.size, nothing)
@@ -185,25 +196,73 @@ pub proof fn the_accepted_file_has_no_faults(file: [u8], history: History) {
   }
 }
 
-// The accepted file will count in the history of any later batch between these carriers, and its
-// sequence number isn't that of any batch that counts already.
-pub proof fn no_batch_is_accepted_twice(file: [u8], history: History) {
+// The accepted file will count in the history of any later batch between these carriers, under the
+// number that it was sent with. No batch that counts already has that number, so it won't be taken
+// for a copy, whatever its digest is.
+pub proof fn no_batch_is_accepted_twice(
+  file: [u8],
+  history: History,
+  sequence: Sequence?,
+  digest: Digest,
+) {
   claim if batch.read(file) returns original
       and history.is_of(original)
-      and split.run(file, history) returns outcome
+      and split.run(file, history, sequence) returns outcome
       and outcome.accepted_file is some(passed_on)
       and batch.read(passed_on) returns accepted {
     have_same_carriers(original, accepted)
-      and sequence_of(accepted) == sequence_of(original)
-      and every earlier in history.counted { sequence_of(earlier) != sequence_of(accepted) }
+      and fingerprint_of(accepted, digest, outcome.sent_sequence) is some(added)
+      and added.sent_as == sequence_of(original)
+      and every earlier in history.fingerprints { earlier.sent_as != added.sent_as }
   }
 
-  the_accepted_file_reads_back(file, history)
+  the_accepted_file_reads_back(file, history, sequence)
   if batch.read(file) returns original
-      and split.run(file, history) returns outcome
+      and split.run(file, history, sequence) returns outcome
       and outcome.accepted_file is some(passed_on)
       and batch.read(passed_on) returns accepted {
-    keeps_its_name(original, accepted)
+    keeps_its_name(original, accepted, sequence)
+  }
+}
+
+// The accepted file has the number that was asked for, or else the one that was sent.
+pub proof fn the_accepted_file_has_my_number(file: [u8], history: History, sequence: Sequence?) {
+  claim if batch.read(file) returns original
+      and split.run(file, history, sequence) returns outcome
+      and outcome.accepted_file is some(passed_on)
+      and batch.read(passed_on) returns accepted {
+    sequence_of(accepted) is some(number) and number == (sequence else sequence_of(original))
+  }
+
+  the_accepted_file_reads_back(file, history, sequence)
+  if batch.read(file) returns original
+      and split.run(file, history, sequence) returns outcome
+      and outcome.accepted_file is some(passed_on)
+      and batch.read(passed_on) returns accepted {
+    keeps_its_name(original, accepted, sequence)
+  }
+}
+
+// The partner can't tell whether I numbered the accepted batch, and nor can the report.
+pub proof fn my_number_changes_nothing_else(file: [u8], history: History, sequence: Sequence) {
+  claim if split.run(file, history, none) returns plain
+      and split.run(file, history, sequence) returns outcome {
+    outcome.return_file == plain.return_file
+      and outcome.report == plain.report
+      and outcome.balance == plain.balance
+      and (outcome.accepted_file is none) == (plain.accepted_file is none)
+  }
+
+  // The two accepted files are one batch, but for the number in its header.
+  claim if split.run(file, history, none) returns plain
+      and split.run(file, history, sequence) returns outcome
+      and plain.accepted_file is some(without)
+      and outcome.accepted_file is some(passed_on) {
+    any written: Batch {
+      written.is_parsed()
+        and written.is_written_as(without)
+        and Batch { ..written, header: numbered(written.header, sequence) }.is_written_as(passed_on)
+    }
   }
 }
 
@@ -214,17 +273,22 @@ pub spec fn times_paid(batches: [Batch], identity: Identity) -> Int {
 }
 
 // If no call had been paid for twice, none has once the accepted file joins the history.
-pub proof fn no_call_is_paid_twice(file: [u8], history: History, identity: Identity) {
+pub proof fn no_call_is_paid_twice(
+  file: [u8],
+  history: History,
+  sequence: Sequence?,
+  identity: Identity,
+) {
   require times_paid(history.counted, identity) <= 1
   claim if batch.read(file) returns original
       and history.is_of(original)
-      and split.run(file, history) returns outcome
+      and split.run(file, history, sequence) returns outcome
       and outcome.accepted_file is some(passed_on)
       and batch.read(passed_on) returns accepted {
     times_paid(history.counted + [accepted], identity) <= 1
   }
 
-  the_accepted_file_has_what_was_booked(file, history)
+  the_accepted_file_has_what_was_booked(file, history, sequence)
   if batch.read(file) returns original and history.is_of(original) {
     is_paid_once_at_most(original, original.calls.size, history, identity)
   }
@@ -232,9 +296,14 @@ pub proof fn no_call_is_paid_twice(file: [u8], history: History, identity: Ident
 
 // If a call has no fault of its own and is still returned, the same call was accepted on the same
 // side: in a batch of the history, or earlier in this one.
-pub proof fn a_duplicate_was_really_accepted(file: [u8], history: History, index: Int) {
+pub proof fn a_duplicate_was_really_accepted(
+  file: [u8],
+  history: History,
+  sequence: Sequence?,
+  index: Int,
+) {
   claim if batch.read(file) returns original
-      and split.run(file, history) returns outcome
+      and split.run(file, history, sequence) returns outcome
       and original.calls.get(index) is some(call)
       and calls.is_sound(call, original.header)
       and outcome.report.call_faults[index].size > 0 {
@@ -245,7 +314,7 @@ pub proof fn a_duplicate_was_really_accepted(file: [u8], history: History, index
   }
 
   if batch.read(file) returns original
-      and split.run(file, history) returns outcome
+      and split.run(file, history, sequence) returns outcome
       and original.calls.get(index) is some(call)
       and outcome.report.batch_faults.size == 0
       and booking.made_by(call, original.header) is some(booked) {
@@ -264,11 +333,12 @@ pub proof fn no_entry_spoils_the_batch(
   changed: Batch,
   file: [u8],
   history: History,
+  sequence: Sequence?,
 ) {
   require original.is_parsed(), check.is_usable(original), not history.has_sequence
   require differ_only_in_entries(original, changed), changed.is_written_as(file)
   claim batch.read(file) never fails
-  claim if batch.read(file) returns _ and split.run(file, history) returns outcome {
+  claim if batch.read(file) returns _ and split.run(file, history, sequence) returns outcome {
     outcome.accepted_file is not none
   }
 

@@ -1,10 +1,32 @@
 // A batch's sequence number, and the note that keeps the partner's when it has been replaced.
+part proofs/sequencing
+
+import ./batch { Batch }
+import ./codes { Code }
+import ./fields
+import ./layout { Kind }
+import ./rebuild { is_made_of }
 import ./record { Record }
 
 pub type Sequence = Int where 1 <= it <= 2_147_483_647
 
+// The header that an accepted batch is made from, with `--sequence` or without.
+pub spec fn numbered(header: Record, sequence: Sequence?) -> Record {
+  number = sequence else return header
+  Record { body: :group(:header, all_numbered(header.children(), number)) }
+}
+
+spec fn all_numbered(own: [Record], sequence: Sequence) -> [Record] {
+  own.map(field => match field.body {
+    :number(:sequence, _) => Record { body: :number(:sequence, sequence) }
+    else => field
+  })
+}
+
 // Returns a header with this number in its sequence field, and nothing else changed.
 pub fn set_in(header: Record, sequence: Sequence) -> Record {
+  claim result == numbered(header, sequence)
+
   record.group(:header, header.children().map(field => {
     if field.body is :number(:sequence, _) { record.number(:sequence, sequence) } else { field }
   }))

@@ -4,12 +4,12 @@ import ./check { Report }
 import ./encoding
 import ./fault { Fault }
 import ./fields
-import ./history { History }
+import ./history { History, sequence_of }
 import ./layout { Kind }
 import ./rebuild { is_as_sent, is_made_of }
 import ./record { Record }
 import ./returns
-import ./sequencing { Sequence }
+import ./sequencing { Sequence, numbered }
 import ./strays
 import ./totals { Totals, sum_over }
 import ./wire
@@ -31,9 +31,10 @@ pub spec fn calls_where(calls: [Record], report: Report, is_returned: Bool) -> [
 }
 
 // Whether each call is in exactly one part, in its order, and no money has appeared or vanished.
-pub spec fn Parts.make_up(self, original: Batch, report: Report) -> Bool {
+pub spec fn Parts.make_up(self, original: Batch, report: Report, sequence: Sequence?) -> Bool {
   sent_back = calls_where(original.calls, report, true)
-  is_made_of(@accepted, original.header, calls_where(original.calls, report, false))
+  kept = calls_where(original.calls, report, false)
+  is_made_of(@accepted, numbered(original.header, sequence), kept)
     and (if strays.all_in(original.records()).size > 0 {
       is_as_sent(@returned, original, sent_back)
     } else {
@@ -52,7 +53,7 @@ pub spec fn Parts.share(self, original: Batch, kind: Kind) -> Bool {
 pub fn divide(take original: Batch, report: Report) -> Parts {
   require report.call_faults.size == original.calls.size
 
-  claim result.make_up(old original, report)
+  claim result.make_up(old original, report, none)
   claim if (old original).is_parsed() {
     result.accepted.is_parsed() and result.returned.is_parsed()
   }
@@ -88,8 +89,8 @@ pub data Outcome {
 }
 
 // Whether an outcome's files are these parts, and its balance has their totals.
-pub spec fn Outcome.holds(self, parts: Parts, original: Batch) -> Bool {
-  parts.make_up(original, @report)
+pub spec fn Outcome.holds(self, parts: Parts, original: Batch, sequence: Sequence?) -> Bool {
+  parts.make_up(original, @report, sequence)
     and parts.accepted.is_parsed()
     and parts.returned.is_parsed()
     and (if @accepted_file is some(file) {
@@ -108,22 +109,30 @@ pub spec fn Outcome.holds(self, parts: Parts, original: Batch) -> Bool {
     and balance.returned.are_those_of(parts.returned.calls)
 }
 
-pub spec fn Outcome.is_split_of(self, original: Batch, history: History) -> Bool {
+pub spec fn Outcome.is_split_of(
+  self,
+  original: Batch,
+  history: History,
+  sequence: Sequence?,
+) -> Bool {
   @report.judges(original, history)
     and (@accepted_file is not none) == (check.is_usable(original) and not history.has_sequence)
-    and any parts: Parts { @holds(parts, original) }
+    and @sent_sequence
+      == (if sequence is none or @accepted_file is none { none } else { sequence_of(original) })
+    and any parts: Parts { @holds(parts, original, sequence) }
 }
 
 pub spec fn Outcome.sends_back(self, file: [u8], fault: Fault) -> Bool {
   @report.batch_faults == [fault]
     and @accepted_file is none
+    and @sent_sequence is none
     and @return_file
       == wire.return_magic.bytes + encoding.bytes_of_all(returns.records_of_unreadable(file, fault))
 }
 
 // `sequence` is the number to give the accepted batch, in place of the one that was sent.
 pub fn run(file: [u8], history: History = History.empty(), sequence: Sequence? = none) -> Outcome {
-  claim if batch.read(file) returns found { result.is_split_of(found, history) }
+  claim if batch.read(file) returns found { result.is_split_of(found, history, sequence) }
   claim if batch.read(file) fails fault { result.sends_back(file, fault) }
 
   original = batch.read(file) catch fault {
@@ -139,6 +148,7 @@ pub fn run(file: [u8], history: History = History.empty(), sequence: Sequence? =
 
   report = check.report(original, history)
   original_totals = totals.of(original.calls)
+  sent_as = fields.sound_number(original.header, :sequence)?.value
   spec whole = original
   var parts = divide(take original, report)
   proof if report.is_spoiled() { spoiled_batch_has_nothing_accepted(whole.calls, report) }
@@ -148,15 +158,27 @@ pub fn run(file: [u8], history: History = History.empty(), sequence: Sequence? =
     returned: totals.of(parts.returned.calls),
   }
 
-  var sent_sequence: Int? = none
-  if sequence is some(number) and not report.is_spoiled() {
-    sent_sequence = fields.sound_number(parts.accepted.header, :sequence)?.value
+  if sequence is some(number) {
+    proof {
+      sequencing.stays_parsed(parts.accepted.header, number)
+      sequencing.stays_made_of(
+        parts.accepted,
+        whole.header,
+        calls_where(whole.calls, report, false),
+        number,
+      )
+    }
+
     parts.accepted.header = sequencing.set_in(parts.accepted.header, number)
   }
 
   accepted_file = if report.is_spoiled() { none } else { some(parts.accepted.bytes()) }
+  sent_sequence = if report.is_spoiled() or sequence is none { none } else { sent_as }
   return_file = returns.file_of(parts.returned, report)
-  Outcome { report, balance, accepted_file, sent_sequence, return_file }
+  outcome = Outcome { report, balance, accepted_file, sent_sequence, return_file }
+  prove parts.make_up(whole, outcome.report, sequence)
+  prove outcome.holds(parts, whole, sequence)
+  outcome
 }
 
 proof fn spoiled_batch_has_nothing_accepted(calls: [Record], report: Report) {

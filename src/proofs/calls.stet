@@ -49,6 +49,16 @@ proof fn prices_agree(charge: Record, first: Record, second: Record) {
   }
 }
 
+pub proof fn only_entries_and_cutoff_matter(call: Record, first: Record, second: Record) {
+  require codes.have_same_entries(first, second)
+  require fields.number_in(first.children(), :cutoff)
+    == fields.number_in(second.children(), :cutoff)
+  claim is_sound(call, first) == is_sound(call, second)
+  claim value_of_code(call, :time_offsets, first) == value_of_code(call, :time_offsets, second)
+
+  verdicts_agree(call, first, second, fields.number_in(first.children(), :cutoff))
+}
+
 proof fn bad_code_is_found(record: Record, header: Record, code: Code) {
   require meaning_in(header, code) is :bad | :undefined
   claim not (codes.is_used_in(record, code) and has_only_good_codes(record, header))

@@ -35,6 +35,35 @@ pub proof fn own_fields_follow(before: [Record], after: [Record]) {
   }
 }
 
+// The rest of a header makes no difference to what a code points to.
+pub proof fn only_entries_are_pointed_to(
+  before: Record,
+  old_header: Record,
+  after: Record,
+  new_header: Record,
+  other_old: Record,
+  other_new: Record,
+) {
+  require point_to_the_same(before, old_header, after, new_header)
+  require have_same_entries(old_header, other_old), have_same_entries(new_header, other_new)
+  claim point_to_the_same(before, other_old, after, other_new)
+
+  if before.body is :group(_, fields) and after.body is :group(_, new_fields) {
+    prove every i in 0..fields.size {
+      point_to_the_same(fields[i], other_old, new_fields[i], other_new)
+    } by {
+      only_entries_are_pointed_to(
+        fields[i],
+        old_header,
+        new_fields[i],
+        new_header,
+        other_old,
+        other_new,
+      )
+    }
+  }
+}
+
 // ## Offsets make no difference
 
 pub proof fn alike_differ_only_in_codes(before: Record, after: Record, reread: Record) {

@@ -97,6 +97,25 @@ proof fn only_sound_calls_are_accepted(all_calls: [Record], header: Record, repo
   }
 }
 
+proof fn number_changes_no_verdict(header: Record, kept: [Record], sequence: Sequence?) {
+  require header.is_group(:header), fields.is_sound(header)
+  require every call in kept { calls.is_sound(call, header) }
+
+  spec after = numbered(header, sequence)
+  claim after.is_group(:header) and fields.is_sound(after)
+  claim every call in kept { calls.is_sound(call, after) }
+  claim booking.all_in(kept, after) == booking.all_in(kept, header)
+
+  sequencing.stays_sound(header, sequence)
+  sequencing.keeps_entries(header, sequence)
+  sequencing.keeps_field(header, sequence, :cutoff)
+  prove every call in kept {
+    calls.is_sound(call, after) and booking.made_by(call, after) == booking.made_by(call, header)
+  } by {
+    calls.only_entries_and_cutoff_matter(call, header, after)
+  }
+}
+
 proof fn sound_calls_make_a_sound_batch(part: Batch, header: Record, kept: [Record]) {
   require is_made_of(part, header, kept), part.is_parsed()
   require header.is_group(:header), fields.is_sound(header)
@@ -149,24 +168,25 @@ proof fn used_entries_are_sound(header: Record, all_calls: [Record]) {
 
 // ## Why the accepted file books just what wasn't a duplicate
 
-proof fn the_accepted_file_has_what_was_booked(file: [u8], history: History) {
+proof fn the_accepted_file_has_what_was_booked(file: [u8], history: History, sequence: Sequence?) {
   claim if batch.read(file) returns original
-      and split.run(file, history) returns outcome
+      and split.run(file, history, sequence) returns outcome
       and outcome.accepted_file is some(passed_on)
       and batch.read(passed_on) returns accepted {
     booking.all_in(accepted.calls, accepted.header)
       == duplicates.accepted_among(original.calls, original.header, history)
   }
 
-  the_accepted_file_reads_back(file, history)
+  the_accepted_file_reads_back(file, history, sequence)
   if batch.read(file) returns original
-      and split.run(file, history) returns outcome
+      and split.run(file, history, sequence) returns outcome
       and outcome.accepted_file is some(passed_on)
       and batch.read(passed_on) returns accepted {
     spec kept = calls_where(original.calls, outcome.report, false)
     only_sound_calls_are_accepted(original.calls, original.header, outcome.report)
     kept_calls_are_booked(original, original.calls.size, outcome.report, history)
-    bookings_are_kept(accepted, original.header, kept)
+    number_changes_no_verdict(original.header, kept, sequence)
+    bookings_are_kept(accepted, numbered(original.header, sequence), kept)
   }
 }
 
@@ -196,22 +216,30 @@ proof fn bookings_are_kept(part: Batch, header: Record, kept: [Record]) {
 
 // ## Why nothing is paid for twice
 
-proof fn keeps_its_name(original: Batch, accepted: Batch) {
+proof fn keeps_its_name(original: Batch, accepted: Batch, sequence: Sequence?) {
   require original.is_parsed(), check.is_usable(original)
+
+  spec header = numbered(original.header, sequence)
+
   require codes.each_differs_only_in_codes(
-    codes.own_fields(original.header),
+    codes.own_fields(header),
     codes.own_fields(accepted.header),
   )
+
   claim have_same_carriers(original, accepted)
-  claim sequence_of(original) is not none and sequence_of(accepted) == sequence_of(original)
+  claim sequence_of(original) is not none
+    and sequence_of(accepted) == (sequence else sequence_of(original))
 
   // A header that's sound has all three, and rebuilding it keeps them.
   fields.has_its_text(original.header.children(), :header, :recipient)
   fields.has_its_text(original.header.children(), :header, :sender)
   fields.has_its_number(original.header.children(), :header, :sequence)
-  fields.own_field_follows(original.header, accepted.header, :sender)
-  fields.own_field_follows(original.header, accepted.header, :recipient)
-  fields.own_field_follows(original.header, accepted.header, :sequence)
+  sequencing.keeps_field(original.header, sequence, :sender)
+  sequencing.keeps_field(original.header, sequence, :recipient)
+  if sequence is some(number) { sequencing.has_the_number(original.header, number) }
+  fields.own_field_follows(header, accepted.header, :sender)
+  fields.own_field_follows(header, accepted.header, :recipient)
+  fields.own_field_follows(header, accepted.header, :sequence)
 }
 
 proof fn is_paid_once_at_most(original: Batch, count: Int, history: History, identity: Identity) {
