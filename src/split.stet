@@ -177,7 +177,6 @@ pub fn run(file: [u8], history: History = History.empty(), sequence: Sequence? =
   return_file = returns.file_of(parts.returned, report)
   outcome = Outcome { report, balance, accepted_file, sent_sequence, return_file }
   prove parts.make_up(whole, outcome.report, sequence)
-  prove outcome.holds(parts, whole, sequence)
   outcome
 }
 

@@ -59,12 +59,9 @@ pub proof fn stays_sound(header: Record, sequence: Sequence?) {
 
   if sequence is some(number) {
     spec after = all_numbered(header.children(), number)
-    unfold fields.are_sound(header.children(), :header)
     prove every member in layout.members(:header) { fields.comes_as_it_should(member, after) } by {
       tags_are_untouched(header.children(), number, member.tag)
     }
-
-    unfold fields.are_sound(after, :header)
   }
 }
 
@@ -88,6 +85,8 @@ pub proof fn stays_made_of(part: Batch, header: Record, kept: [Record], sequence
   claim is_made_of(after, numbered(header, sequence), kept)
 
   keeps_entries(header, sequence)
+
+  // The prover finds this one by itself, but the codes need both headers' entries.
   keeps_entries(part.header, sequence)
   prove every i in 0..kept.size {
     codes.point_to_the_same(kept[i], numbered(header, sequence), part.calls[i], after.header)
