@@ -68,7 +68,8 @@ on a `rate_code`, a `tax_code` or an `offset_code`. That holds even if no call i
 - The trailer's four counts and totals are worked out afresh. After them come any misplaced records
   that the original trailer held, byte for byte and in their order. Its unknown fields are left out.
 
-The accepted batch is renumbered either way.
+The accepted batch is renumbered either way. `split --sequence N` also sets its `sequence` to N, where
+that field stands. The return file always keeps the `sequence` that was sent.
 
 A return file has two more kinds of record.
 
@@ -121,6 +122,11 @@ Where a fault is decides what it spoils.
 The earlier batches are those in the history that have this batch's sender and recipient. There are
 none without `--history`, or if either of those fields is faulty. Sequence numbers may have gaps, and
 come in any order.
+
+An earlier batch's sequence number is the one that it was sent with. If its folder has a
+sent_sequence.txt, the number is there, in decimal digits and then a newline. Otherwise it's the
+accepted file's own. Accepted files that are byte for byte the same, and were sent with the same
+number, are one earlier batch. The count in `earlier batches: N` goes by the bytes alone.
 
 Two calls are the same call if they have the same subscriber, duration and start in UTC, which is the
 start less its offset. A call is a *credit* if its amounts, without taxes, add up to less than zero, and

@@ -36,5 +36,6 @@
 - The history is judged by its counts and not by its order. So a call whose credit came before its only bill was last a credit: it can be billed once more, and another credit is a duplicate.
 - A batch that's spoiled for another reason still gets its `duplicate_batch`, unless its sequence number is itself faulty.
 - A batch whose calls were all returned has still used its sequence number, since it leaves an accepted batch with no calls.
-- The history goes by the number that the partner sent, and never by mine, in a duplicate's detail too.
+- A duplicate's detail names the partner's number for a batch, and never mine, since it goes back to them.
+- A split with `--sequence` saves `sent_sequence.txt` even if the partner's number is N too.
 - `show` doesn't check a file. It exits with 3 only if the file's beginning is wrong, or a length that isn't inside a table entry.

@@ -24,7 +24,7 @@ Build it with `stet release -o out/roamsplit`, and put out/ on your PATH.
 |-|-|
 | `sample FILE [--calls N] [--seed N] [--sequence N] [--credit] [--fault REASON]...` | Makes up a batch, with any faults that you ask for but `duplicate-batch`. `--credit` negates its amounts and taxes, and `--fault duplicate-call` adds a copy of a call, on top of `--calls` |
 | `check FILE [--history FOLDER]` | Lists a batch's faults |
-| `split FILE FOLDER [--history FOLDER]` | Also saves accepted.rbat and returned.rret in a new folder. A spoiled batch has no accepted.rbat |
+| `split FILE FOLDER [--history FOLDER] [--sequence N]` | Also saves accepted.rbat and returned.rret in a new folder. A spoiled batch has no accepted.rbat |
 | `show FILE` | Lists the records of a batch or a return file, with their offsets |
 
 The exit code is 0 if there are no faults, 1 if there are faults in calls or table entries, 3 if the
@@ -34,6 +34,15 @@ faulty history. No command replaces a file or a folder. Amounts are whole minor 
 A batch is held in memory. A million calls (157 MB) take about 5 seconds and 1 GB to split. Faults
 take more, and all are listed: five million of them, which fit in a batch of 6 MB, take 2 GB, and make
 a return file of 550 MB.
+
+## Numbering the accepted batch
+`split --sequence N` gives the accepted batch the number N, from 1 to 2147483647, even if it has no
+calls. Nothing else in it changes, and nor do the return file, the report or the exit code. You keep
+the count, so any N will do. A spoiled batch still has no accepted file, and so doesn't use up your
+number. The option doesn't mend a `sequence` that's missing or faulty.
+
+With a numbered accepted.rbat comes a third file, sent_sequence.txt, which has the number that the
+partner sent. The history needs that to know a resent batch, so leave it beside accepted.rbat.
 
 ## Not paying twice
 A call that's repeated within a batch is always returned. To also return what was accepted on earlier
@@ -54,24 +63,34 @@ one's sender and recipient count, and the report's first line says how many do. 
 number is among them is spoiled. A call is returned if it was last accepted as the same kind, bill or
 credit, so a bill, its credit and a new bill all get through. FORMAT.md has the exact rules.
 
+The history goes by the partner's numbers, and not by those that you gave with `--sequence`. A copy of
+a split's folder counts once: accepted files that are byte for byte the same are one earlier batch. But
+if the partner sent them under different numbers, they're only one in the report's first line, and the
+numbers and calls of both count.
+
 If the folder can't be listed, or any accepted.rbat in it can't be read or has a fault other than
 `duplicate_call`, the command names it, prints no report, saves nothing and exits with 2. So does a
-link that leads out of the folder. A link that stays inside is followed, but makes no split count twice.
+sent_sequence.txt that can't be read as a sequence number, or a link that leads out of the folder. A
+link that stays inside is followed, but makes no split count twice.
 
-There are two limits:
+There are four limits:
 - **Only what's in the history is known.** A split that was saved elsewhere, moved deeper or removed
   can be paid for again.
 - **Two splits that run at once don't see each other,** so both may accept the same batch or call. Run
   them one after the other.
+- **A batch that you really passed on twice looks like a copy,** so its bills and credits count once.
+- **A numbered accepted.rbat without its sent_sequence.txt is taken for the partner's batch N.** So
+  copy or move whole folders. The same goes for a batch that was patched by hand inside the history,
+  which you can mend by writing the partner's number in a sent_sequence.txt beside it.
 
 Earlier batches are read one at a time, and each takes about as long as checking it does. Splitting a
 million calls against thirty batches of a million takes about a minute and 1.2 GB, which is the same
 memory as against one. slow/month.py measures that.
 
 ## What's proved
-These hold for any file and any history, from the bytes that `split` reads to the bytes that it hands
-over to be saved. They're about the runs that finish. src/rules.stet and `split.run` have the main
-claims.
+These hold for any file, any history and any `--sequence`, from the bytes that `split` reads to the
+bytes that it hands over to be saved. They're about the runs that finish. src/rules.stet and
+`split.run` have the main claims.
 
 A record that's in the wrong group, or a number of the wrong size, is a fault and isn't read. So below
 it doesn't count as a call, an amount or a code, except under "Strays".
@@ -83,13 +102,22 @@ it doesn't count as a call, an amount or a code, except under "Strays".
   the batch is spoiled. A file that can't be read is returned whole.
 - A call changes in nothing but its codes, so its unknown fields stay where they were.
 - Each code in a call finds the same entries after renumbering as before, or none if it found none.
-  Each header keeps its own fields, known or not. It has no entry that its calls don't use, unless
-  it's the return file's and the batch has a stray.
+  Each header keeps its own fields, known or not, but for the number that `--sequence` replaces. It has
+  no entry that its calls don't use, unless it's the return file's and the batch has a stray.
 - The accepted file has no faults when it's read and checked again, without a history.
 
+**Numbering**
+- The accepted file has the number that `--sequence` gives, or else the one that was sent. Apart from
+  that number, it's the file that it would be without the option, and there is one in the same cases.
+- The return file is the same, byte for byte, with the option or without. So are the faults and totals.
+
 **Duplicates,** going by the earlier batches that were found. Finding them is only tested.
-- An accepted file never has the sequence number of an earlier batch that counts. It keeps its sender,
-  recipient and number, and each of its calls is still the same call and the same kind.
+- A batch is never accepted if an earlier one that counts was sent under its number. The accepted file
+  keeps its sender and recipient, and each of its calls is still the same call and the same kind. The
+  number that was sent is still in it, or is handed over for sent_sequence.txt, so the new split isn't
+  taken for a copy of an earlier one.
+- Adding a batch to the history changes nothing if one with its digest and its sent number counts
+  already.
 - If a call's bills didn't outnumber its credits by more than one, they still don't with the new
   accepted file.
 - A call with no other fault is returned from an unspoiled batch just if it was last accepted as the
@@ -131,6 +159,9 @@ it doesn't count as a call, an amount or a code, except under "Strays".
 - That a file that can't be read goes back with its *first* fault. The proofs allow any fault there.
 - That every accepted.rbat in the history is found and added once, that a faulty one stops the
   command, and that what an interrupted split leaves behind doesn't count.
+- That copying a split's folder changes no answer, and the count in the report's first line. Accepted
+  files are compared by their SHA-256 digests.
+- That sent_sequence.txt is written and read back, and that a damaged one stops the command.
 - Which batch or call a duplicate's detail names.
 - That renumbered codes go from 1, in the table's order.
 - That the bytes reach the files with the right names, and that a split saves all of its files or none,
@@ -141,7 +172,7 @@ it doesn't count as a call, an amount or a code, except under "Strays".
 
 The tests compare splits and their faults with a separate plain reading of FORMAT.md, on generated
 batches, and on ones whose bytes or whole fields are damaged. They do the same for runs of splits into
-one history.
+one history, and compare a history that has numbered splits and copies with one that has neither.
 
 Apart from reading, it isn't proved that the program never panics. That every code has been given a new
 number, and that every length and number fits in its bytes, is checked at run time, before anything is
