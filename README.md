@@ -96,8 +96,8 @@ A record that's in the wrong group, or a number of the wrong size, is a fault an
 it doesn't count as a call, an amount or a code, except under "Strays".
 
 **Money and calls**
-- Both files can be read back. Their amounts add up to the original amounts, and so do their taxes.
-  Each file's trailer states the counts and totals of its own calls.
+- If the batch can be read, so can both files. Their amounts add up to the original amounts, and so do
+  their taxes. Each file's trailer states the counts and totals of its own calls.
 - Every call goes to exactly one file, in its original order. It's returned just when it has a fault or
   the batch is spoiled. A file that can't be read is returned whole.
 - A call changes in nothing but its codes, so its unknown fields stay where they were.
@@ -107,25 +107,30 @@ it doesn't count as a call, an amount or a code, except under "Strays".
 - The accepted file has no faults when it's read and checked again, without a history.
 
 **Numbering**
-- The accepted file has the number that `--sequence` gives, or else the one that was sent. Apart from
-  that number, it's the file that it would be without the option, and there is one in the same cases.
+- The accepted file has the number that `--sequence` gives, or else the one that was sent. The option
+  changes nothing else in it, nor whether there is one.
 - The return file is the same, byte for byte, with the option or without. So are the faults and totals.
 
-**Duplicates,** going by the earlier batches that were found. Finding them is only tested.
-- A batch is never accepted if an earlier one that counts was sent under its number. The accepted file
-  keeps its sender and recipient, and each of its calls is still the same call and the same kind. The
-  number that was sent is still in it, or is handed over for sent_sequence.txt, so the new split isn't
-  taken for a copy of an earlier one.
-- Adding a batch to the history changes nothing if one with its digest and its sent number counts
-  already.
-- If a call's bills didn't outnumber its credits by more than one, they still don't with the new
-  accepted file.
+**Duplicates,** going by the earlier batches that were found. Finding them, reading their
+sent_sequence.txt and telling which are copies are only tested. REVIEWS.md has cases where that goes
+wrong, and a call is paid for twice.
+- A batch is never accepted if the history has one from the same sender to the same recipient, sent
+  under the same number.
+- A split keeps what the history will need to know it by: the sender, the recipient, the partner's
+  number, and each accepted call as the same call and the same kind.
+- Once two earlier batches are known to have the same accepted file and the same partner's number, the
+  second changes nothing.
+- A split never leaves a call with two more bills than credits, unless the history already had that.
+  This counts bills and credits, and doesn't compare their amounts: a credit of 1 lets a call of 1000 be
+  billed again in full.
 - A call with no other fault is returned from an unspoiled batch just if it was last accepted as the
-  same kind, by FORMAT.md's rules. Then that call really was accepted as that kind, earlier in this
-  batch or in one that counts.
+  same kind. Then it really was accepted as that kind, earlier in this batch or in the history. For the
+  history, "last" goes by counts and not by order: a call was last a bill if it has more bills than
+  credits, and otherwise a credit if it has any.
 
 **Strays,** in a batch that can be read
-- Every stray is in the return file, byte for byte and in its order, wherever in the batch it was.
+- Every stray is in the return file, byte for byte and in its order. But a table entry with a bad length
+  isn't looked into, so nothing in it counts as a stray, and it may be left out of both files.
 - If there's one, the return file's header and calls are the ones that were sent. So every code in a
   returned call points to what it did, even if it's in the wrong place or has the wrong size.
 - That file's trailer has its four counts and totals, then the original trailer's misplaced records,
@@ -161,7 +166,8 @@ it doesn't count as a call, an amount or a code, except under "Strays".
   command, and that what an interrupted split leaves behind doesn't count.
 - That copying a split's folder changes no answer, and the count in the report's first line. Accepted
   files are compared by their SHA-256 digests.
-- That sent_sequence.txt is written and read back, and that a damaged one stops the command.
+- That sent_sequence.txt is written and read back, and that one with no valid number in it stops the
+  command.
 - Which batch or call a duplicate's detail names.
 - That renumbered codes go from 1, in the table's order.
 - That the bytes reach the files with the right names, and that a split saves all of its files or none,
