@@ -85,3 +85,60 @@ I saw each of these. They're documented or look deliberate, but could cost you o
 - **An entry that has its code twice doesn't make a good entry with that code a duplicate,** even at a
   different rate. Calls are accepted at the good one's rate.
 - **An unknown field in the trailer is dropped from both files,** with no fault and exit code 0.
+
+## 2027-01-07, a second review, of commit e277172
+I found one more bug, which accepts a batch twice without warning. The code hasn't changed since the
+review above, so its four bugs are still open.
+
+**Tried, and found right:** 12,000 batches with shuffled, unknown and damaged fields, in runs of twenty
+into one history, against a new model of FORMAT.md, comparing the files' records byte for byte and every
+fault's scope, reason, path and offset; 2,000 samples with mixed faults; `split` and `show` on batches
+with half a million charges, entries, unknown fields or similar calls; a history of 30,000 splits;
+slow/month.py; README.md's release command and first example; odd numbers and paths on the command line;
+absolute links, pipes and plain files in the history; signals, closed output, umasks, and limits on file
+size, open files and memory. I couldn't try a folder that the user may not read, since I ran as root.
+
+### Bug
+**5. If a numbered split is renamed while the history is being read, a resent batch is accepted.** A job
+that marks each split as passed on could do that. The folder stays whole, and directly inside the history.
+
+    roamsplit sample bill.rbat --calls 1000000 --sequence 41
+    roamsplit sample credit.rbat --calls 1000000 --sequence 42 --credit
+    mkdir h
+    roamsplit split bill.rbat h/a --history h --sequence 7
+    roamsplit split credit.rbat h/b --history h --sequence 8
+    (sleep 1.5; mv h/a h/a.done) &
+    roamsplit split bill.rbat h/c --history h --sequence 9
+
+- Right: `batch 41 was already accepted` and exit code 3, by NOTES.md's rule 10. That's the answer if the
+  rename comes before the run, or if the split wasn't numbered. Exit code 2 with nothing saved would also
+  do, and is what renaming `h/b` gives. None of README.md's four limits covers this.
+- Got, three times out of three: `earlier batches: 2`, `0 faults`, exit code 0, and batch 41 accepted a
+  second time, with its 1,418,274,051. The rename has to come while `h/a` is being read. Here any sleep
+  from 1 to 2.5 s hit that, on a machine where the first split takes 5 s.
+- The same rename also sends the partner wrong answers. Their new batch 7 is spoiled with `batch 7 was
+  already accepted`, though 7 is only your number. (Use `sample seven.rbat --calls 3 --seed 5 --sequence 7`,
+  and sleep for 0.7 s.) And without the credit, the resent calls go back as `already billed in batch 7`,
+  though NOTES.md says that a detail never has your number.
+
+### For the owner to decide
+I saw each of these too. They follow the rules as written, but could cost you or a partner money.
+
+- **A correction that's resent under a new number is applied again.** After a bill of 1000, a batch with
+  a credit of 1000 and a bill of 1200 for that call is accepted each time, with exit code 0. Sent twice,
+  it makes you pay 1400 and not 1200. Should a credit have to match the bill that it cancels?
+- **A corrected bill that arrives before its credit is returned,** and then the credit is accepted, so
+  the partner is paid nothing. Sending that batch again is refused, unless it has a new number.
+- **Correcting a time offset makes its calls new ones.** The same calls, resent under a new number with
+  the offset changed from 0 to 60, are paid for again.
+- **A batch for any recipient is accepted,** so one with a mistyped recipient and its corrected copy are
+  both paid for. Should you be able to name yourself?
+- **The header's values are taken on trust.** A batch that's billed in EUR may convert EUR at a rate of
+  2, or have its cutoff and calls in the year 8307. A charge may also have the same tax three times.
+- **A split that's saved too deep gets no warning.** With `--history h`, one batch can be split into
+  `h/2027/a` and then `h/2027/b`, and is accepted both times. Should `split` say so?
+- **Exit code 2 can come after the files are saved,** if the report can't be written. A script that tries
+  again in a new folder then has the batch both accepted, in the first, and returned whole, in the second.
+- **Splitting a numbered accepted.rbat again uses up your number as the partner's.** If it was numbered
+  1, their real batch 1 is then spoiled as already accepted.
+- **A link such as `h/latest -> ../h/1` stops every run,** as in bug 4, though it ends up inside.
