@@ -805,3 +805,29 @@ test "whatever fails, a numbered batch isn't saved without the partner's number"
     ])
   })
 }
+
+// ## Reading the history
+
+// One call is billed in batch 41, credited in 42, and billed again in 43 and 44. The first two are
+// split into h/1 and h/2, with my numbers 1 and 2.
+fn bill_and_credit() {
+  write_file("h/notes.txt", "Not a split.\n")
+  for sent_as in 41..=44 {
+    credit = if sent_as == 42 { " --credit" } else { "" }
+    expect run_command("sample {sent_as} --calls 1 --sequence {sent_as}{credit}")
+      == CommandResult {}
+  }
+
+  expect run_command("split 41 h/1 --history h --sequence 1").exit_code == 0
+  expect run_command("split 42 h/2 --history h --sequence 2").exit_code == 0
+}
+
+test "a second history doesn't hide the first" with scenarios {
+  with_tool(() => {
+    bill_and_credit()
+    write_file("empty/notes.txt", "No splits yet.\n")
+    done = run_command("split 41 out --history h --history empty")
+    expect done.exit_code == 2 and done.stdout == "" and done.stderr.contains("--history")
+    expect read_file_bytes("out/returned.rret") is none
+  })
+}
