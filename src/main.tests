@@ -831,3 +831,29 @@ test "a second history doesn't hide the first" with scenarios {
     expect read_file_bytes("out/returned.rret") is none
   })
 }
+
+test "any two histories are a wrong command line, however they're written" with scenarios {
+  first = each("--history h", "--history=empty")
+  second = each("--history h", "--history=h", "--history empty --history h")
+  with_tool(() => {
+    bill_and_credit()
+    write_file("empty/notes.txt", "No splits yet.\n")
+    for words in ["43 {first} {second}", "{first} 43 {second}"] {
+      for command in ["check {words}", "split {words} out"] {
+        done = run_command(command)
+        expect done.exit_code == 2 and done.stdout == "" and done.stderr.contains("--history")
+      }
+    }
+
+    expect read_file_bytes("out/returned.rret") is none
+  })
+}
+
+test "any other option that's repeated has its last value" with scenarios {
+  with_tool(() => {
+    expect run_command("sample in --sequence 40 --sequence 41") == CommandResult {}
+    expect run_command("split in out --sequence 6 --sequence 7").exit_code == 0
+    expect read_file("out/sent_sequence.txt") == "41\n"
+    expect run_command("show out/accepted.rbat").stdout.contains("sequence 7\n")
+  })
+}
