@@ -46,7 +46,8 @@ partner sent. The history needs that to know a resent batch, so leave it beside 
 
 ## Not paying twice
 A call that's repeated within a batch is always returned. To also return what was accepted on earlier
-days, keep your splits in one folder, and name it with `--history`.
+days, keep your splits in one folder, and name it with `--history`. Giving that option twice is a wrong
+command line.
 
     $ mkdir splits
     $ roamsplit sample mon.rbat --calls 2

@@ -196,8 +196,20 @@ fn complain(code: u8, message: Str) -> u8 {
   io.report(code, "roamsplit: {system.unquoted_line(message)}")
 }
 
+// std/cli keeps an option's last value, and can only refuse repeats of all options or of none. It
+// takes no value that looks like an option, so each of these words is one.
+fn history_count() -> Int {
+  words = Env.args()
+  options_end = words.find_where(word => word == "--") else words.size
+  words[..options_end].count(word => word == "--history" or word.starts_with("--history="))
+}
+
 fn main() -> u8 {
   command = cli.read<Command>("roamsplit") catch e { return cli.report(e) }
+  if history_count() > 1 {
+    return cli.report(cli.invalid("roamsplit", "--history can only be given once"))
+  }
+
   run(command) catch failure {
     complain(exit_trouble, match failure {
       io.Error(e) => "{e}"

@@ -857,3 +857,11 @@ test "any other option that's repeated has its last value" with scenarios {
     expect run_command("show out/accepted.rbat").stdout.contains("sequence 7\n")
   })
 }
+
+test "a file may be called --history, and the help doesn't offer a second one" with scenarios {
+  with_tool(() => {
+    bill_and_credit()
+    expect run_command("split --history h -- 43 --history").exit_code == 0
+    expect not run_command("split --help").stdout.contains("repeated")
+  })
+}
