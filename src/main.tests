@@ -865,3 +865,34 @@ test "a file may be called --history, and the help doesn't offer a second one" w
     expect not run_command("split --help").stdout.contains("repeated")
   })
 }
+
+fn copy_file(from: Str, to: Str) {
+  write_file(to, read_file_bytes(from) else panic("the test made this file"))
+}
+
+test "a copy of just a numbered accepted.rbat doesn't count, whatever its folder is called"
+    with scenarios {
+  folder = each("0-outbox", "outbox")
+  with_tool(() => {
+    bill_and_credit()
+    expect run_command("split 43 h/3 --history h --sequence 3").exit_code == 0
+    copy_file("h/2/accepted.rbat", "h/{folder}/accepted.rbat")
+    expect run_command("split 44 h/4 --history h --sequence 4") == CommandResult {
+      exit_code: 1,
+      stdout: """
+        earlier batches: 3
+        call  /call[1] at byte 377: duplicate_call: already billed in batch 43
+        1 fault, spoiling 1 of 1 call
+                        calls      charges       amount          tax
+        accepted            0            0            0            0
+        returned            1            1          683           61
+        original            1            1          683           61
+
+        """,
+    }
+
+    // Nor is my number, which the copy has, taken for the partner's.
+    _ = run_command("sample 2 --calls 1 --seed 2 --sequence 2")
+    expect run_command("check 2 --history h").exit_code == 0
+  })
+}
