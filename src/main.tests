@@ -896,3 +896,47 @@ test "a copy of just a numbered accepted.rbat doesn't count, whatever its folder
     expect run_command("check 2 --history h").exit_code == 0
   })
 }
+
+// The partner's numbers and mine are the same few, so that accepted files often come out the same.
+type SmallNumber = Int where 1 <= it <= 4
+type Copied = whole_folder | accepted_only
+data Copying { day: u8, what: Copied, is_listed_first: Bool }
+data Day { sent_as: SmallNumber, is_credit: Bool, mine: SmallNumber?, copying: Copying? }
+
+test "one call's bills and credits take turns, however its splits are numbered and copied" (
+  days: [Day; 6],
+) with scenarios {
+  set_time_limit(120s)
+  with_tool(() => {
+    var numbers = Set<Int>(), bills = 0, credits = 0
+    write_file("splits/notes.txt", "")
+    for index, day in days {
+      credit = if day.is_credit { " --credit" } else { "" }
+      _ = run_command("sample {index} --calls 1 --sequence {day.sent_as}{credit}")
+      check = "check {index} --history splits"
+      before = run_command(check)
+      if day.copying is some(copying) and index > 0 {
+        from = "{Int(copying.day) % index}"
+        to = if copying.is_listed_first { "+{index}" } else { "copy-{index}" }
+        if copying.what == :whole_folder {
+          copy_split(from, to)
+        } else if read_file_bytes("splits/{from}/accepted.rbat") is some(file) {
+          write_file("splits/{to}/accepted.rbat", file)
+        }
+
+        expect run_command(check) == before
+      }
+
+      option = if day.mine is some(mine) { " --sequence {mine}" } else { "" }
+      done = run_command("split {index} splits/{index} --history splits{option}")
+      is_due = if day.is_credit { bills > credits or credits == 0 } else { bills <= credits }
+      expect done.exit_code == if numbers.has(day.sent_as) { 3 } else if is_due { 0 } else { 1 }
+      numbers.add(day.sent_as)
+      if done.exit_code == 0 {
+        if day.is_credit { credits += 1 } else { bills += 1 }
+      }
+
+      expect bills - credits <= 1
+    }
+  })
+}
