@@ -125,8 +125,10 @@ come in any order.
 
 An earlier batch's sequence number is the one that it was sent with. If its folder has a
 sent_sequence.txt, the number is there, in decimal digits and then a newline. Otherwise it's the
-accepted file's own. Accepted files that are byte for byte the same, and were sent with the same
-number, are one earlier batch. The count in `earlier batches: N` goes by the bytes alone.
+accepted file's own. But an accepted file with no sent_sequence.txt is a copy if it's byte for byte the
+same as one that has one, and then neither its number nor its calls count. Other accepted files that are
+byte for byte the same are one earlier batch if they were sent with the same number. The count in
+`earlier batches: N` goes by the bytes alone.
 
 Two calls are the same call if they have the same subscriber, duration and start in UTC, which is the
 start less its offset. A call is a *credit* if its amounts, without taxes, add up to less than zero, and

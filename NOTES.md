@@ -1,8 +1,7 @@
 # Notes
 
 ## Open questions
-- **May a split with `--sequence` keep a third file?** The history knew a batch by the number in its `accepted.rbat`. With my number there, a resent batch would get through, against rule 10, and a partner's new batch that happened to have my number would be spoiled. The return file has their number, but it goes back to them. So such a split also saves `sent_sequence.txt`, which has to stay beside `accepted.rbat`.
-- **Are two accepted files still one batch if the partner sent them under different numbers?** They can be byte for byte the same if I use one N twice. Taking one for a copy could pay a call twice, and rule 10 comes first. So they're one in the report's first line, but the numbers and the calls of both count.
+- **Should `split` refuse to save an accepted batch that's identical to an older split with no `sent_sequence.txt`?** It doesn't, since any N will do, and the ticket takes this as a limit. But the older split then looks like a copy, so its calls can be paid for again. It's the one case where numbering breaks rule 10.
 
 ## Rules that must always hold
 1. **No money appears or vanishes.** The accepted and the returned charges add up to the original charges, to the minor unit, and so do the taxes.
@@ -14,11 +13,11 @@
 7. **I get all of a split's files or none,** and nothing that I already have is overwritten.
 8. **Every code in a returned call points to what it pointed to in my batch,** even if it's in the wrong place or has the wrong size.
 9. **Every record that's reported as misplaced is in the return file,** byte for byte.
-10. **I don't pay twice.** If I always split into and against one history, no batch is accepted twice, and no call's accepted bills outnumber its credits by more than one.
+10. **I don't pay twice.** If I always split into and against one history, and number all of my new splits, some or none, no batch is accepted twice, and no call's accepted bills outnumber its credits by more than one.
 11. **A call is returned as a duplicate only if the same call really was accepted before.**
 12. **With `--sequence N`, any accepted batch has the number N,** and the same calls as without it.
 13. **The return file is the same, byte for byte, with `--sequence` or without.**
-14. **Copying a split's folder within the history changes no answer.**
+14. **Copying a split's folder, or just its `accepted.rbat`, to a new folder in the history changes no answer.**
 
 ## Other rules
 - A wrong length inside a call spoils the whole batch, since the charges and codes after it can be neither added up nor renumbered.
@@ -37,5 +36,4 @@
 - A batch that's spoiled for another reason still gets its `duplicate_batch`, unless its sequence number is itself faulty.
 - A batch whose calls were all returned has still used its sequence number, since it leaves an accepted batch with no calls.
 - A duplicate's detail names the partner's number for a batch, and never mine, since it goes back to them.
-- A split with `--sequence` saves `sent_sequence.txt` even if the partner's number is N too.
 - `show` doesn't check a file. It exits with 3 only if the file's beginning is wrong, or a length that isn't inside a table entry.

@@ -24,7 +24,7 @@ Build it with `stet release -o out/roamsplit`, and put out/ on your PATH.
 |-|-|
 | `sample FILE [--calls N] [--seed N] [--sequence N] [--credit] [--fault REASON]...` | Makes up a batch, with any faults that you ask for but `duplicate-batch`. `--credit` negates its amounts and taxes, and `--fault duplicate-call` adds a copy of a call, on top of `--calls` |
 | `check FILE [--history FOLDER]` | Lists a batch's faults |
-| `split FILE FOLDER [--history FOLDER] [--sequence N]` | Also saves accepted.rbat and returned.rret in a new folder. A spoiled batch has no accepted.rbat |
+| `split FILE FOLDER [--history FOLDER] [--sequence N]` | Also saves accepted.rbat, sent_sequence.txt and returned.rret in a new folder. A spoiled batch has only returned.rret |
 | `show FILE` | Lists the records of a batch or a return file, with their offsets |
 
 The exit code is 0 if there are no faults, 1 if there are faults in calls or table entries, 3 if the
@@ -41,7 +41,7 @@ calls. Nothing else in it changes, and nor do the return file, the report or the
 the count, so any N will do. A spoiled batch still has no accepted file, and so doesn't use up your
 number. The option doesn't mend a `sequence` that's missing or faulty.
 
-With a numbered accepted.rbat comes a third file, sent_sequence.txt, which has the number that the
+With every accepted.rbat, numbered or not, comes sent_sequence.txt, which has the number that the
 partner sent. The history needs that to know a resent batch, so leave it beside accepted.rbat.
 
 ## Not paying twice
@@ -69,20 +69,28 @@ a split's folder counts once: accepted files that are byte for byte the same are
 if the partner sent them under different numbers, they're only one in the report's first line, and the
 numbers and calls of both count.
 
+An accepted.rbat with no sent_sequence.txt is a copy if it's byte for byte the same as one that has such
+a file, and then neither its number nor its calls count. Any other goes by its own number.
+
 If the folder can't be listed, or any accepted.rbat in it can't be read or has a fault other than
 `duplicate_call`, the command names it, prints no report, saves nothing and exits with 2. So does a
 sent_sequence.txt that can't be read as a sequence number, or a link that leads out of the folder. A
 link that stays inside is followed, but makes no split count twice.
 
-There are four limits:
+There are five limits:
 - **Only what's in the history is known.** A split that was saved elsewhere, moved deeper or removed
   can be paid for again.
 - **Two splits that run at once don't see each other,** so both may accept the same batch or call. Run
   them one after the other.
 - **A batch that you really passed on twice looks like a copy,** so its bills and credits count once.
-- **A numbered accepted.rbat without its sent_sequence.txt is taken for the partner's batch N.** So
-  copy or move whole folders. The same goes for a batch that was patched by hand inside the history,
-  which you can mend by writing the partner's number in a sent_sequence.txt beside it.
+- **An older split with no sent_sequence.txt looks like a copy if it's identical to a numbered one.**
+  That happens if you give a batch of the same calls the number that the older one was sent with. The
+  older one's number and calls are then forgotten, and can be paid for again.
+- **A numbered accepted.rbat without its sent_sequence.txt is taken for the partner's batch N,** unless
+  the split that it's a copy of is in the history too. So move whole folders. The same goes for a batch
+  that was patched by hand inside the history.
+
+You can mend the last two by writing the partner's number in a sent_sequence.txt beside the file.
 
 Earlier batches are read one at a time, and each takes about as long as checking it does. Splitting a
 million calls against thirty batches of a million takes about a minute and 1.2 GB, which is the same

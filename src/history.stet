@@ -24,10 +24,12 @@ pub type History {
   sequence: Int? = none,                                // the new batch's, unless it's faulty
   accounts: Map<Identity, Account> = Map(),             // for just the new batch's calls
   pub readonly fingerprints: Set<Fingerprint> = Set(),  // of the batches that count
+  digests: Set<Digest> = Set(),                         // those in `fingerprints`
   pub readonly has_sequence: Bool = false,
   pub readonly counted: ProofOnly<List<Batch>> = proof_only([]),
 }
   claim @fingerprints.size == @counted.size
+  claim every digest: Digest { @digests.has(digest) == has_digest(@fingerprints, digest) }
   claim @has_sequence
     == (@sequence is not none and any earlier in @fingerprints { earlier.sent_as == @sequence })
   claim every identity, account in @accounts {
@@ -42,6 +44,10 @@ pub spec fn sequence_of(batch: Batch) -> Int? {
 // The partner's number for an accepted batch is in its split's note, if it has one.
 pub spec fn fingerprint_of(accepted: Batch, digest: Digest, noted: Int?) -> Fingerprint? {
   Fingerprint { digest, sent_as: try (noted else sequence_of(accepted)) }
+}
+
+spec fn has_digest(fingerprints: Set<Fingerprint>, digest: Digest) -> Bool {
+  any earlier in fingerprints { earlier.digest == digest }
 }
 
 // How many calls in these batches make this booking.
@@ -95,10 +101,12 @@ pub fn History.new(batch: Batch) -> History {
 }
 
 // Adds a batch that has no faults but duplicate calls, if it has the same sender and recipient and
-// isn't a copy of one that's been added.
+// isn't a copy of one that's been added. Add all those that have a note first, since one without is
+// a copy of any that has its digest.
 pub fn History.add(edit self, earlier: Batch, digest: Digest, noted: Int? = none) {
   spec added = fingerprint_of(earlier, digest, noted)
-  spec is_copy = added is some(known) and (old @fingerprints).has(known)
+  spec is_copy = (added is some(known) and (old @fingerprints).has(known))
+    or (noted is none and has_digest(old @fingerprints, digest))
   claim every batch: Batch {
     if (old self).is_of(batch) {
       is_new = have_same_carriers(batch, earlier) and not is_copy
@@ -118,8 +126,9 @@ pub fn History.add(edit self, earlier: Batch, digest: Digest, noted: Int? = none
     else panic("a batch with no faults has a sequence number")
   sequence = noted else stated.value
   fingerprint = Fingerprint { digest, sent_as: sequence }
-  if @fingerprints.has(fingerprint) { return }
+  if @fingerprints.has(fingerprint) or (noted is none and @digests.has(digest)) { return }
   @fingerprints.add(fingerprint)
+  @digests.add(digest)
   @counted = proof_only(@counted + [earlier])
   if sequence == @sequence { @has_sequence = true }
 
@@ -143,9 +152,7 @@ pub fn History.add(edit self, earlier: Batch, digest: Digest, noted: Int? = none
 }
 
 // Accepted files that are byte for byte the same are one batch here, whatever they were sent as.
-pub fn History.batch_count(self) -> Int {
-  Set.of(@fingerprints.map(earlier => earlier.digest)).size
-}
+pub fn History.batch_count(self) -> Int { @digests.size }
 
 // The side on which the counts say that a call was last accepted.
 pub spec fn History.last_side(self, identity: Identity) -> Side? {

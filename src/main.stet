@@ -80,14 +80,15 @@ fn read_history(splits: Path?, file: [u8]) -> History {
 
   folder = splits else return History.empty()
   var history = History(batch.read(file)) catch _ { History.empty() }
-  for split_folder in split_folders(folder) {
+  splits_found = split_folders(folder).map(found => (found, noted_sequence(found)))
+  for (split_folder, noted) in splits_found.sorted_by(found => found.1 is none) {
     path: Path = "{split_folder}/accepted.rbat"
     accepted = io.read(path)
     earlier = check.read_earlier(accepted) catch Fault(fault) {
       fail FaultyHistory { message: "{path.display()}: {fault.line()}" }
     }
 
-    history.add(earlier, sha256.sha256(accepted), noted_sequence(split_folder))
+    history.add(earlier, sha256.sha256(accepted), noted)
   }
 
   history
@@ -110,7 +111,7 @@ fn split_folders(splits: Path) -> List<Path> {
   folders
 }
 
-// Returns none if the split has no note, and so its accepted batch still has the partner's number.
+// Returns none if there's no note, as for a copy of an accepted file or an older split.
 fn noted_sequence(split_folder: Path) -> Sequence? {
   path: Path = "{split_folder}/sent_sequence.txt"
   note = io.read(path) catch io.Error { reason: :missing, .. } { return none }

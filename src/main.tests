@@ -1,8 +1,8 @@
 // These tests run the real main on a simulated machine.
 import random
 import server/scenarios {
-  CommandResult, check_all_or_nothing, check_concurrent, read_file, read_file_bytes, run_command,
-  write_file,
+  CommandResult, check_all_or_nothing, check_concurrent, read_file, read_file_bytes, remove_file,
+  run_command, write_file,
 }
 import ./batch { Batch }
 import ./builders { batch_of, call, charge, exchange_rate, tax, tax_rate, time_offset, with_own }
@@ -542,6 +542,7 @@ test "a note that's damaged or can't be read stops everything" with scenarios {
   damaged = each("sent_sequence.txt", "sent_sequence.txt/inside")
   with_tool(() => {
     _ = split_sample("a", "--calls 1")
+    remove_file("splits/a/sent_sequence.txt")
     write_file("splits/a/{damaged}", "forty-one\n")
     done = split_sample("b", "--sequence 2")
     expect done.exit_code == 2 and done.stdout == ""
@@ -675,7 +676,7 @@ test "the accepted batch gets my number, the return file keeps theirs, and a cop
 
     expect run_command("split day.rbat splits/day") == report
     expect run_command("split day.rbat splits/copy") == report
-    expect read_file("splits/day/sent_sequence.txt") is none
+    expect read_file("splits/day/sent_sequence.txt") == "41\n"
     expect run_command("check day.rbat --history splits") == CommandResult {
       exit_code: 3,
       stdout: """
@@ -938,5 +939,26 @@ test "one call's bills and credits take turns, however its splits are numbered a
 
       expect bills - credits <= 1
     }
+  })
+}
+
+test "an older split with no note goes by its own number, unless one with a note is identical"
+    with scenarios {
+  with_tool(() => {
+    bill_and_credit()
+    expect run_command("split 43 h/3 --history h").exit_code == 0
+    remove_file("h/3/sent_sequence.txt")
+    copy_file("h/3/accepted.rbat", "h/outbox/accepted.rbat")
+    expect run_command("check 43 --history h").exit_code == 3
+    expect run_command("check 44 --history h").stdout.lines()[..2] == [
+      "earlier batches: 3",
+      "call  /call[1] at byte 377: duplicate_call: already billed in batch 43",
+    ]
+
+    // This is README.md's limit, and the way to mend it.
+    expect run_command("split 44 h/4 --sequence 43").exit_code == 0
+    expect run_command("check 43 --history h").exit_code == 1
+    write_file("h/3/sent_sequence.txt", "43\n")
+    expect run_command("check 43 --history h").exit_code == 3
   })
 }

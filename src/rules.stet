@@ -197,8 +197,8 @@ pub proof fn the_accepted_file_has_no_faults(file: [u8], history: History, seque
 }
 
 // The accepted file will count in the history of any later batch between these carriers, under the
-// number that it was sent with. No batch that counts already has that number, so it won't be taken
-// for a copy, whatever its digest is.
+// number that it was sent with. It has a note, and no batch that counts already has that number, so
+// it won't be taken for a copy, whatever its digest is.
 pub proof fn no_batch_is_accepted_twice(
   file: [u8],
   history: History,
@@ -211,6 +211,7 @@ pub proof fn no_batch_is_accepted_twice(
       and outcome.accepted_file is some(passed_on)
       and batch.read(passed_on) returns accepted {
     have_same_carriers(original, accepted)
+      and outcome.sent_sequence is not none
       and fingerprint_of(accepted, digest, outcome.sent_sequence) is some(added)
       and added.sent_as == sequence_of(original)
       and every earlier in history.fingerprints { earlier.sent_as != added.sent_as }

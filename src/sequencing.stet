@@ -1,4 +1,4 @@
-// A batch's sequence number, and the note that keeps the partner's when it has been replaced.
+// A batch's sequence number, and the note that keeps the partner's beside the accepted batch.
 part proofs/sequencing
 
 import ./batch { Batch }

@@ -84,7 +84,7 @@ pub data Outcome {
   report: Report,
   balance: Balance?,         // none if the file can't be read
   accepted_file: List<u8>?,  // none if the batch is spoiled
-  sent_sequence: Int?,       // the partner's number, if the accepted file was given another
+  sent_sequence: Int?,       // the partner's number, if there's an accepted file
   return_file: List<u8>,
 }
 
@@ -117,8 +117,7 @@ pub spec fn Outcome.is_split_of(
 ) -> Bool {
   @report.judges(original, history)
     and (@accepted_file is not none) == (check.is_usable(original) and not history.has_sequence)
-    and @sent_sequence
-      == (if sequence is none or @accepted_file is none { none } else { sequence_of(original) })
+    and @sent_sequence == (if @accepted_file is none { none } else { sequence_of(original) })
     and any parts: Parts { @holds(parts, original, sequence) }
 }
 
@@ -173,7 +172,7 @@ pub fn run(file: [u8], history: History = History.empty(), sequence: Sequence? =
   }
 
   accepted_file = if report.is_spoiled() { none } else { some(parts.accepted.bytes()) }
-  sent_sequence = if report.is_spoiled() or sequence is none { none } else { sent_as }
+  sent_sequence = if report.is_spoiled() { none } else { sent_as }
   return_file = returns.file_of(parts.returned, report)
   outcome = Outcome { report, balance, accepted_file, sent_sequence, return_file }
   prove parts.make_up(whole, outcome.report, sequence)

@@ -252,10 +252,10 @@ test "a sequence number changes four bytes of the accepted file, and nothing els
   made = model.make(seed, 41).file
   file = if is_damaged { damage.at_random(made, seed, 40) } else { made }
   plain = run(file)
+  expect plain.sent_sequence == plain.accepted_file.map(_ => judge.sequence(file))
   expect run(file, sequence: sequence) == Outcome {
     ..plain,
     accepted_file: plain.accepted_file.map(accepted => model.with_sequence(accepted, sequence)),
-    sent_sequence: plain.accepted_file.map(_ => judge.sequence(file)),
   }
 }
 
