@@ -1,8 +1,9 @@
 // These tests run the real main on a simulated machine.
+import file_details
 import random
 import server/scenarios {
-  CommandResult, check_all_or_nothing, check_concurrent, read_file, read_file_bytes, remove_file,
-  run_command, write_file,
+  CommandResult, check_all_or_nothing, check_concurrent, main_host, read_file, read_file_bytes,
+  remove_file, run_command, write_file,
 }
 import ./batch { Batch }
 import ./builders { batch_of, call, charge, exchange_rate, tax, tax_rate, time_offset, with_own }
@@ -960,5 +961,40 @@ test "an older split with no note goes by its own number, unless one with a note
     expect run_command("check 43 --history h").exit_code == 1
     write_file("h/3/sent_sequence.txt", "43\n")
     expect run_command("check 43 --history h").exit_code == 3
+  })
+}
+
+// Expects `check` and `split` to print only this line, exit with 2 and save nothing.
+fn expect_refused(file_and_options: Str, line: Str) {
+  for command in ["check {file_and_options}", "split {file_and_options} out"] {
+    expect run_command(command) == CommandResult { exit_code: 2, stderr: "roamsplit: {line}\n" }
+  }
+
+  expect read_file_bytes("out/returned.rret") is none
+}
+
+fn link(at: Path, target: Path) {
+  main_host().run_function(() => file_details.make_symlink(target, at))
+}
+
+fn rename(from: Path, to: Path) { main_host().run_function(() => io.rename(from, to)) }
+
+test "a split whose accepted.rbat has been moved out stops everything, until its folder goes too"
+    with scenarios {
+  with_tool(() => {
+    bill_and_credit()
+    rename("h/1/accepted.rbat", "passed_on.rbat")
+    expect_refused("41 --history h", "\"h/1/accepted.rbat\": no such file or folder")
+    rename("h/1", "dropped")
+    expect run_command("check 41 --history h").exit_code == 0
+  })
+}
+
+test "a note that's a link to nothing stops everything" with scenarios {
+  with_tool(() => {
+    bill_and_credit()
+    remove_file("h/1/sent_sequence.txt")
+    link("h/1/sent_sequence.txt", "gone.txt")
+    expect_refused("41 --history h", "\"h/1/sent_sequence.txt\": no such file or folder")
   })
 }
