@@ -998,3 +998,44 @@ test "a note that's a link to nothing stops everything" with scenarios {
     expect_refused("41 --history h", "\"h/1/sent_sequence.txt\": no such file or folder")
   })
 }
+
+type FileState = absent | sound | damaged | folder | link_to_nothing | link_to_sound
+
+fn put_in_state(name: Str, state: FileState) {
+  path: Path = "h/1/{name}"
+  if state == :sound { return }
+  rename(path, "h/1/was-{name}")
+  match state {
+    :absent | :sound => {}
+    :damaged => write_file("h/1/{name}", "Damaged.\n")
+    :folder => write_file("h/1/{name}/inside", "")
+    :link_to_nothing => link(path, "gone")
+    :link_to_sound => link(path, "./was-{name}")
+  }
+}
+
+test "whatever has become of a split's two files, it's known, or named, or has neither"
+    with scenarios {
+  accepted = each(FileState.all)
+  note = each(FileState.all)
+  with_tool(() => {
+    bill_and_credit()
+    put_in_state("accepted.rbat", accepted)
+    put_in_state("sent_sequence.txt", note)
+    done = run_command("split 41 out --history h")
+    is_accepted_sound = accepted is :sound | :link_to_sound
+    is_note_sound = note is :sound | :link_to_sound
+    if accepted == :absent and note == :absent {
+      expect done.exit_code == 0 and done.stdout.starts_with("earlier batches: 1\n")
+    } else if is_accepted_sound and note == :absent {
+      expect done.exit_code == 0 and done.stdout.starts_with("earlier batches: 2\n")
+    } else if is_accepted_sound and is_note_sound {
+      expect done.exit_code == 3 and done.stdout.contains("batch 41 was already accepted\n")
+    } else {
+      expect done.exit_code == 2 and done.stdout == "" and done.stderr.lines().size == 1
+      expect (not is_accepted_sound and done.stderr.contains("h/1/accepted.rbat"))
+        or (not is_note_sound and note != :absent and done.stderr.contains("h/1/sent_sequence.txt"))
+      expect read_file_bytes("out/returned.rret") is none
+    }
+  })
+}
