@@ -74,8 +74,12 @@ a file, and then neither its number nor its calls count. Any other goes by its o
 
 If the folder can't be listed, or any accepted.rbat in it can't be read or has a fault other than
 `duplicate_call`, the command names it, prints no report, saves nothing and exits with 2. So does a
-sent_sequence.txt that can't be read as a sequence number, or a link that leads out of the folder. A
-link that stays inside is followed, but makes no split count twice.
+sent_sequence.txt that can't be read as a sequence number, even a link to nothing, or that has no
+accepted.rbat beside it. So to pass a batch on, copy it, and to drop a split, remove its whole folder. A
+folder with neither file, such as a spoiled batch's, is passed over.
+
+A link that leads out of the folder also stops the command. A link that stays inside is followed, but
+makes no split count twice.
 
 There are five limits:
 - **Only what's in the history is known.** A split that was saved elsewhere, moved deeper or removed

@@ -100,7 +100,10 @@ fn split_folders(splits: Path) -> List<Path> {
   // Links come last, so that one such as `latest` doesn't have a split read twice.
   for entry in io.list(splits).sorted_by(entry => entry.stat.kind == :link) {
     folder: Path = "{splits}/{entry.name}"
-    if not io.exists("{folder}/accepted.rbat") { continue }
+    if not (io.exists("{folder}/accepted.rbat") or io.exists("{folder}/sent_sequence.txt")) {
+      continue
+    }
+
     if entry.stat.kind == :link and folders.any(other => io.is_same_file(other, folder)) {
       continue
     }
@@ -114,8 +117,8 @@ fn split_folders(splits: Path) -> List<Path> {
 // Returns none if there's no note, as for a copy of an accepted file or an older split.
 fn noted_sequence(split_folder: Path) -> Sequence? {
   path: Path = "{split_folder}/sent_sequence.txt"
-  note = io.read(path) catch io.Error { reason: :missing, .. } { return none }
-  sequencing.read_note(note)
+  if not io.exists(path) { return none }
+  sequencing.read_note(io.read(path))
     else fail FaultyHistory { message: "{path.display()}: isn't a sequence number" }
 }
 

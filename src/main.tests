@@ -973,8 +973,8 @@ fn expect_refused(file_and_options: Str, line: Str) {
   expect read_file_bytes("out/returned.rret") is none
 }
 
-fn link(at: Path, target: Path) {
-  main_host().run_function(() => file_details.make_symlink(target, at))
+fn link(at: Path, target: Str) {
+  main_host().run_function(() => file_details.make_symlink(system.any_path(target), at))
 }
 
 fn rename(from: Path, to: Path) { main_host().run_function(() => io.rename(from, to)) }
@@ -1010,7 +1010,7 @@ fn put_in_state(name: Str, state: FileState) {
     :damaged => write_file("h/1/{name}", "Damaged.\n")
     :folder => write_file("h/1/{name}/inside", "")
     :link_to_nothing => link(path, "gone")
-    :link_to_sound => link(path, "./was-{name}")
+    :link_to_sound => link(path, "was-{name}")
   }
 }
 
