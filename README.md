@@ -78,8 +78,8 @@ sent_sequence.txt that can't be read as a sequence number, even a link to nothin
 accepted.rbat beside it. So to pass a batch on, copy it, and to drop a split, remove its whole folder. A
 folder with neither file, such as a spoiled batch's, is passed over.
 
-A link that leads out of the folder also stops the command. A link that stays inside is followed, but
-makes no split count twice.
+A link that leads out of the folder, even to come back in, also stops the command. A link that stays
+inside is followed, whether it's to a folder or to a file, but makes no split count twice.
 
 There are five limits:
 - **Only what's in the history is known.** A split that was saved elsewhere, moved deeper or removed

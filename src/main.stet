@@ -1,4 +1,4 @@
-// The command line. This is the only module that touches files.
+// The command line. This is the only module that saves files.
 import cli
 import error
 import file_trees
@@ -13,6 +13,7 @@ import ./sample
 import ./sequencing { Sequence }
 import ./show
 import ./split { Outcome }
+import ./splits { FaultyHistory, Splits, accepted_name, note_name }
 import ./summary
 import ./wire
 
@@ -71,55 +72,23 @@ fn save_sample(path: Path, options: Sample) -> u8 {
   exit_clean
 }
 
-data FaultyHistory { message: Text }
-
 // Only one batch is taken apart at a time, so the new one is read again afterward.
 fn read_history(splits: Path?, file: [u8]) -> History {
   claim never uses files except [files.read]
   claim if succeeds and splits is not none and batch.read(file) returns sent { result.is_of(sent) }
 
-  folder = splits else return History.empty()
+  folder = Splits.open(splits else return History.empty())
   var history = History(batch.read(file)) catch _ { History.empty() }
-  splits_found = split_folders(folder).map(found => (found, noted_sequence(found)))
-  for (split_folder, noted) in splits_found.sorted_by(found => found.1 is none) {
-    path: Path = "{split_folder}/accepted.rbat"
-    accepted = io.read(path)
+  for found in folder.find() {
+    accepted = folder.read_accepted(found)
     earlier = check.read_earlier(accepted) catch Fault(fault) {
-      fail FaultyHistory { message: "{path.display()}: {fault.line()}" }
+      fail FaultyHistory { message: "{folder.accepted_path(found).display()}: {fault.line()}" }
     }
 
-    history.add(earlier, sha256.sha256(accepted), noted)
+    history.add(earlier, sha256.sha256(accepted), found.noted)
   }
 
   history
-}
-
-fn split_folders(splits: Path) -> List<Path> {
-  var folders = List<Path>()
-
-  // Links come last, so that one such as `latest` doesn't have a split read twice.
-  for entry in io.list(splits).sorted_by(entry => entry.stat.kind == :link) {
-    folder: Path = "{splits}/{entry.name}"
-    if not (io.exists("{folder}/accepted.rbat") or io.exists("{folder}/sent_sequence.txt")) {
-      continue
-    }
-
-    if entry.stat.kind == :link and folders.any(other => io.is_same_file(other, folder)) {
-      continue
-    }
-
-    folders.push(folder)
-  }
-
-  folders
-}
-
-// Returns none if there's no note, as for a copy of an accepted file or an older split.
-fn noted_sequence(split_folder: Path) -> Sequence? {
-  path: Path = "{split_folder}/sent_sequence.txt"
-  if not io.exists(path) { return none }
-  sequencing.read_note(io.read(path))
-    else fail FaultyHistory { message: "{path.display()}: isn't a sequence number" }
 }
 
 fn check_file(path: Path, splits: Path?) -> u8 {
@@ -160,12 +129,10 @@ fn split_file(path: Path, folder: Path, splits: Path?, sequence: Sequence?) -> u
 fn save_outcome(outcome: Outcome, folder: Path) {
   options = system.TreeOptions { max_total_bytes: Size.largest(), mode: 0o666 }
   file_trees.save_tree_with(folder, options, tree => {
-    if outcome.accepted_file is some(file) {
-      tree.add_file("accepted.rbat", fill: add => add(file))
-    }
+    if outcome.accepted_file is some(file) { tree.add_file(accepted_name, fill: add => add(file)) }
 
     if outcome.sent_sequence is some(number) {
-      tree.add_file("sent_sequence.txt", fill: add => add(sequencing.note_of(number)))
+      tree.add_file(note_name, fill: add => add(sequencing.note_of(number)))
     }
 
     tree.add_file("returned.rret", fill: add => add(outcome.return_file))
