@@ -1,6 +1,7 @@
 // These tests run the real main on a simulated machine.
 import file_details
 import random
+import sim
 import server/scenarios {
   CommandResult, check_all_or_nothing, check_concurrent, main_host, read_file, read_file_bytes,
   remove_file, run_command, write_file,
@@ -1037,5 +1038,43 @@ test "whatever has become of a split's two files, it's known, or named, or has n
         or (not is_note_sound and note != :absent and done.stderr.contains("h/1/sent_sequence.txt"))
       expect read_file_bytes("out/returned.rret") is none
     }
+  })
+}
+
+const more_than_a_run_makes = 200
+
+// Splits `batch`, and calls `meanwhile` just before this file operation, if the split gets that
+// far.
+fn split_while(batch: Str, operation: Int, meanwhile: concurrent fn()) -> CommandResult {
+  (done, interrupted) = sim.pause_at_file_operation(
+    operation,
+    1m,
+    () => run_command("split {batch} out --history h"),
+    _ => meanwhile(),
+  )
+
+  if operation == more_than_a_run_makes { expect interrupted is none }
+  done
+}
+
+fn expect_same_or_stopped(done: CommandResult, undisturbed: CommandResult) {
+  if done.exit_code == 2 {
+    expect done.stdout == "" and done.stderr.lines().size == 1
+    expect read_file_bytes("out/returned.rret") is none
+  } else {
+    expect done == undisturbed
+  }
+}
+
+test "a resent batch isn't accepted if its split is renamed during the run" with scenarios {
+  operation = each(1..=more_than_a_run_makes)
+  with_tool(() => {
+    bill_and_credit()
+    undisturbed = run_command("split 41 undisturbed --history h")
+    expect undisturbed.exit_code == 3
+    expect_same_or_stopped(
+      split_while("41", operation, () => rename("h/1", "h/1.done")),
+      undisturbed,
+    )
   })
 }
