@@ -1078,3 +1078,33 @@ test "a resent batch isn't accepted if its split is renamed during the run" with
     )
   })
 }
+
+test "no renaming during a run changes its answer" with scenarios {
+  set_time_limit(120s)
+  renames: List<(Text, Text)> = each(
+    [("2", "0")],
+    [("1", "swap"), ("2", "1"), ("swap", "2")],
+    [("2", "4"), ("1", "2"), ("spoiled", "1")],
+    [("3", "0")],
+    [("old/3", "3.done")],
+  )
+  operation = each(1..=more_than_a_run_makes)
+  with_tool(() => {
+    bill_and_credit()
+    write_file("h/spoiled/returned.rret", "RRET")
+    write_file("h/old/notes.txt", "")
+    _ = run_command("split 43 h/old/3 --sequence 3")
+    link("h/3", "old/3")
+
+    // The answer for 44 depends on all three splits.
+    undisturbed = run_command("split 44 undisturbed --history h")
+    expect undisturbed.stdout.starts_with("earlier batches: 3\n") and undisturbed.exit_code == 1
+    done = split_while("44", operation, () => {
+      for (from, to) in renames {
+        rename(system.any_path("h/{from}"), system.any_path("h/{to}"))
+      }
+    })
+
+    expect_same_or_stopped(done, undisturbed)
+  })
+}
