@@ -18,6 +18,7 @@
 12. **With `--sequence N`, any accepted batch has the number N,** and the same calls as without it.
 13. **The return file is the same, byte for byte, with `--sequence` or without.**
 14. **Copying a split's folder, or just its `accepted.rbat`, to a new folder in the history changes no answer.**
+15. **If I rename a split's folder within the history during a run, I get the same answer,** or exit code 2 with nothing saved.
 
 ## Other rules
 - A wrong length inside a call spoils the whole batch, since the charges and codes after it can be neither added up nor renumbered.
@@ -36,4 +37,8 @@
 - A batch that's spoiled for another reason still gets its `duplicate_batch`, unless its sequence number is itself faulty.
 - A batch whose calls were all returned has still used its sequence number, since it leaves an accepted batch with no calls.
 - A duplicate's detail names the partner's number for a batch, and never mine, since it goes back to them.
+- If the history's names change while its splits are being found, they're looked for again. After 100 tries, the run stops with exit code 2.
+- Each folder directly inside the history has to be one that I may list, and not just enter.
+- A link to nothing that's directly inside the history is passed over, even if it once led to a split.
+- Any option but `--history` may be repeated, and its last value is used. Each `--fault` counts.
 - `show` doesn't check a file. It exits with 3 only if the file's beginning is wrong, or a length that isn't inside a table entry.

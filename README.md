@@ -81,6 +81,9 @@ folder with neither file, such as a spoiled batch's, is passed over.
 A link that leads out of the folder, even to come back in, also stops the command. A link that stays
 inside is followed, whether it's to a folder or to a file, but makes no split count twice.
 
+If you rename a split's folder within the history during a run, you get the same answer, or exit code 2
+with nothing saved. Then just run it again.
+
 There are five limits:
 - **Only what's in the history is known.** A split that was saved elsewhere, moved deeper or removed
   can be paid for again.

@@ -82,7 +82,7 @@ fn read_history(splits: Path?, file: [u8]) -> History {
   for found in folder.find() {
     accepted = folder.read_accepted(found)
     earlier = check.read_earlier(accepted) catch Fault(fault) {
-      fail FaultyHistory { message: "{folder.accepted_path(found).display()}: {fault.line()}" }
+      fail FaultyHistory { message: "{found.accepted_path().display()}: {fault.line()}" }
     }
 
     history.add(earlier, sha256.sha256(accepted), found.noted)

@@ -1,4 +1,8 @@
 // Finds the splits in the history's folder, and reads their files.
+//
+// The user may rename a folder at any moment, so a name that's gone never means that there was
+// nothing to read. Each split's files are found through its open folder, and are known from then
+// on by their identity.
 import io
 import ./links
 import ./sequencing { Sequence }
@@ -6,74 +10,143 @@ import ./sequencing { Sequence }
 pub const accepted_name = "accepted.rbat"
 pub const note_name = "sent_sequence.txt"
 
+// A split that's being saved meanwhile can spoil a few tries. A history that never rests can't be
+// read.
+const max_tries = 100
+
 pub data FaultyHistory { message: Text }
 
+pub type Splits { path: Path, top: io.Folder }
+
+// A folder that the history lists, or has a link to.
+type OpenFolder {
+  name: Text,   // as it's listed
+  place: Text,  // where that leads, without links
+  folder: io.Folder,
+}
+
+type FoundFile {
+  path: Path,   // as the user knows it
+  place: Text,  // where that leads, without links
+  stat: io.Stat,
+}
+
 pub type Split {
-  name: Text,                     // as it's listed in the history
-  folder: Text,                   // where that leads, without links
+  accepted: FoundFile,
   pub readonly noted: Sequence?,  // none for a copy of an accepted file, or an older split
 }
 
-pub type Splits { path: Path, top: io.Folder }
+pub fn Split.accepted_path(self) -> Path { @accepted.path }
 
 pub fn Splits.open(path: Path) -> Splits { Splits { path, top: io.Folder.open_to_read(path) } }
 
 // Those that have a note come first, as `History.add` asks.
 pub fn Splits.find(self) -> List<Split> {
-  var found = List<Split>(), folders = Set<Text>()
-
-  // Links come last, so that one such as `latest` doesn't have a split read twice.
-  for entry in @top.list().sorted_by(entry => entry.stat.kind == :link) {
-    folder = @folder_at(entry) catch e { fail @error(entry.name, accepted_name, e) }
-    if folder is some(new) and not folders.has(new) {
-      folders.add(new)
-      found.push(Split { name: entry.name, folder: new, noted: @read_note(entry.name, new) })
-    }
+  for _ in 0..max_tries {
+    found = @find_once() catch io.Error { reason: :changed, .. } { continue }
+    return found.sorted_by(split => split.noted is none)
   }
 
-  found.sorted_by(split => split.noted is none)
+  fail io.error(@path, :changed)
 }
 
-// Returns none unless the entry leads to a folder that has either of a split's files.
-fn Splits.folder_at(self, entry: io.Entry) -> Text? {
-  folder = links.follow(@top, @path, entry.name) catch io.Error {
+pub fn Splits.read_accepted(self, split: Split) -> List<u8> { @read(split.accepted) }
+
+// Fails with :changed if the history's names change meanwhile.
+fn Splits.find_once(self) -> List<Split> {
+  before = @top.stat()
+  entries = @top.list()
+  var found = List<Split>(), places = Set<Text>()
+
+  // Links come last, so that one such as `latest` doesn't have a split read twice.
+  for entry in entries.sorted_by(entry => entry.stat.kind == :link) {
+    opened = @open_entry(entry) catch e {
+      fail io.error(@path_of(entry.name, accepted_name), e.reason)
+    } else continue
+
+    if places.has(opened.place) { continue }
+    places.add(opened.place)
+    if @split_in(opened) is some(split) { found.push(split) }
+  }
+
+  // A listing can miss a folder that's being renamed, and the disk's clock can miss a quick change.
+  if @top.stat() != before or @top.list_names() != entries.map(entry => entry.name) {
+    fail io.error(@path, :changed)
+  }
+
+  found
+}
+
+// Returns none unless the entry is a folder, or a link to one.
+fn Splits.open_entry(self, entry: io.Entry) -> OpenFolder? {
+  if entry.stat.kind == :link {
+    linked = @open_link(entry.name)
+    @expect_same(@top.stat(entry.name), entry.stat)
+    return linked
+  }
+
+  if entry.stat.kind != :folder { return none }
+  folder = @top.subfolder(entry.name) catch io.Error { reason: :missing, .. } {
+    fail io.error(@path, :changed)
+  }
+
+  @expect_same(folder.stat(), entry.stat)
+  OpenFolder { name: entry.name, place: entry.name, folder }
+}
+
+fn Splits.open_link(self, name: Str) -> OpenFolder? {
+  // The final slash makes a link to a file fail too.
+  place = links.follow(@top, @path, "{name}/") catch io.Error {
     reason: :missing | :not_folder,
     ..,
   } {
     return none
   }
 
-  if [accepted_name, note_name].any(file => @top.exists(below(folder, file))) {
-    folder
-  } else {
-    none
+  folder = if place == "" { io.Folder.open_to_read(@path) } else { @top.subfolder(place) }
+  OpenFolder { name, place, folder }
+}
+
+// Returns none if the folder has neither of a split's files.
+fn Splits.split_in(self, opened: OpenFolder) -> Split? {
+  accepted = @find_file(opened, accepted_name)
+  note = @find_file(opened, note_name) else return Split { accepted: try accepted, noted: none }
+  Split {
+    accepted: accepted else fail io.error(@path_of(opened.name, accepted_name), :missing),
+    noted: sequencing.read_note(@read(note))
+      else fail FaultyHistory { message: "{note.path.display()}: isn't a sequence number" },
   }
 }
 
-fn Splits.read_note(self, name: Str, folder: Str) -> Sequence? {
-  if not @top.exists(below(folder, note_name)) { return none }
-  sequencing.read_note(@read(name, folder, note_name)) else fail FaultyHistory {
-    message: "{@path_of(name, note_name).display()}: isn't a sequence number",
+// Returns none only if nothing has this name. A link to nothing is a failure.
+fn Splits.find_file(self, opened: OpenFolder, name: Str) -> FoundFile? {
+  path = @path_of(opened.name, name)
+  {
+    var place = if opened.place == "" { "{name}" } else { "{opened.place}/{name}" }
+    var stat = try opened.folder.stat(name)
+    if stat.kind == :link {
+      place = links.follow(@top, @path, place)
+      stat = @top.stat(place) else fail io.error(path, :missing)
+    }
+
+    FoundFile { path, place, stat }
+  } catch e {
+    fail io.error(path, e.reason)
   }
 }
 
-pub fn Splits.read_accepted(self, split: Split) -> List<u8> {
-  @read(split.name, split.folder, accepted_name)
+fn Splits.read(self, found: FoundFile) -> List<u8> {
+  {
+    file = @top.open(found.place)
+    @expect_same(file.stat(), found.stat)
+    file.read_all()
+  } catch e {
+    fail io.error(found.path, e.reason)
+  }
 }
 
-fn Splits.read(self, name: Str, folder: Str, file: Str) -> List<u8> {
-  @top.read(links.follow(@top, @path, below(folder, file))) catch e { fail @error(name, file, e) }
+fn Splits.expect_same(self, now: io.Stat?, before: io.Stat) {
+  if not (now is some(stat) and stat.is_same_file(before)) { fail io.error(@path, :changed) }
 }
 
-pub fn Splits.accepted_path(self, split: Split) -> Path { @path_of(split.name, accepted_name) }
-
-fn Splits.path_of(self, name: Str, file: Str) -> Path { "{@path}/{name}/{file}" }
-
-// A failure names the file as the user knows it, and not by where its links lead.
-fn Splits.error(self, name: Str, file: Str, cause: io.Error) -> io.Error {
-  io.error(@path_of(name, file), cause.reason)
-}
-
-fn below(folder: Str, name: Str) -> Text {
-  if folder == "" { name } else { "{folder}/{name}" }
-}
+fn Splits.path_of(self, folder: Str, file: Str) -> Path { "{@path}/{folder}/{file}" }
