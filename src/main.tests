@@ -1108,3 +1108,35 @@ test "no renaming during a run changes its answer" with scenarios {
     expect_same_or_stopped(done, undisturbed)
   })
 }
+
+test "a history that was put together by hand is read by the same rules" with scenarios {
+  with_tool(() => {
+    for mine in 1..=3 { write_file("h/{mine}/sent_sequence.txt", "{40 + mine}\n") }
+    write_file("h/outbox/notes.txt", "Copies to pass on.\n")
+    write_file("moved/1/sent_sequence.txt", "41\n")
+    for arguments in [
+      "h/1/accepted.rbat --sequence 1",
+      "h/2/accepted.rbat --sequence 2 --credit",
+      "h/3/accepted.rbat --sequence 3",
+      "h/outbox/accepted.rbat --sequence 2 --credit",
+      "again.rbat --sequence 44",
+    ] {
+      expect run_command("sample {arguments} --calls 1") == CommandResult {}
+    }
+
+    expect_refused(
+      "again.rbat --history moved",
+      "\"moved/1/accepted.rbat\": no such file or folder",
+    )
+    expect_refused(
+      "again.rbat --history h --history empty",
+      "--history can only be given once (see --help)",
+    )
+    done = run_command("split again.rbat out --history h --sequence 4")
+    expect done.exit_code == 1
+      and done.stdout.lines()[..2] == [
+        "earlier batches: 3",
+        "call  /call[1] at byte 377: duplicate_call: already billed in batch 43",
+      ]
+  })
+}
