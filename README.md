@@ -128,14 +128,15 @@ it doesn't count as a call, an amount or a code, except under "Strays".
 - The return file is the same, byte for byte, with the option or without. So are the faults and totals.
 
 **Duplicates,** going by the earlier batches that were found. Finding them, reading their
-sent_sequence.txt and telling which are copies are only tested. REVIEWS.md has cases where that goes
-wrong, and a call is paid for twice.
+sent_sequence.txt and telling which are copies are only tested.
 - A batch is never accepted if the history has one from the same sender to the same recipient, sent
   under the same number.
 - A split keeps what the history will need to know it by: the sender, the recipient, the partner's
-  number, and each accepted call as the same call and the same kind.
+  number, and each accepted call as the same call and the same kind. The number is handed over for
+  sent_sequence.txt whenever there's an accepted file.
 - Once two earlier batches are known to have the same accepted file and the same partner's number, the
-  second changes nothing.
+  second changes nothing. Nor does an accepted file with no sent_sequence.txt, once one that's the same
+  has been counted. That those with such a file are counted first is only tested.
 - A split never leaves a call with two more bills than credits, unless the history already had that.
   This counts bills and credits, and doesn't compare their amounts: a credit of 1 lets a call of 1000 be
   billed again in full.
@@ -180,10 +181,12 @@ wrong, and a call is paid for twice.
 - That a file that can't be read goes back with its *first* fault. The proofs allow any fault there.
 - That every accepted.rbat in the history is found and added once, that a faulty one stops the
   command, and that what an interrupted split leaves behind doesn't count.
-- That copying a split's folder changes no answer, and the count in the report's first line. Accepted
-  files are compared by their SHA-256 digests.
-- That sent_sequence.txt is written and read back, and that one with no valid number in it stops the
-  command.
+- That copying a split's folder or its accepted.rbat changes no answer, and the count in the report's
+  first line. Accepted files are compared by their SHA-256 digests.
+- That sent_sequence.txt is written and read back, and that one with no valid number in it, or no
+  accepted.rbat beside it, stops the command.
+- That a rename during a run gives the same answer or stops it, and that links are followed just as long
+  as they stay inside the history.
 - Which batch or call a duplicate's detail names.
 - That renumbered codes go from 1, in the table's order.
 - That the bytes reach the files with the right names, and that a split saves all of its files or none,

@@ -1,4 +1,6 @@
 # Reviews
+Bugs 1 to 5 have since been mended. So have two of the points for the owner: a second `--history`, and an
+accepted.rbat that's moved out of its folder. The other points stay as they are.
 
 ## 2027-01-07, of commit 1ae3e17
 I found four bugs, all in reading the history. The first two pay for a call without warning.
