@@ -1,5 +1,6 @@
 // These tests run the real main on a simulated machine.
 import file_details
+import io
 import random
 import sim
 import server/scenarios {
@@ -344,15 +345,29 @@ test "the accepted batch is renumbered even when the return file isn't" with sce
 
 // ## The history
 
-// Makes a sample and splits it, into splits/NAME and against splits.
-fn split_sample(name: Str, options: Str) -> CommandResult {
-  write_file("splits/notes.txt", "Not a split.\n")
+fn make_folder(path: Path) { main_host().run_function(() => io.make_folders(path)) }
+
+// The history is the folder `splits` in every test. The command refuses one that doesn't exist.
+fn with_history(scene: fn()) {
+  with_tool(() => {
+    make_folder("splits")
+    scene()
+  })
+}
+
+fn sequence_option(mine: Int?) -> Text {
+  if mine is some(number) { " --sequence {number}" } else { "" }
+}
+
+// Makes NAME.rbat with these options, and splits it into splits/NAME against the history. `mine` is
+// the split's own --sequence.
+fn split_sample(name: Str, options: Str, mine: Int? = none) -> CommandResult {
   expect run_command("sample {name}.rbat {options}") == CommandResult {}
-  run_command("split {name}.rbat splits/{name} --history splits")
+  run_command("split {name}.rbat splits/{name} --history splits{sequence_option(mine)}")
 }
 
 test "a batch is accepted once, whatever the order of the sequence numbers" with scenarios {
-  with_tool(() => {
+  with_history(() => {
     expect split_sample("a", "--sequence 7 --seed 1").exit_code == 0
     expect split_sample("b", "--sequence 2 --seed 2").exit_code == 0
     again = split_sample("c", "--sequence 7 --seed 3")
@@ -370,7 +385,7 @@ test "a batch is accepted once, whatever the order of the sequence numbers" with
 }
 
 test "a spoiled batch can be sent again under its number" with scenarios {
-  with_tool(() => {
+  with_history(() => {
     expect split_sample("spoiled", "--fault wrong-total").exit_code == 3
     mended = split_sample("mended", "--calls 10")
     expect mended.exit_code == 0 and mended.stdout.starts_with("earlier batches: 0\n")
@@ -385,7 +400,7 @@ test "sample can't plant a duplicate batch" with scenarios {
 }
 
 test "an unreadable batch has no earlier ones" with scenarios {
-  with_tool(() => {
+  with_history(() => {
     _ = split_sample("a", "--calls 1")
     cut = split_sample("b", "--fault bad-length")
     expect cut.exit_code == 3 and cut.stdout.starts_with("earlier batches: 0\nbatch /trailer")
@@ -431,7 +446,8 @@ test "a history that can't be listed or read is named" with scenarios {
 
 test "resent calls and batches are returned, and credits get through" with scenarios {
   with_tool(() => {
-    write_file("splits/notes.txt", "Not a split.\n")
+    // None of these three is an earlier batch.
+    write_file("splits/readme.txt", "Not a split.\n")
     write_file("splits/spoiled/returned.rret", "RRET")
     write_file("splits/old/deeper/accepted.rbat", "Too deep to be read.\n")
 
@@ -513,7 +529,7 @@ fn copy_split(from: Str, to: Str) {
 
 test "copying a bill's split or a credit's changes no answer" with scenarios {
   copied = each("bill", "credit", "corrected")
-  with_tool(() => {
+  with_history(() => {
     expect split_sample("bill", "--sequence 1").exit_code == 0
     expect split_sample("credit", "--sequence 2 --credit").exit_code == 0
     expect split_sample("corrected", "--sequence 3").exit_code == 0
@@ -530,7 +546,7 @@ test "copying a bill's split or a credit's changes no answer" with scenarios {
 
 test "the history knows a split by the number in its note, and not by its accepted file's"
     with scenarios {
-  with_tool(() => {
+  with_history(() => {
     expect split_sample("a", "--calls 1 --sequence 7").exit_code == 0
     write_file("splits/a/sent_sequence.txt", "41\n")
     resent = split_sample("b", "--calls 1 --sequence 41")
@@ -542,7 +558,7 @@ test "the history knows a split by the number in its note, and not by its accept
 
 test "a note that's damaged or can't be read stops everything" with scenarios {
   damaged = each("sent_sequence.txt", "sent_sequence.txt/inside")
-  with_tool(() => {
+  with_history(() => {
     _ = split_sample("a", "--calls 1")
     remove_file("splits/a/sent_sequence.txt")
     write_file("splits/a/{damaged}", "forty-one\n")
@@ -595,9 +611,8 @@ test "a run of splits into one history agrees with the judge, and pays for nothi
   seed: Int,
 ) with scenarios {
   set_time_limit(120s)
-  with_tool(() => {
+  with_history(() => {
     var rng = random.new(seed), accepted = List<List<u8>>()
-    write_file("splits/notes.txt", "")
     for day in 0..8 {
       sender = if rng.below(5) == 0 { "OTHER" } else { "AAAA1" }
       made = model.make(rng.below(1 << 30), rng.between(1, 16), sender)
@@ -622,7 +637,7 @@ test "a run of splits into one history agrees with the judge, and pays for nothi
 }
 
 test "what an interrupted split leaves in the history doesn't count as accepted" with scenarios {
-  with_tool(() => {
+  with_history(() => {
     _ = split_sample("a", "--calls 1")
     _ = run_command("sample in --calls 2 --sequence 2")
     check_all_or_nothing("split in splits/b --history splits", reads: [
@@ -637,7 +652,7 @@ test "a check sees all of a split that's being saved in its history, or none" wi
     ("split b splits/b --history splits", "check c --history splits"),
     ("check c --history splits", "split b splits/b --history splits"),
   )
-  with_tool(() => {
+  with_history(() => {
     _ = split_sample("a", "--calls 1")
     _ = run_command("sample b --calls 2 --sequence 2")
     _ = run_command("sample c --calls 3 --sequence 3")
@@ -664,8 +679,7 @@ test "the accepted batch gets my number, the return file keeps theirs, and a cop
       """,
   }
 
-  with_tool(() => {
-    write_file("splits/notes.txt", "Not a split.\n")
+  with_history(() => {
     expect run_command("sample day.rbat --calls 3 --sequence 41 --fault wrong-tax")
       == CommandResult {}
     expect run_command("split day.rbat out --sequence 7") == report
@@ -730,31 +744,25 @@ test "--sequence doesn't mend a sequence that's missing or faulty" with scenario
   })
 }
 
-fn split_numbered(name: Str, options: Str, sequence: Int) -> CommandResult {
-  write_file("splits/notes.txt", "Not a split.\n")
-  expect run_command("sample {name}.rbat {options}") == CommandResult {}
-  run_command("split {name}.rbat splits/{name} --history splits --sequence {sequence}")
-}
-
 test "my numbers neither let a resent batch through nor spoil a new one" with scenarios {
-  with_tool(() => {
-    expect split_numbered("first", "--sequence 41", 7).exit_code == 0
+  with_history(() => {
+    expect split_sample("first", "--sequence 41", mine: 7).exit_code == 0
     write_file("splits/first/returned.rret", "It has gone back to the partner.\n")
-    resent = split_numbered("resent", "--sequence 41", 8)
+    resent = split_sample("resent", "--sequence 41", mine: 8)
     expect resent.exit_code == 3 and resent.stdout.contains("batch 41 was already accepted\n")
-    expect split_numbered("new", "--sequence 7 --seed 2", 41).exit_code == 0
+    expect split_sample("new", "--sequence 7 --seed 2", mine: 41).exit_code == 0
   })
 }
 
 test "a corrected bill isn't taken for a copy of the first, though I gave both one number"
     with scenarios {
-  with_tool(() => {
-    expect split_numbered("bill", "--calls 1 --sequence 41", 7).exit_code == 0
-    expect split_numbered("credit", "--calls 1 --sequence 42 --credit", 8).exit_code == 0
-    expect split_numbered("corrected", "--calls 1 --sequence 43", 7).exit_code == 0
+  with_history(() => {
+    expect split_sample("bill", "--calls 1 --sequence 41", mine: 7).exit_code == 0
+    expect split_sample("credit", "--calls 1 --sequence 42 --credit", mine: 8).exit_code == 0
+    expect split_sample("corrected", "--calls 1 --sequence 43", mine: 7).exit_code == 0
     expect read_file_bytes("splits/corrected/accepted.rbat")
       == read_file_bytes("splits/bill/accepted.rbat")
-    expect split_numbered("third", "--calls 1 --sequence 44", 9).stdout.lines()[..2] == [
+    expect split_sample("third", "--calls 1 --sequence 44", mine: 9).stdout.lines()[..2] == [
       "earlier batches: 2",
       "call  /call[1] at byte 377: duplicate_call: already billed in batch 43",
     ]
@@ -767,19 +775,17 @@ test "a corrected bill isn't taken for a copy of the first, though I gave both o
 test "a history with my numbers and with copies gives the answers of one with neither" (seed: Int)
     with scenarios {
   set_time_limit(120s)
-  with_tool(() => {
+  with_history(() => {
     var rng = random.new(seed), files = Set<List<u8>>()
-    write_file("plain/notes.txt", "")
-    write_file("splits/notes.txt", "")
+    make_folder("plain")
 
     // There are few batches and few numbers, so that some accepted files come out the same.
     batches = List.filled_by(3, _ => rng.below(1 << 30))
     for day in 0..6 {
       write_file("in", model.make(batches[rng.below(3)], rng.between(1, 8)).file)
       number = if rng.below(4) == 0 { none } else { some(rng.between(1, 2)) }
-      option = if number is some(mine) { " --sequence {mine}" } else { "" }
       plain = run_command("split in plain/{day} --history plain")
-      done = run_command("split in splits/{day} --history splits{option}")
+      done = run_command("split in splits/{day} --history splits{sequence_option(number)}")
       expect done.exit_code == plain.exit_code
         and done.stdout.lines()[1..] == plain.stdout.lines()[1..]
       expect done.stdout.starts_with("earlier batches: {files.size}\n")
@@ -798,8 +804,7 @@ test "a history with my numbers and with copies gives the answers of one with ne
 }
 
 test "whatever fails, a numbered batch isn't saved without the partner's number" with scenarios {
-  with_tool(() => {
-    write_file("splits/notes.txt", "")
+  with_history(() => {
     _ = run_command("sample in --calls 1 --sequence 41")
     check_all_or_nothing("split in splits/a --sequence 7", reads: [
       "show splits/a/accepted.rbat",
@@ -812,35 +817,34 @@ test "whatever fails, a numbered batch isn't saved without the partner's number"
 // ## Reading the history
 
 // One call is billed in batch 41, credited in 42, and billed again in 43 and 44. The first two are
-// split into h/1 and h/2, with my numbers 1 and 2.
+// split into splits/1 and splits/2, with my numbers 1 and 2.
 fn bill_and_credit() {
-  write_file("h/notes.txt", "Not a split.\n")
   for sent_as in 41..=44 {
     credit = if sent_as == 42 { " --credit" } else { "" }
     expect run_command("sample {sent_as} --calls 1 --sequence {sent_as}{credit}")
       == CommandResult {}
   }
 
-  expect run_command("split 41 h/1 --history h --sequence 1").exit_code == 0
-  expect run_command("split 42 h/2 --history h --sequence 2").exit_code == 0
+  expect run_command("split 41 splits/1 --history splits --sequence 1").exit_code == 0
+  expect run_command("split 42 splits/2 --history splits --sequence 2").exit_code == 0
 }
 
 test "a second history doesn't hide the first" with scenarios {
-  with_tool(() => {
+  with_history(() => {
     bill_and_credit()
-    write_file("empty/notes.txt", "No splits yet.\n")
-    done = run_command("split 41 out --history h --history empty")
+    make_folder("empty")
+    done = run_command("split 41 out --history splits --history empty")
     expect done.exit_code == 2 and done.stdout == "" and done.stderr.contains("--history")
     expect read_file_bytes("out/returned.rret") is none
   })
 }
 
 test "any two histories are a wrong command line, however they're written" with scenarios {
-  first = each("--history h", "--history=empty")
-  second = each("--history h", "--history=h", "--history empty --history h")
-  with_tool(() => {
+  first = each("--history splits", "--history=empty")
+  second = each("--history splits", "--history=splits", "--history empty --history splits")
+  with_history(() => {
     bill_and_credit()
-    write_file("empty/notes.txt", "No splits yet.\n")
+    make_folder("empty")
     for words in ["43 {first} {second}", "{first} 43 {second}"] {
       for command in ["check {words}", "split {words} out"] {
         done = run_command(command)
@@ -862,9 +866,9 @@ test "any other option that's repeated has its last value" with scenarios {
 }
 
 test "a file may be called --history, and the help doesn't offer a second one" with scenarios {
-  with_tool(() => {
+  with_history(() => {
     bill_and_credit()
-    expect run_command("split --history h -- 43 --history").exit_code == 0
+    expect run_command("split --history splits -- 43 --history").exit_code == 0
     expect not run_command("split --help").stdout.contains("repeated")
   })
 }
@@ -876,11 +880,11 @@ fn copy_file(from: Str, to: Str) {
 test "a copy of just a numbered accepted.rbat doesn't count, whatever its folder is called"
     with scenarios {
   folder = each("0-outbox", "outbox")
-  with_tool(() => {
+  with_history(() => {
     bill_and_credit()
-    expect run_command("split 43 h/3 --history h --sequence 3").exit_code == 0
-    copy_file("h/2/accepted.rbat", "h/{folder}/accepted.rbat")
-    expect run_command("split 44 h/4 --history h --sequence 4") == CommandResult {
+    expect run_command("split 43 splits/3 --history splits --sequence 3").exit_code == 0
+    copy_file("splits/2/accepted.rbat", "splits/{folder}/accepted.rbat")
+    expect run_command("split 44 splits/4 --history splits --sequence 4") == CommandResult {
       exit_code: 1,
       stdout: """
         earlier batches: 3
@@ -896,7 +900,7 @@ test "a copy of just a numbered accepted.rbat doesn't count, whatever its folder
 
     // Nor is my number, which the copy has, taken for the partner's.
     _ = run_command("sample 2 --calls 1 --seed 2 --sequence 2")
-    expect run_command("check 2 --history h").exit_code == 0
+    expect run_command("check 2 --history splits").exit_code == 0
   })
 }
 
@@ -910,9 +914,8 @@ test "one call's bills and credits take turns, however its splits are numbered a
   days: [Day; 6],
 ) with scenarios {
   set_time_limit(120s)
-  with_tool(() => {
+  with_history(() => {
     var numbers = Set<Int>(), bills = 0, credits = 0
-    write_file("splits/notes.txt", "")
     for index, day in days {
       credit = if day.is_credit { " --credit" } else { "" }
       _ = run_command("sample {index} --calls 1 --sequence {day.sent_as}{credit}")
@@ -930,8 +933,7 @@ test "one call's bills and credits take turns, however its splits are numbered a
         expect run_command(check) == before
       }
 
-      option = if day.mine is some(mine) { " --sequence {mine}" } else { "" }
-      done = run_command("split {index} splits/{index} --history splits{option}")
+      done = run_command("split {index} splits/{index} --history splits{sequence_option(day.mine)}")
       is_due = if day.is_credit { bills > credits or credits == 0 } else { bills <= credits }
       expect done.exit_code == if numbers.has(day.sent_as) { 3 } else if is_due { 0 } else { 1 }
       numbers.add(day.sent_as)
@@ -946,22 +948,22 @@ test "one call's bills and credits take turns, however its splits are numbered a
 
 test "an older split with no note goes by its own number, unless one with a note is identical"
     with scenarios {
-  with_tool(() => {
+  with_history(() => {
     bill_and_credit()
-    expect run_command("split 43 h/3 --history h").exit_code == 0
-    remove_file("h/3/sent_sequence.txt")
-    copy_file("h/3/accepted.rbat", "h/outbox/accepted.rbat")
-    expect run_command("check 43 --history h").exit_code == 3
-    expect run_command("check 44 --history h").stdout.lines()[..2] == [
+    expect run_command("split 43 splits/3 --history splits").exit_code == 0
+    remove_file("splits/3/sent_sequence.txt")
+    copy_file("splits/3/accepted.rbat", "splits/outbox/accepted.rbat")
+    expect run_command("check 43 --history splits").exit_code == 3
+    expect run_command("check 44 --history splits").stdout.lines()[..2] == [
       "earlier batches: 3",
       "call  /call[1] at byte 377: duplicate_call: already billed in batch 43",
     ]
 
     // This is README.md's limit, and the way to mend it.
-    expect run_command("split 44 h/4 --sequence 43").exit_code == 0
-    expect run_command("check 43 --history h").exit_code == 1
-    write_file("h/3/sent_sequence.txt", "43\n")
-    expect run_command("check 43 --history h").exit_code == 3
+    expect run_command("split 44 splits/4 --sequence 43").exit_code == 0
+    expect run_command("check 43 --history splits").exit_code == 1
+    write_file("splits/3/sent_sequence.txt", "43\n")
+    expect run_command("check 43 --history splits").exit_code == 3
   })
 }
 
@@ -982,34 +984,34 @@ fn rename(from: Path, to: Path) { main_host().run_function(() => io.rename(from,
 
 test "a split whose accepted.rbat has been moved out stops everything, until its folder goes too"
     with scenarios {
-  with_tool(() => {
+  with_history(() => {
     bill_and_credit()
-    rename("h/1/accepted.rbat", "passed_on.rbat")
-    expect_refused("41 --history h", "\"h/1/accepted.rbat\": no such file or folder")
-    rename("h/1", "dropped")
-    expect run_command("check 41 --history h").exit_code == 0
+    rename("splits/1/accepted.rbat", "passed_on.rbat")
+    expect_refused("41 --history splits", "\"splits/1/accepted.rbat\": no such file or folder")
+    rename("splits/1", "dropped")
+    expect run_command("check 41 --history splits").exit_code == 0
   })
 }
 
 test "a note that's a link to nothing stops everything" with scenarios {
-  with_tool(() => {
+  with_history(() => {
     bill_and_credit()
-    remove_file("h/1/sent_sequence.txt")
-    link("h/1/sent_sequence.txt", "gone.txt")
-    expect_refused("41 --history h", "\"h/1/sent_sequence.txt\": no such file or folder")
+    remove_file("splits/1/sent_sequence.txt")
+    link("splits/1/sent_sequence.txt", "gone.txt")
+    expect_refused("41 --history splits", "\"splits/1/sent_sequence.txt\": no such file or folder")
   })
 }
 
 type FileState = absent | sound | damaged | folder | link_to_nothing | link_to_sound
 
 fn put_in_state(name: Str, state: FileState) {
-  path: Path = "h/1/{name}"
+  path: Path = "splits/1/{name}"
   if state == :sound { return }
-  rename(path, "h/1/was-{name}")
+  rename(path, "splits/1/was-{name}")
   match state {
     :absent | :sound => {}
-    :damaged => write_file("h/1/{name}", "Damaged.\n")
-    :folder => write_file("h/1/{name}/inside", "")
+    :damaged => write_file("splits/1/{name}", "Damaged.\n")
+    :folder => write_file("splits/1/{name}/inside", "")
     :link_to_nothing => link(path, "gone")
     :link_to_sound => link(path, "was-{name}")
   }
@@ -1019,11 +1021,11 @@ test "whatever has become of a split's two files, it's known, or named, or has n
     with scenarios {
   accepted = each(FileState.all)
   note = each(FileState.all)
-  with_tool(() => {
+  with_history(() => {
     bill_and_credit()
     put_in_state("accepted.rbat", accepted)
     put_in_state("sent_sequence.txt", note)
-    done = run_command("split 41 out --history h")
+    done = run_command("split 41 out --history splits")
     is_accepted_sound = accepted is :sound | :link_to_sound
     is_note_sound = note is :sound | :link_to_sound
     if accepted == :absent and note == :absent {
@@ -1034,8 +1036,10 @@ test "whatever has become of a split's two files, it's known, or named, or has n
       expect done.exit_code == 3 and done.stdout.contains("batch 41 was already accepted\n")
     } else {
       expect done.exit_code == 2 and done.stdout == "" and done.stderr.lines().size == 1
-      expect (not is_accepted_sound and done.stderr.contains("h/1/accepted.rbat"))
-        or (not is_note_sound and note != :absent and done.stderr.contains("h/1/sent_sequence.txt"))
+      expect (not is_accepted_sound and done.stderr.contains("splits/1/accepted.rbat"))
+        or (not is_note_sound
+          and note != :absent
+          and done.stderr.contains("splits/1/sent_sequence.txt"))
       expect read_file_bytes("out/returned.rret") is none
     }
   })
@@ -1049,7 +1053,7 @@ fn split_while(batch: Str, operation: Int, meanwhile: concurrent fn()) -> Comman
   (done, interrupted) = sim.pause_at_file_operation(
     operation,
     1m,
-    () => run_command("split {batch} out --history h"),
+    () => run_command("split {batch} out --history splits"),
     _ => meanwhile(),
   )
 
@@ -1068,12 +1072,12 @@ fn expect_same_or_stopped(done: CommandResult, undisturbed: CommandResult) {
 
 test "a resent batch isn't accepted if its split is renamed during the run" with scenarios {
   operation = each(1..=more_than_a_run_makes)
-  with_tool(() => {
+  with_history(() => {
     bill_and_credit()
-    undisturbed = run_command("split 41 undisturbed --history h")
+    undisturbed = run_command("split 41 undisturbed --history splits")
     expect undisturbed.exit_code == 3
     expect_same_or_stopped(
-      split_while("41", operation, () => rename("h/1", "h/1.done")),
+      split_while("41", operation, () => rename("splits/1", "splits/1.done")),
       undisturbed,
     )
   })
@@ -1089,19 +1093,19 @@ test "no renaming during a run changes its answer" with scenarios {
     [("old/3", "3.done")],
   )
   operation = each(1..=more_than_a_run_makes)
-  with_tool(() => {
+  with_history(() => {
     bill_and_credit()
-    write_file("h/spoiled/returned.rret", "RRET")
-    write_file("h/old/notes.txt", "")
-    _ = run_command("split 43 h/old/3 --sequence 3")
-    link("h/3", "old/3")
+    write_file("splits/spoiled/returned.rret", "RRET")
+    make_folder("splits/old")
+    _ = run_command("split 43 splits/old/3 --sequence 3")
+    link("splits/3", "old/3")
 
     // The answer for 44 depends on all three splits.
-    undisturbed = run_command("split 44 undisturbed --history h")
+    undisturbed = run_command("split 44 undisturbed --history splits")
     expect undisturbed.stdout.starts_with("earlier batches: 3\n") and undisturbed.exit_code == 1
     done = split_while("44", operation, () => {
       for (from, to) in renames {
-        rename(system.any_path("h/{from}"), system.any_path("h/{to}"))
+        rename(system.any_path("splits/{from}"), system.any_path("splits/{to}"))
       }
     })
 
@@ -1111,14 +1115,17 @@ test "no renaming during a run changes its answer" with scenarios {
 
 test "a history that was put together by hand is read by the same rules" with scenarios {
   with_tool(() => {
-    for mine in 1..=3 { write_file("h/{mine}/sent_sequence.txt", "{40 + mine}\n") }
-    write_file("h/outbox/notes.txt", "Copies to pass on.\n")
+    for mine in 1..=3 {
+      write_file("splits/{mine}/sent_sequence.txt", "{40 + mine}\n")
+    }
+
+    make_folder("splits/outbox")
     write_file("moved/1/sent_sequence.txt", "41\n")
     for arguments in [
-      "h/1/accepted.rbat --sequence 1",
-      "h/2/accepted.rbat --sequence 2 --credit",
-      "h/3/accepted.rbat --sequence 3",
-      "h/outbox/accepted.rbat --sequence 2 --credit",
+      "splits/1/accepted.rbat --sequence 1",
+      "splits/2/accepted.rbat --sequence 2 --credit",
+      "splits/3/accepted.rbat --sequence 3",
+      "splits/outbox/accepted.rbat --sequence 2 --credit",
       "again.rbat --sequence 44",
     ] {
       expect run_command("sample {arguments} --calls 1") == CommandResult {}
@@ -1129,10 +1136,10 @@ test "a history that was put together by hand is read by the same rules" with sc
       "\"moved/1/accepted.rbat\": no such file or folder",
     )
     expect_refused(
-      "again.rbat --history h --history empty",
+      "again.rbat --history splits --history empty",
       "--history can only be given once (see --help)",
     )
-    done = run_command("split again.rbat out --history h --sequence 4")
+    done = run_command("split again.rbat out --history splits --sequence 4")
     expect done.exit_code == 1
       and done.stdout.lines()[..2] == [
         "earlier batches: 3",
