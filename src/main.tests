@@ -113,7 +113,7 @@ test "check finds each fault that sample plants" with scenarios {
   })
 }
 
-test "split saves both files, and shows that they add up" with scenarios {
+test "split saves its three files, and shows that the charges add up" with scenarios {
   with_tool(() => {
     _ = run_command("sample in --fault wrong-tax")
     done = run_command("split in out")
@@ -129,6 +129,7 @@ test "split saves both files, and shows that they add up" with scenarios {
       == CommandResult { stdout: "0 faults, spoiling 0 of 9 calls\n" }
     expect run_command("show out/returned.rret").stdout
       .contains("path \"/call[6]/charge[1]/tax[1]/tax_amount\"")
+    expect read_file("out/sent_sequence.txt") == "1\n"
   })
 }
 
@@ -202,11 +203,12 @@ test "split never replaces its input or an earlier split" with scenarios {
   })
 }
 
-test "whatever fails, there are both files or neither" with scenarios {
+test "whatever fails, there are all three files or none" with scenarios {
   with_tool(() => {
     _ = run_command("sample in --calls 2")
     check_all_or_nothing("split in out", reads: [
       "show out/accepted.rbat",
+      "show out/sent_sequence.txt",  // This exits with 3 if it's there, and 2 if it isn't.
       "show out/returned.rret",
     ])
   })
@@ -366,6 +368,15 @@ fn split_sample(name: Str, options: Str, mine: Int? = none) -> CommandResult {
   run_command("split {name}.rbat splits/{name} --history splits{sequence_option(mine)}")
 }
 
+// Expects `check` and `split` to print only this line, exit with 2 and save nothing.
+fn expect_refused(file_and_options: Str, line: Str) {
+  for command in ["check {file_and_options}", "split {file_and_options} out"] {
+    expect run_command(command) == CommandResult { exit_code: 2, stderr: "roamsplit: {line}\n" }
+  }
+
+  expect read_file_bytes("out/returned.rret") is none
+}
+
 test "a batch is accepted once, whatever the order of the sequence numbers" with scenarios {
   with_history(() => {
     expect split_sample("a", "--sequence 7 --seed 1").exit_code == 0
@@ -413,34 +424,42 @@ test "a history that can't be trusted stops everything, whatever the new batch h
 
   // None of these is from the new batch's sender.
   from_other = with_own(batch_of(sound, [call(1, [charge(5, 1, 5)])]), text(:sender, "OTHER"))
-  (earlier, reason) = each(
-    (copy from_other.bytes()[..20], "bad_length"),
-    (Batch { ..from_other, calls: [] }.bytes(), "wrong_total"),
-    (with_own(from_other, tax_rate(1, -1)).bytes(), "bad_value"),
-    (Batch { ..from_other, calls: [call(1, [charge(6, 1, 5)])] }.bytes(), "wrong_amount"),
+  (earlier, fault) = each(
+    (
+      copy from_other.bytes()[..20],
+      "/header at byte 4: bad_length: states a length of 120, with only 10 left",
+    ),
+    (
+      Batch { ..from_other, calls: [] }.bytes(),
+      "/trailer/call_count at byte 136: wrong_total: is 1, but the calls come to 0",
+    ),
+    (
+      with_own(from_other, tax_rate(1, -1)).bytes(),
+      "/header/tax_rate[1]/millionths at byte 146: bad_value: -1 isn't from 0 to 1000000",
+    ),
+    (
+      Batch { ..from_other, calls: [call(1, [charge(6, 1, 5)])] }.bytes(),
+      "/call[1]/charge[1]/amount at byte 208: wrong_amount: is 5, but the rate gives 6",
+    ),
   )
   new_file = each(batch_of([], []).bytes(), copy "Not a batch.".bytes)
   with_tool(() => {
     write_file("in", new_file)
     write_file("splits/old/accepted.rbat", earlier)
-    for command in ["check in", "split in splits/new"] {
-      done = run_command("{command} --history splits")
-      expect done.exit_code == 2 and done.stdout == ""
-      expect done.stderr.contains("splits/old/accepted.rbat") and done.stderr.contains(reason)
-    }
-
-    expect read_file_bytes("splits/new/returned.rret") is none
+    expect_refused("in --history splits", "splits/old/accepted.rbat: {fault}")
   })
 }
 
 test "a history that can't be listed or read is named" with scenarios {
-  (folder, named) = each(("nowhere", "nowhere"), ("in", "in"), ("splits", "splits/a/accepted.rbat"))
+  (folder, line) = each(
+    ("nowhere", "\"nowhere\": no such file or folder"),
+    ("in", "\"in\": it isn't a folder"),
+    ("splits", "\"splits/a/accepted.rbat\": it's a folder"),
+  )
   with_tool(() => {
     _ = run_command("sample in")
-    write_file("splits/a/accepted.rbat/inside", "So accepted.rbat is a folder.")
-    done = run_command("split in out --history {folder}")
-    expect done.exit_code == 2 and done.stdout == "" and done.stderr.contains("\"{named}\"")
-    expect read_file_bytes("out/returned.rret") is none
+    make_folder("splits/a/accepted.rbat")
+    expect_refused("in --history {folder}", line)
   })
 }
 
@@ -514,8 +533,10 @@ test "resent calls and batches are returned, and credits get through" with scena
 
     write_file("day.rbat", "Not a batch.\n")
     write_file("splits/cut/accepted.rbat", "RBAT")
-    done = run_command("split day.rbat splits/day --history splits")
-    expect done.exit_code == 2 and done.stdout == "" and done.stderr.contains("cut/accepted.rbat")
+    expect_refused(
+      "day.rbat --history splits",
+      "splits/cut/accepted.rbat: /header at byte 4: missing: the file ends without one",
+    )
   })
 }
 
@@ -557,15 +578,16 @@ test "the history knows a split by the number in its note, and not by its accept
 }
 
 test "a note that's damaged or can't be read stops everything" with scenarios {
-  damaged = each("sent_sequence.txt", "sent_sequence.txt/inside")
+  (damaged, line) = each(
+    ("sent_sequence.txt", "splits/a/sent_sequence.txt: isn't a sequence number"),
+    ("sent_sequence.txt/inside", "\"splits/a/sent_sequence.txt\": it's a folder"),
+  )
   with_history(() => {
     _ = split_sample("a", "--calls 1")
     remove_file("splits/a/sent_sequence.txt")
     write_file("splits/a/{damaged}", "forty-one\n")
-    done = split_sample("b", "--sequence 2")
-    expect done.exit_code == 2 and done.stdout == ""
-    expect done.stderr.contains("splits/a/sent_sequence.txt")
-    expect read_file_bytes("splits/b/returned.rret") is none
+    _ = run_command("sample b --sequence 2")
+    expect_refused("b --history splits", line)
   })
 }
 
@@ -829,16 +851,6 @@ fn bill_and_credit() {
   expect run_command("split 42 splits/2 --history splits --sequence 2").exit_code == 0
 }
 
-test "a second history doesn't hide the first" with scenarios {
-  with_history(() => {
-    bill_and_credit()
-    make_folder("empty")
-    done = run_command("split 41 out --history splits --history empty")
-    expect done.exit_code == 2 and done.stdout == "" and done.stderr.contains("--history")
-    expect read_file_bytes("out/returned.rret") is none
-  })
-}
-
 test "any two histories are a wrong command line, however they're written" with scenarios {
   first = each("--history splits", "--history=empty")
   second = each("--history splits", "--history=splits", "--history empty --history splits")
@@ -846,13 +858,8 @@ test "any two histories are a wrong command line, however they're written" with 
     bill_and_credit()
     make_folder("empty")
     for words in ["43 {first} {second}", "{first} 43 {second}"] {
-      for command in ["check {words}", "split {words} out"] {
-        done = run_command(command)
-        expect done.exit_code == 2 and done.stdout == "" and done.stderr.contains("--history")
-      }
+      expect_refused(words, "--history can only be given once (see --help)")
     }
-
-    expect read_file_bytes("out/returned.rret") is none
   })
 }
 
@@ -965,15 +972,6 @@ test "an older split with no note goes by its own number, unless one with a note
     write_file("splits/3/sent_sequence.txt", "43\n")
     expect run_command("check 43 --history splits").exit_code == 3
   })
-}
-
-// Expects `check` and `split` to print only this line, exit with 2 and save nothing.
-fn expect_refused(file_and_options: Str, line: Str) {
-  for command in ["check {file_and_options}", "split {file_and_options} out"] {
-    expect run_command(command) == CommandResult { exit_code: 2, stderr: "roamsplit: {line}\n" }
-  }
-
-  expect read_file_bytes("out/returned.rret") is none
 }
 
 fn link(at: Path, target: Str) {
