@@ -1,9 +1,9 @@
 // What split does with records that are in the wrong place, and codes of the wrong size.
 import server/scenarios { CommandResult, run_command, write_file }
 import ./builders { charge, tax, tax_rate, time_offset }
+import ./layout { Kind }
 import ./main { with_tool }
 import ./record { group, number, raw, text }
-import ./layout { Kind }
 
 fn padding(size: Size) -> Record { raw(0x0100, ".".repeat(size)) }
 
