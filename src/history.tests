@@ -223,6 +223,23 @@ test "the history knows a split by the number in its note, and not by its accept
   })
 }
 
+test "an accepted file with no sent_sequence.txt goes by its own number" with scenarios {
+  with_history(() => {
+    write_file("splits/older/returned.rret", "RRET")
+    expect run_command("sample splits/older/accepted.rbat --calls 1 --sequence 7")
+      == CommandResult {}
+    expect run_command("check splits/older/accepted.rbat --history splits") == CommandResult {
+      exit_code: 3,
+      stdout: """
+        earlier batches: 1
+        batch /header/sequence at byte 32: duplicate_batch: batch 7 was already accepted
+        1 fault, and the whole batch is spoiled
+
+        """,
+    }
+  })
+}
+
 test "my numbers neither let a resent batch through nor spoil a new one" with scenarios {
   with_history(() => {
     expect split_sample("first", "--sequence 41", mine: 7).exit_code == 0

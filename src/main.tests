@@ -133,6 +133,35 @@ test "split saves its three files, and shows that the charges add up" with scena
   })
 }
 
+const entry_returned: [u8] = embed "golden/entry_returned.txt"
+
+test "in the return file, a bad entry is still bad and an undefined code still has no entry"
+    with scenarios {
+  with_tool(() => {
+    expect run_command("sample day.rbat --calls 3 --fault bad-entry --fault undefined-code")
+      == CommandResult {}
+    expect run_command("split day.rbat out") == CommandResult {
+      exit_code: 1,
+      stdout: """
+        entry /header/time_offset[4]/minutes at byte 393: bad_value: 1440 isn't from -720 to 840
+        call  /call[1]/offset_code at byte 444: bad_entry: the time_offset with code 115 is faulty
+        call  /call[3]/offset_code at byte 700: undefined_code: no time_offset has code 99
+        3 faults, spoiling 2 of 3 calls
+                        calls      charges       amount          tax
+        accepted            1            1           98            8
+        returned            2            2         2686          215
+        original            3            3         2784          223
+
+        """,
+    }
+
+    expect run_command("show out/returned.rret")
+      == CommandResult { stdout: entry_returned.utf8_lossy() }
+    expect run_command("split day.rbat out")
+      == CommandResult { exit_code: 2, stderr: "roamsplit: out: it already exists\n" }
+  })
+}
+
 test "a bad entry that no call uses makes the exit code 1, and every call is accepted"
     with scenarios {
   sound = [exchange_rate(1, 1_000_000_000), time_offset(1, 0)]
@@ -187,6 +216,29 @@ test "a spoiled batch leaves only a return file" with scenarios {
     expect run_command("split in out").exit_code == 3
     expect read_file_bytes("out/accepted.rbat") is none
     expect run_command("show out/returned.rret").stdout.contains("scope \"batch\"")
+  })
+}
+
+test "a file that isn't a batch goes back whole, with no totals" with scenarios {
+  with_tool(() => {
+    write_file("mail.rbat", "Not a batch.\n")
+    expect run_command("split mail.rbat back") == CommandResult {
+      exit_code: 3,
+      stdout: "batch / at byte 0: not_a_batch: doesn't begin with RBAT\n"
+        + "1 fault, and the whole batch is spoiled\n",
+    }
+
+    shown = run_command("show back/returned.rret")
+    expect shown.exit_code == 0
+    expect shown.stdout.lines() == [
+      "       4  fault",
+      "      10    scope \"batch\"",
+      "      21    reason \"not_a_batch\"",
+      "      38    path \"/\"",
+      "      45    offset 0",
+      "      59    detail \"doesn't begin with RBAT\"",
+      "      88  original (13 bytes)",
+    ]
   })
 }
 
