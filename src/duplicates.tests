@@ -125,34 +125,34 @@ test "a duplicate batch is listed among the other faults, and has no duplicate c
   expect checked(made, [made]).1.call_faults == [[], []]
 }
 
-fn numbered(sequence: Int, amounts: [Int]) -> Batch {
+fn sent_with(sequence: Int, amounts: [Int]) -> Batch {
   with_own(batch_of(entries(), amounts.map(amount => priced(amount))), number(:sequence, sequence))
 }
 
 test "the history's counts say what a call was last, and its highest number says where" {
   cases: List<(List<Batch>, Str, Str)> = [
     ([], "", ""),
-    ([numbered(7, [5])], "already billed in batch 7", ""),
-    ([numbered(7, [-5])], "", "already credited in batch 7"),
-    ([numbered(7, [5]), numbered(3, [-5])], "", "already credited in batch 3"),
-    ([numbered(7, [-5, 5])], "", "already credited in batch 7"),
-    ([numbered(7, [5]), numbered(8, [-5]), numbered(2, [5])], "already billed in batch 7", ""),
-    ([numbered(2, [5]), numbered(8, [-5]), numbered(7, [5])], "already billed in batch 7", ""),
+    ([sent_with(7, [5])], "already billed in batch 7", ""),
+    ([sent_with(7, [-5])], "", "already credited in batch 7"),
+    ([sent_with(7, [5]), sent_with(3, [-5])], "", "already credited in batch 3"),
+    ([sent_with(7, [-5, 5])], "", "already credited in batch 7"),
+    ([sent_with(7, [5]), sent_with(8, [-5]), sent_with(2, [5])], "already billed in batch 7", ""),
+    ([sent_with(2, [5]), sent_with(8, [-5]), sent_with(7, [5])], "already billed in batch 7", ""),
 
     // An earlier version accepted both of these bills, so both count.
-    ([numbered(7, [5, 5]), numbered(8, [-5])], "already billed in batch 7", ""),
-    ([with_own(numbered(7, [5]), text(:sender, "OTHER"))], "", ""),
+    ([sent_with(7, [5, 5]), sent_with(8, [-5])], "already billed in batch 7", ""),
+    ([with_own(sent_with(7, [5]), text(:sender, "OTHER"))], "", ""),
   ]
   for (earlier, of_bill, of_credit) in cases {
-    expect verdicts(numbered(1, [6]), earlier) == [of_bill]
-    expect verdicts(numbered(1, [-6]), earlier) == [of_credit]
+    expect verdicts(sent_with(1, [6]), earlier) == [of_bill]
+    expect verdicts(sent_with(1, [-6]), earlier) == [of_credit]
   }
 }
 
 test "a copy counts once, but a batch that differs in one byte is no copy" {
-  bills = [numbered(1, [5]), numbered(3, [5])]
-  credit = with_own(numbered(2, [-5]), text(:currency, "EUR"))
-  new = numbered(4, [5])
+  bills = [sent_with(1, [5]), sent_with(3, [5])]
+  credit = with_own(sent_with(2, [-5]), text(:currency, "EUR"))
+  new = sent_with(4, [5])
   expect checked(new, bills + [credit, credit]).0 == 3
   expect verdicts(new, bills + [credit, credit]) == ["already billed in batch 3"]
 
@@ -162,7 +162,7 @@ test "a copy counts once, but a batch that differs in one byte is no copy" {
 }
 
 test "once a batch has accepted a call, that decides and not the history" {
-  expect verdicts(numbered(1, [5, 5, -5, 6, 6]), [numbered(7, [5])]) == [
+  expect verdicts(sent_with(1, [5, 5, -5, 6, 6]), [sent_with(7, [5])]) == [
     "already billed in batch 7",
     "already billed in batch 7",
     "",

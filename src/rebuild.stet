@@ -4,7 +4,7 @@ import ./codes
 import ./encoding
 import ./fields
 import ./layout
-import ./numbering { Numbering }
+import ./renumbering { Renumbering }
 import ./record { Record }
 import ./totals { sum_over }
 
@@ -28,19 +28,19 @@ pub fn with_calls(header: Record, take calls: List<Record>) -> Batch {
 
   used = Set.of(calls.flat_map(call => codes.all_in(call)))
   defined = header.children().filter_map(field => codes.defined_by(field))
-  numbering = Numbering(defined.filter(code => used.has(code)) + used.keys())
-  new_header = numbering.apply_to_header(header)
+  renumbering = Renumbering(defined.filter(code => used.has(code)) + used.keys())
+  new_header = renumbering.apply_to_header(header)
 
   // Each call is replaced in turn, so that a large batch isn't held twice.
-  for edit call in calls { call = numbering.apply(call) }
+  for edit call in calls { call = renumbering.apply(call) }
   prove every i in 0..calls.size {
     codes.point_to_the_same((old calls)[i], header, calls[i], new_header)
   } by {
-    numbering.keeps_meanings((old calls)[i], header, calls[i], new_header)
+    renumbering.keeps_meanings((old calls)[i], header, calls[i], new_header)
   }
 
   proof {
-    numbering.leaves_no_spare_entries(old calls, calls, new_header)
+    renumbering.leaves_no_spare_entries(old calls, calls, new_header)
     if batch.are_calls(old calls) { codes.all_stay_parsed(old calls, calls, layout.top_level) }
   }
 

@@ -14,7 +14,7 @@ import ./layout { Kind }
 import ./rebuild { is_as_sent, is_made_of }
 import ./record { Record }
 import ./returns
-import ./sequencing { Sequence, numbered }
+import ./sequencing { Sequence, with_sequence }
 import ./split { Outcome, Parts, calls_where }
 import ./strays
 import ./tables
@@ -35,7 +35,7 @@ pub proof fn the_accepted_file_reads_back(file: [u8], history: History, sequence
       and batch.read(passed_on) returns accepted {
     is_made_of(
       accepted,
-      numbered(original.header, sequence),
+      with_sequence(original.header, sequence),
       calls_where(original.calls, outcome.report, false),
     )
   }
@@ -50,7 +50,7 @@ pub proof fn the_accepted_file_reads_back(file: [u8], history: History, sequence
     }
 
     if batch.read(passed_on) returns accepted {
-      spec header = numbered(original.header, sequence)
+      spec header = with_sequence(original.header, sequence)
       spec kept = calls_where(original.calls, outcome.report, false)
       prove every parts: Parts {
         if outcome.holds(parts, original, sequence) { is_made_of(accepted, header, kept) }
@@ -187,7 +187,7 @@ pub proof fn the_accepted_file_has_no_faults(file: [u8], history: History, seque
     spec kept = calls_where(original.calls, outcome.report, false)
     only_sound_calls_are_accepted(original.calls, original.header, outcome.report)
     number_changes_no_verdict(original.header, kept, sequence)
-    sound_calls_make_a_sound_batch(accepted, numbered(original.header, sequence), kept)
+    sound_calls_make_a_sound_batch(accepted, with_sequence(original.header, sequence), kept)
     the_accepted_file_has_what_was_booked(file, history, sequence)
     duplicates.accepted_take_turns(original.calls, original.header, history)
     if History.empty() returns nothing {
@@ -262,7 +262,9 @@ pub proof fn my_number_changes_nothing_else(file: [u8], history: History, sequen
     any written: Batch {
       written.is_parsed()
         and written.is_written_as(without)
-        and Batch { ..written, header: numbered(written.header, sequence) }.is_written_as(passed_on)
+        and Batch { ..written, header: with_sequence(written.header, sequence) }.is_written_as(
+          passed_on
+        )
     }
   }
 }

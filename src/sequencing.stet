@@ -11,12 +11,12 @@ import ./record { Record }
 pub type Sequence = Int where 1 <= it <= 2_147_483_647
 
 // The header that an accepted batch is made from, with `--sequence` or without.
-pub spec fn numbered(header: Record, sequence: Sequence?) -> Record {
+pub spec fn with_sequence(header: Record, sequence: Sequence?) -> Record {
   number = sequence else return header
-  Record { body: :group(:header, all_numbered(header.children(), number)) }
+  Record { body: :group(:header, all_with_sequence(header.children(), number)) }
 }
 
-spec fn all_numbered(own: [Record], sequence: Sequence) -> [Record] {
+spec fn all_with_sequence(own: [Record], sequence: Sequence) -> [Record] {
   own.map(field => match field.body {
     :number(:sequence, _) => Record { body: :number(:sequence, sequence) }
     else => field
@@ -25,7 +25,7 @@ spec fn all_numbered(own: [Record], sequence: Sequence) -> [Record] {
 
 // Returns a header with this number in its sequence field, and nothing else changed.
 pub fn set_in(header: Record, sequence: Sequence) -> Record {
-  claim result == numbered(header, sequence)
+  claim result == with_sequence(header, sequence)
 
   record.group(:header, header.children().map(field => {
     if field.body is :number(:sequence, _) { record.number(:sequence, sequence) } else { field }

@@ -9,7 +9,7 @@ import ./layout { Kind }
 import ./rebuild { is_as_sent, is_made_of }
 import ./record { Record }
 import ./returns
-import ./sequencing { Sequence, numbered }
+import ./sequencing { Sequence, with_sequence }
 import ./strays
 import ./totals { Totals, sum_over }
 import ./wire
@@ -34,7 +34,7 @@ pub spec fn calls_where(calls: [Record], report: Report, is_returned: Bool) -> [
 pub spec fn Parts.make_up(self, original: Batch, report: Report, sequence: Sequence?) -> Bool {
   sent_back = calls_where(original.calls, report, true)
   kept = calls_where(original.calls, report, false)
-  is_made_of(@accepted, numbered(original.header, sequence), kept)
+  is_made_of(@accepted, with_sequence(original.header, sequence), kept)
     and (if strays.all_in(original.records()).size > 0 {
       is_as_sent(@returned, original, sent_back)
     } else {

@@ -101,7 +101,7 @@ proof fn number_changes_no_verdict(header: Record, kept: [Record], sequence: Seq
   require header.is_group(:header), fields.is_sound(header)
   require every call in kept { calls.is_sound(call, header) }
 
-  spec after = numbered(header, sequence)
+  spec after = with_sequence(header, sequence)
   claim after.is_group(:header) and fields.is_sound(after)
   claim every call in kept { calls.is_sound(call, after) }
   claim booking.all_in(kept, after) == booking.all_in(kept, header)
@@ -186,7 +186,7 @@ proof fn the_accepted_file_has_what_was_booked(file: [u8], history: History, seq
     only_sound_calls_are_accepted(original.calls, original.header, outcome.report)
     kept_calls_are_booked(original, original.calls.size, outcome.report, history)
     number_changes_no_verdict(original.header, kept, sequence)
-    bookings_are_kept(accepted, numbered(original.header, sequence), kept)
+    bookings_are_kept(accepted, with_sequence(original.header, sequence), kept)
   }
 }
 
@@ -219,7 +219,7 @@ proof fn bookings_are_kept(part: Batch, header: Record, kept: [Record]) {
 proof fn keeps_its_name(original: Batch, accepted: Batch, sequence: Sequence?) {
   require original.is_parsed(), check.is_usable(original)
 
-  spec header = numbered(original.header, sequence)
+  spec header = with_sequence(original.header, sequence)
 
   require codes.each_differs_only_in_codes(
     codes.own_fields(header),

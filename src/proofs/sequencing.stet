@@ -2,17 +2,17 @@
 part of sequencing
 
 proof fn entries_are_untouched(own: [Record], sequence: Sequence, code: Code) {
-  claim codes.entries_for(all_numbered(own, sequence), code) == codes.entries_for(own, code)
+  claim codes.entries_for(all_with_sequence(own, sequence), code) == codes.entries_for(own, code)
 
   if own.size > 0 { entries_are_untouched(own[..own.size - 1], sequence, code) }
 }
 
 pub proof fn keeps_entries(header: Record, sequence: Sequence?) {
-  claim codes.have_same_entries(header, numbered(header, sequence))
+  claim codes.have_same_entries(header, with_sequence(header, sequence))
 
   if sequence is some(number) {
     prove every code: Code {
-      codes.entries_for(all_numbered(header.children(), number), code)
+      codes.entries_for(all_with_sequence(header.children(), number), code)
         == codes.entries_for(header.children(), code)
     } by {
       entries_are_untouched(header.children(), number, code)
@@ -21,10 +21,10 @@ pub proof fn keeps_entries(header: Record, sequence: Sequence?) {
 }
 
 proof fn tags_are_untouched(own: [Record], sequence: Sequence, tag: u16) {
-  claim all_numbered(own, sequence).count(field => field.tag() == tag)
+  claim all_with_sequence(own, sequence).count(field => field.tag() == tag)
     == own.count(field => field.tag() == tag)
   claim if tag != Kind.sequence.tag {
-    all_numbered(own, sequence).filter(field => field.tag() == tag)
+    all_with_sequence(own, sequence).filter(field => field.tag() == tag)
       == own.filter(field => field.tag() == tag)
   }
 
@@ -34,7 +34,7 @@ proof fn tags_are_untouched(own: [Record], sequence: Sequence, tag: u16) {
 pub proof fn keeps_field(header: Record, sequence: Sequence?, kind: Kind) {
   require kind is :sender | :recipient | :cutoff
 
-  spec after = numbered(header, sequence).children()
+  spec after = with_sequence(header, sequence).children()
   claim fields.text_in(after, kind) == fields.text_in(header.children(), kind)
   claim fields.number_in(after, kind) == fields.number_in(header.children(), kind)
 
@@ -43,22 +43,22 @@ pub proof fn keeps_field(header: Record, sequence: Sequence?, kind: Kind) {
 
 pub proof fn has_the_number(header: Record, sequence: Sequence) {
   require fields.number_in(header.children(), :sequence) is not none
-  claim fields.number_in(numbered(header, sequence).children(), :sequence) == sequence
+  claim fields.number_in(with_sequence(header, sequence).children(), :sequence) == sequence
 
   tags_are_untouched(header.children(), sequence, Kind.sequence.tag)
   if header.children().find_where(field => field.tag() == Kind.sequence.tag) is some(index) {
     fields.number_is_at(header.children(), :sequence, index)
-    fields.number_is_at(all_numbered(header.children(), sequence), :sequence, index)
+    fields.number_is_at(all_with_sequence(header.children(), sequence), :sequence, index)
   }
 }
 
 pub proof fn stays_sound(header: Record, sequence: Sequence?) {
   require header.is_group(:header), fields.is_sound(header)
-  claim numbered(header, sequence).is_group(:header)
-  claim fields.is_sound(numbered(header, sequence))
+  claim with_sequence(header, sequence).is_group(:header)
+  claim fields.is_sound(with_sequence(header, sequence))
 
   if sequence is some(number) {
-    spec after = all_numbered(header.children(), number)
+    spec after = all_with_sequence(header.children(), number)
     prove every member in layout.members(:header) { fields.comes_as_it_should(member, after) } by {
       tags_are_untouched(header.children(), number, member.tag)
     }
@@ -67,40 +67,40 @@ pub proof fn stays_sound(header: Record, sequence: Sequence?) {
 
 pub proof fn stays_parsed(header: Record, sequence: Sequence?) {
   require batch.is_header(header)
-  claim batch.is_header(numbered(header, sequence))
+  claim batch.is_header(with_sequence(header, sequence))
 }
 
-proof fn own_fields_are_numbered(own: [Record], sequence: Sequence) {
-  claim all_numbered(own, sequence).filter(field => not codes.is_entry(field))
-    == all_numbered(own.filter(field => not codes.is_entry(field)), sequence)
+proof fn own_fields_get_the_sequence(own: [Record], sequence: Sequence) {
+  claim all_with_sequence(own, sequence).filter(field => not codes.is_entry(field))
+    == all_with_sequence(own.filter(field => not codes.is_entry(field)), sequence)
 
-  if own.size > 0 { own_fields_are_numbered(own[..own.size - 1], sequence) }
+  if own.size > 0 { own_fields_get_the_sequence(own[..own.size - 1], sequence) }
 }
 
-// Numbering a part is like making it from a batch that was sent with that number.
+// Setting a part's sequence is like making it from a batch that was sent with that number.
 pub proof fn stays_made_of(part: Batch, header: Record, kept: [Record], sequence: Sequence) {
   require is_made_of(part, header, kept)
 
-  spec after = Batch { ..part, header: numbered(part.header, sequence) }
-  claim is_made_of(after, numbered(header, sequence), kept)
+  spec after = Batch { ..part, header: with_sequence(part.header, sequence) }
+  claim is_made_of(after, with_sequence(header, sequence), kept)
 
   keeps_entries(header, sequence)
 
   // The prover finds this one by itself, but the codes need both headers' entries.
   keeps_entries(part.header, sequence)
   prove every i in 0..kept.size {
-    codes.point_to_the_same(kept[i], numbered(header, sequence), part.calls[i], after.header)
+    codes.point_to_the_same(kept[i], with_sequence(header, sequence), part.calls[i], after.header)
   } by {
     codes.only_entries_are_pointed_to(
       kept[i],
       header,
       part.calls[i],
       part.header,
-      numbered(header, sequence),
+      with_sequence(header, sequence),
       after.header,
     )
   }
 
-  own_fields_are_numbered(header.children(), sequence)
-  own_fields_are_numbered(part.header.children(), sequence)
+  own_fields_get_the_sequence(header.children(), sequence)
+  own_fields_get_the_sequence(part.header.children(), sequence)
 }

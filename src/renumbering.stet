@@ -1,5 +1,5 @@
 // Gives the codes that one file uses new numbers, from 1 in each table.
-part proofs/numbering
+part proofs/renumbering
 
 import ./codes { Code, Table }
 import ./encoding
@@ -7,7 +7,7 @@ import ./layout
 import ./record { Record }
 import ./totals
 
-pub type Numbering { numbers: Map<Code, Int> = Map(), highest: Map<Table, Int> = Map() }
+pub type Renumbering { numbers: Map<Code, Int> = Map(), highest: Map<Table, Int> = Map() }
   claim every code, number in @numbers { number <= (@highest.get(code.table) else 0) }
 
   // Two codes of one table never get the same number.
@@ -18,17 +18,17 @@ pub type Numbering { numbers: Map<Code, Int> = Map(), highest: Map<Table, Int> =
   }
 
 // Numbers the codes in the order of their first appearance.
-pub fn Numbering.new(used: [Code]) -> Numbering {
+pub fn Renumbering.new(used: [Code]) -> Renumbering {
   claim every code: Code { result.has(code) == used.has(code) }
 
-  var numbering = Numbering {}
-  for code in used { numbering.add(code) }
-  numbering
+  var renumbering = Renumbering {}
+  for code in used { renumbering.add(code) }
+  renumbering
 }
 
-pub spec fn Numbering.has(self, code: Code) -> Bool { @numbers.has(code) }
+pub spec fn Renumbering.has(self, code: Code) -> Bool { @numbers.has(code) }
 
-fn Numbering.add(edit self, code: Code) {
+fn Renumbering.add(edit self, code: Code) {
   if @numbers.has(code) { return }
   next = (@highest.get(code.table) else 0) + 1
   @highest[code.table] = next
@@ -36,7 +36,7 @@ fn Numbering.add(edit self, code: Code) {
 }
 
 // Whether `after` is `before` with each code replaced by its new number.
-pub spec fn Numbering.turns(self, before: Record, after: Record) -> Bool {
+pub spec fn Renumbering.turns(self, before: Record, after: Record) -> Bool {
   if codes.code_at(before) is some(code) {
     return codes.code_at(after) is some(new_code) and @gives(code, new_code)
   }
@@ -48,12 +48,12 @@ pub spec fn Numbering.turns(self, before: Record, after: Record) -> Bool {
     and every i in 0..fields.size { @turns(fields[i], new_fields[i]) }
 }
 
-spec fn Numbering.gives(self, code: Code, new_code: Code) -> Bool {
+spec fn Renumbering.gives(self, code: Code, new_code: Code) -> Bool {
   new_code.table == code.table and @numbers.get(code) == new_code.number
 }
 
 // Returns a record with the new number in each of its code fields, at any depth.
-pub fn Numbering.apply(self, record: Record) -> Record {
+pub fn Renumbering.apply(self, record: Record) -> Record {
   claim @turns(record, result)
   claim codes.differ_only_in_codes(record, result)
   claim totals.sum_in(result, :amount) == totals.sum_in(record, :amount)
@@ -72,8 +72,8 @@ pub fn Numbering.apply(self, record: Record) -> Record {
   }
 }
 
-// Returns a header with just the entries whose codes are numbered here, under their new numbers.
-pub fn Numbering.apply_to_header(self, header: Record) -> Record {
+// Returns a header with just the entries whose codes are renumbered here, under their new numbers.
+pub fn Renumbering.apply_to_header(self, header: Record) -> Record {
   claim result.is_group(:header)
   claim @keeps_entries(header, result) and @numbers_each_entry(result.children())
   claim codes.each_differs_only_in_codes(codes.own_fields(header), codes.own_fields(result))
@@ -94,7 +94,7 @@ pub fn Numbering.apply_to_header(self, header: Record) -> Record {
   }
 
   proof {
-    kept_entries_are_numbered(self, kept, renumbered)
+    kept_entries_are_renumbered(self, kept, renumbered)
     filtering_keeps_own_fields(self, header.children())
     codes.own_fields_follow(kept, renumbered)
     if encoding.are_parsed(header.children(), layout.members(:header)) {
@@ -105,12 +105,12 @@ pub fn Numbering.apply_to_header(self, header: Record) -> Record {
   record.group(:header, renumbered)
 }
 
-fn Numbering.keeps(self, field: Record) -> Bool {
+fn Renumbering.keeps(self, field: Record) -> Bool {
   not codes.is_entry(field) or (codes.defined_by(field) is some(code) and @numbers.has(code))
 }
 
 // Whether each new number finds the entries that its code found.
-pub spec fn Numbering.keeps_entries(self, old_header: Record, new_header: Record) -> Bool {
+pub spec fn Renumbering.keeps_entries(self, old_header: Record, new_header: Record) -> Bool {
   every code, number in @numbers {
     codes.each_differs_only_in_codes(
       codes.entries_for(old_header.children(), code),
@@ -120,7 +120,7 @@ pub spec fn Numbering.keeps_entries(self, old_header: Record, new_header: Record
 }
 
 // Whether each entry among these fields defines one of the new numbers.
-pub spec fn Numbering.numbers_each_entry(self, fields: [Record]) -> Bool {
+pub spec fn Renumbering.numbers_each_entry(self, fields: [Record]) -> Bool {
   every field in fields {
     if codes.is_entry(field) {
       codes.defined_by(field) is some(new_code) and @gives_out(new_code)
@@ -128,6 +128,6 @@ pub spec fn Numbering.numbers_each_entry(self, fields: [Record]) -> Bool {
   }
 }
 
-spec fn Numbering.gives_out(self, new_code: Code) -> Bool {
+spec fn Renumbering.gives_out(self, new_code: Code) -> Bool {
   any code, _ in @numbers { @gives(code, new_code) }
 }
