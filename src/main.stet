@@ -13,19 +13,19 @@ import ./sample
 import ./sequencing { Sequence }
 import ./show
 import ./split { Outcome }
-import ./splits { FaultyHistory, Splits, accepted_name, note_name }
+import ./history_folder { FaultyHistory, HistoryFolder, accepted_name, note_name }
 import ./summary
 import ./wire
 
 // Checks batches of roaming charges, and splits them into accepted and returned calls.
 type Command =
-  | sample(file: cli.File, Sample)  // make up a batch, and save it as a new file
-  | check(file: cli.File, Against)  // list a batch's faults
+  | sample(file: cli.File, SampleOptions)  // make up a batch, and save it as a new file
+  | check(file: cli.File, CheckOptions)    // list a batch's faults
   // save accepted.rbat and returned.rret in a new folder
-  | split(file: cli.File, folder: cli.File, Split)
+  | split(file: cli.File, folder: cli.File, SplitOptions)
   | show(file: cli.File)  // list a file's records
 
-data Sample {
+data SampleOptions {
   calls: Size = 10,        // how many calls it has
   seed: Int = 1,           // the same seed gives the same batch
   sequence: Sequence = 1,  // its sequence number
@@ -35,19 +35,19 @@ data Sample {
   where faults.size <= calls, "each --fault needs a call of its own",
     not faults.has(:duplicate_batch), "no batch is a duplicate by itself, so repeat a --sequence"
 
-data Against {
+data CheckOptions {
   history: cli.File?,  // return what the splits in this folder have already accepted
 }
 
-data Split {
+data SplitOptions {
   history: cli.File?,   // return what the splits in this folder have already accepted
   sequence: Sequence?,  // give the accepted batch this sequence number
 }
 
 Command is cli.Cli
-Split is cli.Cli { history as "--history FOLDER", sequence as "--sequence N" }
-Against is cli.Cli { history as "--history FOLDER" }
-Sample is cli.Cli { faults as "--fault" }
+SplitOptions is cli.Cli { history as "--history FOLDER", sequence as "--sequence N" }
+CheckOptions is cli.Cli { history as "--history FOLDER" }
+SampleOptions is cli.Cli { faults as "--fault" }
 
 const exit_clean: u8 = 0
 const exit_faults: u8 = 1
@@ -66,20 +66,22 @@ claim before file_trees.save_tree_with(_, options, _) {
   options.durable and not options.replace_target and not options.allow_empty_target
 }
 
-fn save_sample(path: Path, options: Sample) -> u8 {
+fn save_sample(path: Path, options: SampleOptions) -> u8 {
   file = sample.build(options.calls, options.seed, options.faults, options.sequence, options.credit)
   io.save_new(path, file)
   exit_clean
 }
 
 // Only one batch is taken apart at a time, so the new one is read again afterward.
-fn read_history(splits: Path?, file: [u8]) -> History {
+fn read_history(history_path: Path?, file: [u8]) -> History {
   claim never uses files except [files.read]
-  claim if succeeds and splits is not none and batch.read(file) returns sent { result.is_of(sent) }
+  claim if succeeds and history_path is not none and batch.read(file) returns sent {
+    result.is_of(sent)
+  }
 
-  folder = Splits.open(splits else return History.empty())
+  folder = HistoryFolder.open(history_path else return History.empty())
   var history = History(batch.read(file)) catch _ { History.empty() }
-  for found in folder.find() {
+  for found in folder.find_splits() {
     accepted = folder.read_accepted(found)
     earlier = check.read_earlier(accepted) catch Fault(fault) {
       fail FaultyHistory { message: "{found.accepted_path().display()}: {fault.line()}" }
@@ -91,22 +93,22 @@ fn read_history(splits: Path?, file: [u8]) -> History {
   history
 }
 
-fn check_file(path: Path, splits: Path?) -> u8 {
+fn check_file(path: Path, history_path: Path?) -> u8 {
   file = io.read(path)
-  history = read_history(splits, file)
+  history = read_history(history_path, file)
   report = check.report(batch.read(file), history) catch Fault(fault) { check.unreadable(fault) }
-  if splits is not none { io.write_stdout(summary.of_history(history)) }
+  if history_path is not none { io.write_stdout(summary.of_history(history)) }
   io.write_stdout(summary.of_report(report))
   exit_code(report)
 }
 
-fn split_file(path: Path, folder: Path, splits: Path?, sequence: Sequence?) -> u8 {
+fn split_file(path: Path, folder: Path, history_path: Path?, sequence: Sequence?) -> u8 {
   // It saves the split of the file that it read, and does so before it prints anything.
   claim before split.run(bytes, _, _) {
     any io.read(from, _) returned contents { from == path and contents == bytes }
   }
 
-  claim before split.run(bytes, against, _) { read_history(splits, bytes) returned against }
+  claim before split.run(bytes, against, _) { read_history(history_path, bytes) returned against }
   claim before split.run(_, _, number) { number == sequence }
   claim before save_outcome(saved, to) { to == folder and split.run returned saved }
   claim before io.write_stdout(_) { save_outcome returned _ }
@@ -115,10 +117,10 @@ fn split_file(path: Path, folder: Path, splits: Path?, sequence: Sequence?) -> u
   }
 
   file = io.read(path)
-  history = read_history(splits, file)
+  history = read_history(history_path, file)
   outcome = split.run(file, history, sequence)
   save_outcome(outcome, folder)
-  if splits is not none { io.write_stdout(summary.of_history(history)) }
+  if history_path is not none { io.write_stdout(summary.of_history(history)) }
   io.write_stdout(summary.of_report(outcome.report))
   if outcome.balance is some(balance) { io.write_stdout(summary.of_balance(balance)) }
   exit_code(outcome.report)
@@ -193,7 +195,7 @@ fn main() -> u8 {
 fn run(command: Command) -> u8 {
   match command {
     :sample(file, options) => save_sample(file.path(), options)
-    :check(file, against) => check_file(file.path(), against.history?.path())
+    :check(file, options) => check_file(file.path(), options.history?.path())
     :split(file, folder, options) =>
       split_file(file.path(), folder.path(), options.history?.path(), options.sequence)
     :show(file) => show_file(file.path())

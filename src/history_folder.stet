@@ -16,7 +16,7 @@ const max_tries = 100
 
 pub data FaultyHistory { message: Text }
 
-pub type Splits { path: Path, top: io.Folder }
+pub type HistoryFolder { path: Path, top: io.Folder }
 
 // A folder that the history lists, or has a link to.
 type OpenFolder {
@@ -31,17 +31,19 @@ type FoundFile {
   stat: io.Stat,
 }
 
-pub type Split {
+pub type SavedSplit {
   accepted: FoundFile,
   pub readonly noted: Sequence?,  // none for a copy of an accepted file, or an older split
 }
 
-pub fn Split.accepted_path(self) -> Path { @accepted.path }
+pub fn SavedSplit.accepted_path(self) -> Path { @accepted.path }
 
-pub fn Splits.open(path: Path) -> Splits { Splits { path, top: io.Folder.open_to_read(path) } }
+pub fn HistoryFolder.open(path: Path) -> HistoryFolder {
+  HistoryFolder { path, top: io.Folder.open_to_read(path) }
+}
 
 // Those that have a note come first, as `History.add` asks.
-pub fn Splits.find(self) -> List<Split> {
+pub fn HistoryFolder.find_splits(self) -> List<SavedSplit> {
   for _ in 0..max_tries {
     found = @find_once() catch io.Error { reason: :changed, .. } { continue }
     return found.sorted_by(split => split.noted is none)
@@ -50,13 +52,13 @@ pub fn Splits.find(self) -> List<Split> {
   fail io.error(@path, :changed)
 }
 
-pub fn Splits.read_accepted(self, split: Split) -> List<u8> { @read(split.accepted) }
+pub fn HistoryFolder.read_accepted(self, split: SavedSplit) -> List<u8> { @read(split.accepted) }
 
 // Fails with :changed if the history's names change meanwhile.
-fn Splits.find_once(self) -> List<Split> {
+fn HistoryFolder.find_once(self) -> List<SavedSplit> {
   before = @top.stat()
   entries = @top.list()
-  var found = List<Split>(), places = Set<Text>()
+  var found = List<SavedSplit>(), places = Set<Text>()
 
   // Links come last, so that one such as `latest` doesn't have a split read twice.
   for entry in entries.sorted_by(entry => entry.stat.kind == :link) {
@@ -78,7 +80,7 @@ fn Splits.find_once(self) -> List<Split> {
 }
 
 // Returns none unless the entry is a folder, or a link to one.
-fn Splits.open_entry(self, entry: io.Entry) -> OpenFolder? {
+fn HistoryFolder.open_entry(self, entry: io.Entry) -> OpenFolder? {
   if entry.stat.kind == :link {
     linked = @open_link(entry.name)
     @expect_same(@top.stat(entry.name), entry.stat)
@@ -94,7 +96,7 @@ fn Splits.open_entry(self, entry: io.Entry) -> OpenFolder? {
   OpenFolder { name: entry.name, place: entry.name, folder }
 }
 
-fn Splits.open_link(self, name: Str) -> OpenFolder? {
+fn HistoryFolder.open_link(self, name: Str) -> OpenFolder? {
   // The final slash makes a link to a file fail too.
   place = links.follow(@top, @path, "{name}/") catch io.Error {
     reason: :missing | :not_folder,
@@ -108,10 +110,11 @@ fn Splits.open_link(self, name: Str) -> OpenFolder? {
 }
 
 // Returns none if the folder has neither of a split's files.
-fn Splits.split_in(self, opened: OpenFolder) -> Split? {
+fn HistoryFolder.split_in(self, opened: OpenFolder) -> SavedSplit? {
   accepted = @find_file(opened, accepted_name)
-  note = @find_file(opened, note_name) else return Split { accepted: try accepted, noted: none }
-  Split {
+  note = @find_file(opened, note_name)
+    else return SavedSplit { accepted: try accepted, noted: none }
+  SavedSplit {
     accepted: accepted else fail io.error(@path_of(opened.name, accepted_name), :missing),
     noted: sequencing.read_note(@read(note))
       else fail FaultyHistory { message: "{note.path.display()}: isn't a sequence number" },
@@ -119,7 +122,7 @@ fn Splits.split_in(self, opened: OpenFolder) -> Split? {
 }
 
 // Returns none only if nothing has this name. A link to nothing is a failure.
-fn Splits.find_file(self, opened: OpenFolder, name: Str) -> FoundFile? {
+fn HistoryFolder.find_file(self, opened: OpenFolder, name: Str) -> FoundFile? {
   path = @path_of(opened.name, name)
   {
     var place = if opened.place == "" { "{name}" } else { "{opened.place}/{name}" }
@@ -135,7 +138,7 @@ fn Splits.find_file(self, opened: OpenFolder, name: Str) -> FoundFile? {
   }
 }
 
-fn Splits.read(self, found: FoundFile) -> List<u8> {
+fn HistoryFolder.read(self, found: FoundFile) -> List<u8> {
   {
     file = @top.open(found.place)
     @expect_same(file.stat(), found.stat)
@@ -145,8 +148,8 @@ fn Splits.read(self, found: FoundFile) -> List<u8> {
   }
 }
 
-fn Splits.expect_same(self, now: io.Stat?, before: io.Stat) {
+fn HistoryFolder.expect_same(self, now: io.Stat?, before: io.Stat) {
   if not (now is some(stat) and stat.is_same_file(before)) { fail io.error(@path, :changed) }
 }
 
-fn Splits.path_of(self, folder: Str, file: Str) -> Path { "{@path}/{folder}/{file}" }
+fn HistoryFolder.path_of(self, folder: Str, file: Str) -> Path { "{@path}/{folder}/{file}" }
