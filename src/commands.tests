@@ -27,9 +27,9 @@ pub fn split_sample(name: Str, options: Str, mine: Int? = none) -> CommandResult
 // One call is billed in batch 41, credited in 42, and billed again in 43 and 44. The first two are
 // split into splits/1 and splits/2, with my numbers 1 and 2.
 pub fn bill_and_credit() {
-  for sent_as in 41..=44 {
-    credit = if sent_as == 42 { " --credit" } else { "" }
-    expect run_command("sample {sent_as} --calls 1 --sequence {sent_as}{credit}")
+  for sent_sequence in 41..=44 {
+    credit = if sent_sequence == 42 { " --credit" } else { "" }
+    expect run_command("sample {sent_sequence} --calls 1 --sequence {sent_sequence}{credit}")
       == CommandResult {}
   }
 

@@ -4,6 +4,7 @@ import ./batch { Batch }
 import ./booking { Booking, Identity, Side }
 import ./fields
 import ./record { Record }
+import ./sequencing { Sequence, sequence_of }
 import ./tables { Tables }
 
 data Carriers { sender: List<u8>, recipient: List<u8> }
@@ -17,11 +18,11 @@ pub type Digest = [u8; 32]
 
 // What a copy of a split shares with it. The digest alone isn't enough, since two of the partner's
 // batches can make the same accepted file if they're given the same number.
-pub data Fingerprint { digest: Digest, sent_as: Int }
+pub data Fingerprint { digest: Digest, sent_sequence: Sequence }
 
 pub type History {
   carriers: Carriers? = none,                           // the new batch's, unless either is faulty
-  sequence: Int? = none,                                // the new batch's, unless it's faulty
+  sequence: Sequence? = none,                           // the new batch's, unless it's faulty
   accounts: Map<Identity, Account> = Map(),             // for just the new batch's calls
   pub readonly fingerprints: Set<Fingerprint> = Set(),  // of the batches that count
   digests: Set<Digest> = Set(),                         // those in `fingerprints`
@@ -31,19 +32,20 @@ pub type History {
   claim @fingerprints.size == @counted.size
   claim every digest: Digest { @digests.has(digest) == has_digest(@fingerprints, digest) }
   claim @has_sequence
-    == (@sequence is not none and any earlier in @fingerprints { earlier.sent_as == @sequence })
+    == (@sequence is not none
+      and any earlier in @fingerprints { earlier.sent_sequence == @sequence })
   claim every identity, account in @accounts {
     account.bills.times == times_in(@counted, Booking { identity, side: :bill })
       and account.credits.times == times_in(@counted, Booking { identity, side: :credit })
   }
 
-pub spec fn sequence_of(batch: Batch) -> Int? {
-  fields.number_in(batch.header.children(), :sequence)
-}
-
-// The partner's number for an accepted batch is in its split's note, if it has one.
-pub spec fn fingerprint_of(accepted: Batch, digest: Digest, noted: Int?) -> Fingerprint? {
-  Fingerprint { digest, sent_as: try (noted else sequence_of(accepted)) }
+// The partner's number for an accepted batch is in its split's sent_sequence.txt, if it has one.
+pub spec fn fingerprint_of(
+  accepted: Batch,
+  digest: Digest,
+  sent_sequence: Sequence?,
+) -> Fingerprint? {
+  Fingerprint { digest, sent_sequence: try (sent_sequence else sequence_of(accepted)) }
 }
 
 spec fn has_digest(fingerprints: Set<Fingerprint>, digest: Digest) -> Bool {
@@ -93,20 +95,16 @@ pub fn History.new(batch: Batch) -> History {
     if booking.of(call, tables) is some(booked) { accounts[booked.identity] = Account {} }
   }
 
-  History {
-    accounts,
-    carriers: carriers_of(batch.header),
-    sequence: fields.sound_number(batch.header, :sequence)?.value,
-  }
+  History { accounts, carriers: carriers_of(batch.header), sequence: sequencing.of(batch) }
 }
 
 // Adds a batch that has no faults but duplicate calls, if it has the same sender and recipient and
-// isn't a copy of one that's been added. Add all those that have a note first, since one without is
-// a copy of any that has its digest.
-pub fn History.add(edit self, earlier: Batch, digest: Digest, noted: Int? = none) {
-  spec added = fingerprint_of(earlier, digest, noted)
+// isn't a copy of one that's been added. Add all those that have a sent_sequence.txt first, since
+// one without is a copy of any that has its digest.
+pub fn History.add(edit self, earlier: Batch, digest: Digest, sent_sequence: Sequence? = none) {
+  spec added = fingerprint_of(earlier, digest, sent_sequence)
   spec is_copy = (added is some(known) and (old @fingerprints).has(known))
-    or (noted is none and has_digest(old @fingerprints, digest))
+    or (sent_sequence is none and has_digest(old @fingerprints, digest))
   claim every batch: Batch {
     if (old self).is_of(batch) {
       is_new = have_same_carriers(batch, earlier) and not is_copy
@@ -122,11 +120,10 @@ pub fn History.add(edit self, earlier: Batch, digest: Digest, noted: Int? = none
   claim if is_copy { identical(self, old self) }
 
   if @carriers is none or carriers_of(earlier.header) != @carriers { return }
-  stated = fields.sound_number(earlier.header, :sequence)
-    else panic("a batch with no faults has a sequence number")
-  sequence = noted else stated.value
-  fingerprint = Fingerprint { digest, sent_as: sequence }
-  if @fingerprints.has(fingerprint) or (noted is none and @digests.has(digest)) { return }
+  stated = sequencing.of(earlier) else panic("a batch with no faults has a sequence number")
+  sequence = sent_sequence else stated
+  fingerprint = Fingerprint { digest, sent_sequence: sequence }
+  if @fingerprints.has(fingerprint) or (sent_sequence is none and @digests.has(digest)) { return }
   @fingerprints.add(fingerprint)
   @digests.add(digest)
   @counted = proof_only(@counted + [earlier])

@@ -211,7 +211,7 @@ test "a run of splits into one history agrees with the judge, and pays for nothi
 
 // ## The partner's numbers, and mine
 
-test "the history knows a split by the number in its note, and not by its accepted file's"
+test "the history knows a split by its sent_sequence.txt, and not by its accepted file"
     with scenarios {
   with_history(() => {
     expect split_sample("a", "--calls 1 --sequence 7").exit_code == 0
@@ -326,7 +326,7 @@ test "a copy of just a numbered accepted.rbat doesn't count, whatever its folder
   })
 }
 
-test "an older split with no note goes by its own number, unless one with a note is identical"
+test "a split with no sent_sequence.txt counts, unless an identical one has that file"
     with scenarios {
   with_history(() => {
     bill_and_credit()
@@ -417,7 +417,7 @@ test "a history with my numbers and with copies gives the answers of one with ne
 type SmallNumber = Int where 1 <= it <= 4
 type Copied = whole_folder | accepted_only
 data Copying { day: u8, what: Copied, is_listed_first: Bool }
-data Day { sent_as: SmallNumber, is_credit: Bool, mine: SmallNumber?, copying: Copying? }
+data Day { sent_sequence: SmallNumber, is_credit: Bool, mine: SmallNumber?, copying: Copying? }
 
 test "one call's bills and credits take turns, however its splits are numbered and copied" (
   days: [Day; 6],
@@ -427,7 +427,7 @@ test "one call's bills and credits take turns, however its splits are numbered a
     var numbers = Set<Int>(), bills = 0, credits = 0
     for index, day in days {
       credit = if day.is_credit { " --credit" } else { "" }
-      _ = run_command("sample {index} --calls 1 --sequence {day.sent_as}{credit}")
+      _ = run_command("sample {index} --calls 1 --sequence {day.sent_sequence}{credit}")
       check = "check {index} --history splits"
       before = run_command(check)
       if day.copying is some(copying) and index > 0 {
@@ -444,8 +444,9 @@ test "one call's bills and credits take turns, however its splits are numbered a
 
       done = run_command("split {index} splits/{index} --history splits{sequence_option(day.mine)}")
       is_due = if day.is_credit { bills > credits or credits == 0 } else { bills <= credits }
-      expect done.exit_code == if numbers.has(day.sent_as) { 3 } else if is_due { 0 } else { 1 }
-      numbers.add(day.sent_as)
+      expect done.exit_code
+        == if numbers.has(day.sent_sequence) { 3 } else if is_due { 0 } else { 1 }
+      numbers.add(day.sent_sequence)
       if done.exit_code == 0 {
         if day.is_credit { credits += 1 } else { bills += 1 }
       }

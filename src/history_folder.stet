@@ -6,9 +6,7 @@
 import io
 import ./links
 import ./sequencing { Sequence }
-
-pub const accepted_name = "accepted.rbat"
-pub const note_name = "sent_sequence.txt"
+import ./split_folder { accepted_name, sent_sequence_name }
 
 // A split that's being saved meanwhile can spoil a few tries. A history that never rests can't be
 // read.
@@ -33,7 +31,7 @@ type FoundFile {
 
 pub type SavedSplit {
   accepted: FoundFile,
-  pub readonly noted: Sequence?,  // none for a copy of an accepted file, or an older split
+  pub readonly sent_sequence: Sequence?,  // none for a copy of an accepted file, or an older split
 }
 
 pub fn SavedSplit.accepted_path(self) -> Path { @accepted.path }
@@ -42,11 +40,11 @@ pub fn HistoryFolder.open(path: Path) -> HistoryFolder {
   HistoryFolder { path, top: io.Folder.open_to_read(path) }
 }
 
-// Those that have a note come first, as `History.add` asks.
+// Those that have a sent_sequence.txt come first, as `History.add` asks.
 pub fn HistoryFolder.find_splits(self) -> List<SavedSplit> {
   for _ in 0..max_tries {
     found = @find_once() catch io.Error { reason: :changed, .. } { continue }
-    return found.sorted_by(split => split.noted is none)
+    return found.sorted_by(split => split.sent_sequence is none)
   }
 
   fail io.error(@path, :changed)
@@ -112,12 +110,13 @@ fn HistoryFolder.open_link(self, name: Str) -> OpenFolder? {
 // Returns none if the folder has neither of a split's files.
 fn HistoryFolder.split_in(self, opened: OpenFolder) -> SavedSplit? {
   accepted = @find_file(opened, accepted_name)
-  note = @find_file(opened, note_name)
-    else return SavedSplit { accepted: try accepted, noted: none }
+  sequence_file = @find_file(opened, sent_sequence_name)
+    else return SavedSplit { accepted: try accepted, sent_sequence: none }
   SavedSplit {
     accepted: accepted else fail io.error(@path_of(opened.name, accepted_name), :missing),
-    noted: sequencing.read_note(@read(note))
-      else fail FaultyHistory { message: "{note.path.display()}: isn't a sequence number" },
+    sent_sequence: split_folder.parse_sent_sequence(@read(sequence_file)) else fail FaultyHistory {
+      message: "{sequence_file.path.display()}: isn't a sequence number",
+    },
   }
 }
 

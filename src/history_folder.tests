@@ -66,7 +66,7 @@ test "a history that can't be listed or read is named" with scenarios {
   })
 }
 
-test "a note that's damaged or can't be read stops everything" with scenarios {
+test "a sent_sequence.txt that's damaged or can't be read stops everything" with scenarios {
   (damaged, line) = each(
     ("sent_sequence.txt", "splits/a/sent_sequence.txt: isn't a sequence number"),
     ("sent_sequence.txt/inside", "\"splits/a/sent_sequence.txt\": it's a folder"),
@@ -91,7 +91,7 @@ test "a split whose accepted.rbat has been moved out stops everything, until its
   })
 }
 
-test "a note that's a link to nothing stops everything" with scenarios {
+test "a sent_sequence.txt that's a link to nothing stops everything" with scenarios {
   with_history(() => {
     bill_and_credit()
     remove_file("splits/1/sent_sequence.txt")
@@ -115,28 +115,28 @@ fn put_in_state(name: Str, state: FileState) {
   }
 }
 
-test "whatever has become of a split's two files, it's known, or named, or has neither"
+test "whatever has become of accepted.rbat and sent_sequence.txt, no split is missed"
     with scenarios {
   accepted = each(FileState.all)
-  note = each(FileState.all)
+  sent_sequence = each(FileState.all)
   with_history(() => {
     bill_and_credit()
     put_in_state("accepted.rbat", accepted)
-    put_in_state("sent_sequence.txt", note)
+    put_in_state("sent_sequence.txt", sent_sequence)
     done = run_command("split 41 out --history splits")
     is_accepted_sound = accepted is :sound | :link_to_sound
-    is_note_sound = note is :sound | :link_to_sound
-    if accepted == :absent and note == :absent {
+    is_sent_sequence_sound = sent_sequence is :sound | :link_to_sound
+    if accepted == :absent and sent_sequence == :absent {
       expect done.exit_code == 0 and done.stdout.starts_with("earlier batches: 1\n")
-    } else if is_accepted_sound and note == :absent {
+    } else if is_accepted_sound and sent_sequence == :absent {
       expect done.exit_code == 0 and done.stdout.starts_with("earlier batches: 2\n")
-    } else if is_accepted_sound and is_note_sound {
+    } else if is_accepted_sound and is_sent_sequence_sound {
       expect done.exit_code == 3 and done.stdout.contains("batch 41 was already accepted\n")
     } else {
       expect done.exit_code == 2 and done.stdout == "" and done.stderr.lines().size == 1
       expect (not is_accepted_sound and done.stderr.contains("splits/1/accepted.rbat"))
-        or (not is_note_sound
-          and note != :absent
+        or (not is_sent_sequence_sound
+          and sent_sequence != :absent
           and done.stderr.contains("splits/1/sent_sequence.txt"))
       expect read_file_bytes("out/returned.rret") is none
     }

@@ -9,11 +9,12 @@ import ./batch
 import ./check { Report }
 import ./fault { Fault, Reason }
 import ./history { History }
+import ./history_folder { FaultyHistory, HistoryFolder }
 import ./sample
 import ./sequencing { Sequence }
 import ./show
 import ./split { Outcome }
-import ./history_folder { FaultyHistory, HistoryFolder, accepted_name, note_name }
+import ./split_folder { accepted_name, returned_name, sent_sequence_name }
 import ./summary
 import ./wire
 
@@ -87,7 +88,7 @@ fn read_history(history_path: Path?, file: [u8]) -> History {
       fail FaultyHistory { message: "{found.accepted_path().display()}: {fault.line()}" }
     }
 
-    history.add(earlier, sha256.sha256(accepted), found.noted)
+    history.add(earlier, sha256.sha256(accepted), found.sent_sequence)
   }
 
   history
@@ -134,10 +135,10 @@ fn save_outcome(outcome: Outcome, folder: Path) {
     if outcome.accepted_file is some(file) { tree.add_file(accepted_name, fill: add => add(file)) }
 
     if outcome.sent_sequence is some(number) {
-      tree.add_file(note_name, fill: add => add(sequencing.note_of(number)))
+      tree.add_file(sent_sequence_name, fill: add => add(split_folder.format_sent_sequence(number)))
     }
 
-    tree.add_file("returned.rret", fill: add => add(outcome.return_file))
+    tree.add_file(returned_name, fill: add => add(outcome.return_file))
   })
 }
 

@@ -1,4 +1,4 @@
-// A batch's sequence number, and the note that keeps the partner's beside the accepted batch.
+// Reads a batch's sequence number, and sets it.
 part proofs/sequencing
 
 import ./batch { Batch }
@@ -9,6 +9,17 @@ import ./rebuild { is_made_of }
 import ./record { Record }
 
 pub type Sequence = Int where 1 <= it <= 2_147_483_647
+
+pub spec fn sequence_of(batch: Batch) -> Sequence? {
+  Sequence.of(try fields.number_in(batch.header.children(), :sequence))
+}
+
+// Returns none if the field is missing or faulty.
+pub fn of(batch: Batch) -> Sequence? {
+  claim result == sequence_of(batch)
+
+  Sequence.of((try fields.sound_number(batch.header, :sequence)).value)
+}
 
 // The header that an accepted batch is made from, with `--sequence` or without.
 pub spec fn with_sequence(header: Record, sequence: Sequence?) -> Record {
@@ -30,18 +41,4 @@ pub fn set_in(header: Record, sequence: Sequence) -> Record {
   record.group(:header, header.children().map(field => {
     if field.body is :number(:sequence, _) { record.number(:sequence, sequence) } else { field }
   }))
-}
-
-pub fn note_of(sent_as: Int) -> Text { "{sent_as}\n" }
-
-pub fn read_note(note: [u8]) -> Sequence? { Sequence.of(try note.trim().parse_digits(10)) }
-
-test read_note {
-  "41\n"         => 41
-  "2147483647"   => 2_147_483_647
-  "2147483648\n" => none
-  "0\n"          => none
-  "-1\n"         => none
-  "4 1\n"        => none
-  ""             => none
 }

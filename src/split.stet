@@ -3,13 +3,12 @@ import ./batch { Batch }
 import ./check { Report }
 import ./encoding
 import ./fault { Fault }
-import ./fields
-import ./history { History, sequence_of }
+import ./history { History }
 import ./layout { Kind }
 import ./rebuild { is_as_sent, is_made_of }
 import ./record { Record }
 import ./returns
-import ./sequencing { Sequence, with_sequence }
+import ./sequencing { Sequence, sequence_of, with_sequence }
 import ./strays
 import ./totals { Totals, sum_over }
 import ./wire
@@ -84,7 +83,7 @@ pub data Outcome {
   report: Report,
   balance: Balance?,         // none if the file can't be read
   accepted_file: List<u8>?,  // none if the batch is spoiled
-  sent_sequence: Int?,       // the partner's number, if there's an accepted file
+  sent_sequence: Sequence?,  // the partner's number, if there's an accepted file
   return_file: List<u8>,
 }
 
@@ -147,7 +146,7 @@ pub fn run(file: [u8], history: History = History.empty(), sequence: Sequence? =
 
   report = check.report(original, history)
   original_totals = totals.of(original.calls)
-  sent_as = fields.sound_number(original.header, :sequence)?.value
+  sent_sequence = sequencing.of(original)
   spec whole = original
   var parts = divide(take original, report)
   proof if report.is_spoiled() { spoiled_batch_has_nothing_accepted(whole.calls, report) }
@@ -172,9 +171,15 @@ pub fn run(file: [u8], history: History = History.empty(), sequence: Sequence? =
   }
 
   accepted_file = if report.is_spoiled() { none } else { some(parts.accepted.bytes()) }
-  sent_sequence = if report.is_spoiled() { none } else { sent_as }
   return_file = returns.file_of(parts.returned, report)
-  outcome = Outcome { report, balance, accepted_file, sent_sequence, return_file }
+  outcome = Outcome {
+    report,
+    balance,
+    accepted_file,
+    sent_sequence: if accepted_file is none { none } else { sent_sequence },
+    return_file,
+  }
+
   prove parts.make_up(whole, outcome.report, sequence)
   outcome
 }
