@@ -1,9 +1,9 @@
-import sha256
 import ./batch
 import ./builders {
   batch_of, call, charge, exchange_rate, tax, tax_rate, time_offset, with_field, with_own,
 }
 import ./check
+import ./history { history_of }
 import ./record { Record, group, number, raw, text }
 
 fn entries() -> List<Record> {
@@ -90,11 +90,7 @@ test "a spoiled batch has no duplicate calls" {
 // Returns how many earlier batches count, and the report.
 fn checked(made: Batch, earlier: [Batch]) -> (Int, check.Report) {
   sent = batch.read(made.bytes())
-  var history = History(sent)
-  for file in earlier.map(other => other.bytes()) {
-    history.add(check.read_earlier(file), sha256.sha256(file))
-  }
-
+  history = history_of(sent, earlier)
   (history.batch_count(), check.report(sent, history))
 }
 

@@ -1,8 +1,14 @@
-// What the batches that were accepted earlier say about one new batch. It keeps nothing else of
-// them but a few bytes each, by which it knows a copy.
+// Which earlier batches count, and what they say about one new batch.
+//
+// An accepted file in the history's folder counts if it has the new batch's sender and recipient,
+// and isn't a copy of one that counts. `History.is_copy` says what a copy is.
+import sha256
 import ./batch { Batch }
 import ./booking { Booking, Identity, Side }
+import ./check
+import ./fault { Fault }
 import ./fields
+import ./history_folder { FaultyHistory, HistoryFolder }
 import ./record { Record }
 import ./sequencing { Sequence, sequence_of }
 import ./tables { Tables }
@@ -16,60 +22,26 @@ data Account { bills: Tally = Tally {}, credits: Tally = Tally {} }
 // The SHA-256 of an accepted file.
 pub type Digest = [u8; 32]
 
-// What a copy of a split shares with it. The digest alone isn't enough, since two of the partner's
-// batches can make the same accepted file if they're given the same number.
-pub data Fingerprint { digest: Digest, sent_sequence: Sequence }
-
+// It keeps only a few bytes of each earlier batch.
 pub type History {
-  carriers: Carriers? = none,                           // the new batch's, unless either is faulty
-  sequence: Sequence? = none,                           // the new batch's, unless it's faulty
-  accounts: Map<Identity, Account> = Map(),             // for just the new batch's calls
-  pub readonly fingerprints: Set<Fingerprint> = Set(),  // of the batches that count
-  digests: Set<Digest> = Set(),                         // those in `fingerprints`
+  carriers: Carriers? = none,                // the new batch's, unless either is faulty
+  sequence: Sequence? = none,                // the new batch's, unless it's faulty
+  accounts: Map<Identity, Account> = Map(),  // for just the new batch's calls
+
+  // The partner's numbers for each accepted file that counts. Two of their batches can make the
+  // same file, if I give both one number.
+  sent_sequences: Map<Digest, Set<Sequence>> = Map(),
   pub readonly has_sequence: Bool = false,
   pub readonly counted: ProofOnly<List<Batch>> = proof_only([]),
 }
-  claim @fingerprints.size == @counted.size
-  claim every digest: Digest { @digests.has(digest) == has_digest(@fingerprints, digest) }
+  claim @sent_sequences.values().sum(numbers => numbers.size) == @counted.size
+  claim every _, numbers in @sent_sequences { numbers.size > 0 }
   claim @has_sequence
-    == (@sequence is not none
-      and any earlier in @fingerprints { earlier.sent_sequence == @sequence })
+    == (@sequence is some(own) and any _, numbers in @sent_sequences { numbers.has(own) })
   claim every identity, account in @accounts {
     account.bills.times == times_in(@counted, Booking { identity, side: :bill })
       and account.credits.times == times_in(@counted, Booking { identity, side: :credit })
   }
-
-// The partner's number for an accepted batch is in its split's sent_sequence.txt, if it has one.
-pub spec fn fingerprint_of(
-  accepted: Batch,
-  digest: Digest,
-  sent_sequence: Sequence?,
-) -> Fingerprint? {
-  Fingerprint { digest, sent_sequence: try (sent_sequence else sequence_of(accepted)) }
-}
-
-spec fn has_digest(fingerprints: Set<Fingerprint>, digest: Digest) -> Bool {
-  any earlier in fingerprints { earlier.digest == digest }
-}
-
-// How many calls in these batches make this booking.
-pub spec fn times_in(batches: [Batch], booked: Booking) -> Int {
-  claim result >= 0
-
-  batches.sum(batch => booking.all_in(batch.calls, batch.header).count(other => other == booked))
-}
-
-// Whether two batches have the same sound sender, and the same sound recipient.
-pub spec fn have_same_carriers(first: Batch, second: Batch) -> Bool {
-  carriers_in(first.header) is not none and carriers_in(first.header) == carriers_in(second.header)
-}
-
-spec fn carriers_in(header: Record) -> Carriers? {
-  Carriers {
-    sender: try fields.text_in(header.children(), :sender),
-    recipient: try fields.text_in(header.children(), :recipient),
-  }
-}
 
 // Whether a history was made for this batch, so that it has looked for its number and its calls.
 pub spec fn History.is_of(self, batch: Batch) -> Bool {
@@ -86,7 +58,7 @@ pub fn History.empty() -> History {
 }
 
 // A history of this batch, with no earlier batches yet.
-pub fn History.new(batch: Batch) -> History {
+fn History.new(batch: Batch) -> History {
   claim result.is_of(batch) and result.counted.size == 0
 
   tables = Tables(batch.header)
@@ -98,34 +70,71 @@ pub fn History.new(batch: Batch) -> History {
   History { accounts, carriers: carriers_of(batch.header), sequence: sequencing.of(batch) }
 }
 
-// Adds a batch that has no faults but duplicate calls, if it has the same sender and recipient and
-// isn't a copy of one that's been added. Add all those that have a sent_sequence.txt first, since
-// one without is a copy of any that has its digest.
-pub fn History.add(edit self, earlier: Batch, digest: Digest, sent_sequence: Sequence? = none) {
-  spec added = fingerprint_of(earlier, digest, sent_sequence)
-  spec is_copy = (added is some(known) and (old @fingerprints).has(known))
-    or (sent_sequence is none and has_digest(old @fingerprints, digest))
+// ## Which earlier batches count
+
+// Reads the history of the batch in `file`, if there's a folder to read it from. Only one batch is
+// taken apart at a time, so the caller reads `file` again afterward.
+pub fn History.read(path: Path?, file: [u8]) -> History {
+  claim never uses files except [files.read]
+  claim if succeeds and path is not none and batch.read(file) returns sent { result.is_of(sent) }
+
+  folder = HistoryFolder.open(path else return History.empty())
+  var history = History(batch.read(file)) catch _ { History.empty() }
+
+  // Those with no sent_sequence.txt go last, since each may be a copy of one that has it.
+  for saved in folder.find_splits().sorted_by(saved => saved.sent_sequence is none) {
+    accepted = folder.read_accepted(saved)
+    earlier = check.read_earlier(accepted) catch Fault(fault) {
+      fail FaultyHistory { message: "{saved.accepted_path().display()}: {fault.line()}" }
+    }
+
+    history.add(earlier, sha256.sha256(accepted), saved.sent_sequence)
+  }
+
+  history
+}
+
+// An accepted file is a copy if the same bytes have been counted under the number in its
+// sent_sequence.txt. If it has none, any number will do, since the one inside it may be mine.
+fn History.is_copy(self, digest: Digest, sent_sequence: Sequence?) -> Bool {
+  numbers = @sent_sequences.get(digest) else return false
+  if sent_sequence is some(number) { numbers.has(number) } else { true }
+}
+
+// Whether an accepted file counts, as the batch that the partner sent under this number.
+pub spec fn History.counts(self, digest: Digest, sent_sequence: Sequence) -> Bool {
+  @sent_sequences.get(digest) is some(numbers) and numbers.has(sent_sequence)
+}
+
+// Adds a batch that has no faults but duplicate calls, if it counts. With no sent_sequence.txt, it
+// goes by its own number.
+fn History.add(edit self, earlier: Batch, digest: Digest, sent_sequence: Sequence?) {
+  spec was_counted = any number: Sequence {
+    (old self).counts(digest, number) and (sent_sequence is none or number == sent_sequence)
+  }
+
   claim every batch: Batch {
     if (old self).is_of(batch) {
-      is_new = have_same_carriers(batch, earlier) and not is_copy
+      is_new = have_same_carriers(batch, earlier) and not was_counted
       @is_of(batch)
         and @counted == (if is_new { old @counted + [earlier] } else { old @counted })
-        and every other: Fingerprint {
-          @fingerprints.has(other)
-            == ((old @fingerprints).has(other) or (is_new and other == added))
+        and every other: Digest, number: Sequence {
+          @counts(other, number)
+            == ((old self).counts(other, number)
+              or (is_new
+                and other == digest
+                and number == (sent_sequence else sequence_of(earlier))))
         }
     }
   }
 
-  claim if is_copy { identical(self, old self) }
+  claim if was_counted { identical(self, old self) }
 
   if @carriers is none or carriers_of(earlier.header) != @carriers { return }
-  stated = sequencing.of(earlier) else panic("a batch with no faults has a sequence number")
-  sequence = sent_sequence else stated
-  fingerprint = Fingerprint { digest, sent_sequence: sequence }
-  if @fingerprints.has(fingerprint) or (sent_sequence is none and @digests.has(digest)) { return }
-  @fingerprints.add(fingerprint)
-  @digests.add(digest)
+  if @is_copy(digest, sent_sequence) { return }
+  own = sequencing.of(earlier) else panic("a batch with no faults has a sequence number")
+  sequence = sent_sequence else own
+  @sent_sequences.get_or_insert(digest, Set()).add(sequence)
   @counted = proof_only(@counted + [earlier])
   if sequence == @sequence { @has_sequence = true }
 
@@ -149,7 +158,37 @@ pub fn History.add(edit self, earlier: Batch, digest: Digest, sent_sequence: Seq
 }
 
 // Accepted files that are byte for byte the same are one batch here, whatever they were sent as.
-pub fn History.batch_count(self) -> Int { @digests.size }
+pub fn History.batch_count(self) -> Int { @sent_sequences.size }
+
+// Whether two batches have the same sound sender, and the same sound recipient.
+pub spec fn have_same_carriers(first: Batch, second: Batch) -> Bool {
+  carriers_in(first.header) is not none and carriers_in(first.header) == carriers_in(second.header)
+}
+
+spec fn carriers_in(header: Record) -> Carriers? {
+  Carriers {
+    sender: try fields.text_in(header.children(), :sender),
+    recipient: try fields.text_in(header.children(), :recipient),
+  }
+}
+
+fn carriers_of(header: Record) -> Carriers? {
+  claim result == carriers_in(header)
+
+  Carriers {
+    sender: try fields.sound_text(header, :sender),
+    recipient: try fields.sound_text(header, :recipient),
+  }
+}
+
+// ## What they say about a call
+
+// How many calls in these batches make this booking.
+pub spec fn times_in(batches: [Batch], booked: Booking) -> Int {
+  claim result >= 0
+
+  batches.sum(batch => booking.all_in(batch.calls, batch.header).count(other => other == booked))
+}
 
 // The side on which the counts say that a call was last accepted.
 pub spec fn History.last_side(self, identity: Identity) -> Side? {
@@ -170,14 +209,5 @@ pub fn History.batch_that_has(self, booked: Booking) -> Int? {
     :bill if is_billed => account.bills.highest_batch
     :credit if not is_billed and account.credits.times > 0 => account.credits.highest_batch
     else => none
-  }
-}
-
-fn carriers_of(header: Record) -> Carriers? {
-  claim result == carriers_in(header)
-
-  Carriers {
-    sender: try fields.sound_text(header, :sender),
-    recipient: try fields.sound_text(header, :recipient),
   }
 }

@@ -7,6 +7,16 @@ import ./commands {
 import ./judge
 import ./model
 
+// For the tests that need no disk. None of these batches has a sent_sequence.txt.
+pub fn history_of(sent: Batch, earlier: [Batch]) -> History {
+  var history = History(sent)
+  for file in earlier.map(other => other.bytes()) {
+    history.add(check.read_earlier(file), sha256.sha256(file), none)
+  }
+
+  history
+}
+
 // ## The option
 
 test "any two histories are a wrong command line, however they're written" with scenarios {
@@ -428,8 +438,8 @@ test "one call's bills and credits take turns, however its splits are numbered a
     for index, day in days {
       credit = if day.is_credit { " --credit" } else { "" }
       _ = run_command("sample {index} --calls 1 --sequence {day.sent_sequence}{credit}")
-      check = "check {index} --history splits"
-      before = run_command(check)
+      checking = "check {index} --history splits"
+      before = run_command(checking)
       if day.copying is some(copying) and index > 0 {
         from = "{Int(copying.day) % index}"
         to = if copying.is_listed_first { "+{index}" } else { "copy-{index}" }
@@ -439,7 +449,7 @@ test "one call's bills and credits take turns, however its splits are numbered a
           write_file("splits/{to}/accepted.rbat", file)
         }
 
-        expect run_command(check) == before
+        expect run_command(checking) == before
       }
 
       done = run_command("split {index} splits/{index} --history splits{sequence_option(day.mine)}")

@@ -40,11 +40,9 @@ pub fn HistoryFolder.open(path: Path) -> HistoryFolder {
   HistoryFolder { path, top: io.Folder.open_to_read(path) }
 }
 
-// Those that have a sent_sequence.txt come first, as `History.add` asks.
 pub fn HistoryFolder.find_splits(self) -> List<SavedSplit> {
   for _ in 0..max_tries {
-    found = @find_once() catch io.Error { reason: :changed, .. } { continue }
-    return found.sorted_by(split => split.sent_sequence is none)
+    return @find_once() catch io.Error { reason: :changed, .. } { continue }
   }
 
   fail io.error(@path, :changed)

@@ -3,13 +3,12 @@ import cli
 import error
 import file_trees
 import io
-import sha256
 import system
 import ./batch
 import ./check { Report }
 import ./fault { Fault, Reason }
 import ./history { History }
-import ./history_folder { FaultyHistory, HistoryFolder }
+import ./history_folder { FaultyHistory }
 import ./sample
 import ./sequencing { Sequence }
 import ./show
@@ -73,30 +72,9 @@ fn save_sample(path: Path, options: SampleOptions) -> u8 {
   exit_clean
 }
 
-// Only one batch is taken apart at a time, so the new one is read again afterward.
-fn read_history(history_path: Path?, file: [u8]) -> History {
-  claim never uses files except [files.read]
-  claim if succeeds and history_path is not none and batch.read(file) returns sent {
-    result.is_of(sent)
-  }
-
-  folder = HistoryFolder.open(history_path else return History.empty())
-  var history = History(batch.read(file)) catch _ { History.empty() }
-  for found in folder.find_splits() {
-    accepted = folder.read_accepted(found)
-    earlier = check.read_earlier(accepted) catch Fault(fault) {
-      fail FaultyHistory { message: "{found.accepted_path().display()}: {fault.line()}" }
-    }
-
-    history.add(earlier, sha256.sha256(accepted), found.sent_sequence)
-  }
-
-  history
-}
-
 fn check_file(path: Path, history_path: Path?) -> u8 {
   file = io.read(path)
-  history = read_history(history_path, file)
+  history = History.read(history_path, file)
   report = check.report(batch.read(file), history) catch Fault(fault) { check.unreadable(fault) }
   if history_path is not none { io.write_stdout(summary.of_history(history)) }
   io.write_stdout(summary.of_report(report))
@@ -109,7 +87,7 @@ fn split_file(path: Path, folder: Path, history_path: Path?, sequence: Sequence?
     any io.read(from, _) returned contents { from == path and contents == bytes }
   }
 
-  claim before split.run(bytes, against, _) { read_history(history_path, bytes) returned against }
+  claim before split.run(bytes, against, _) { History.read(history_path, bytes) returned against }
   claim before split.run(_, _, number) { number == sequence }
   claim before save_outcome(saved, to) { to == folder and split.run returned saved }
   claim before io.write_stdout(_) { save_outcome returned _ }
@@ -118,7 +96,7 @@ fn split_file(path: Path, folder: Path, history_path: Path?, sequence: Sequence?
   }
 
   file = io.read(path)
-  history = read_history(history_path, file)
+  history = History.read(history_path, file)
   outcome = split.run(file, history, sequence)
   save_outcome(outcome, folder)
   if history_path is not none { io.write_stdout(summary.of_history(history)) }

@@ -9,7 +9,7 @@ import ./codes
 import ./duplicates
 import ./encoding { are_alike, are_parsed, is_alike }
 import ./fields
-import ./history { History, Digest, fingerprint_of, have_same_carriers, times_in }
+import ./history { History, Digest, have_same_carriers, times_in }
 import ./layout { Kind }
 import ./rebuild { is_as_sent, is_made_of }
 import ./record { Record }
@@ -199,22 +199,16 @@ pub proof fn the_accepted_file_has_no_faults(file: [u8], history: History, seque
 // The accepted file will count in the history of any later batch between these carriers, under the
 // number that it was sent with. It has a sent_sequence.txt, and no batch that counts already has
 // that number, so it won't be taken for a copy, whatever its digest is.
-pub proof fn no_batch_is_accepted_twice(
-  file: [u8],
-  history: History,
-  sequence: Sequence?,
-  digest: Digest,
-) {
+pub proof fn no_batch_is_accepted_twice(file: [u8], history: History, sequence: Sequence?) {
   claim if batch.read(file) returns original
       and history.is_of(original)
       and split.run(file, history, sequence) returns outcome
       and outcome.accepted_file is some(passed_on)
       and batch.read(passed_on) returns accepted {
     have_same_carriers(original, accepted)
-      and outcome.sent_sequence is not none
-      and fingerprint_of(accepted, digest, outcome.sent_sequence) is some(added)
-      and added.sent_sequence == sequence_of(original)
-      and every earlier in history.fingerprints { earlier.sent_sequence != added.sent_sequence }
+      and outcome.sent_sequence is some(sent_sequence)
+      and sent_sequence == sequence_of(original)
+      and every digest: Digest { not history.counts(digest, sent_sequence) }
   }
 
   the_accepted_file_reads_back(file, history, sequence)
