@@ -136,7 +136,7 @@ sent_sequence.txt and telling which are copies are only tested.
   sent_sequence.txt whenever there's an accepted file.
 - Once two earlier batches are known to have the same accepted file and the same partner's number, the
   second changes nothing. Nor does an accepted file with no sent_sequence.txt, once one that's the same
-  has been counted. That those with such a file are counted first is only tested.
+  has been counted. Those with such a file are always counted first.
 - A split never leaves a call with two more bills than credits, unless the history already had that.
   This counts bills and credits, and doesn't compare their amounts: a credit of 1 lets a call of 1000 be
   billed again in full.

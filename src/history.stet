@@ -78,10 +78,13 @@ pub fn History.read(path: Path?, file: [u8]) -> History {
   claim never uses files except [files.read]
   claim if succeeds and path is not none and batch.read(file) returns sent { result.is_of(sent) }
 
+  // Those with no sent_sequence.txt go last, since each may be a copy of one that has it.
+  claim before History.add(_, _, _, number) {
+    if number is not none { History.add(sent_sequence: none) never called }
+  }
+
   folder = HistoryFolder.open(path else return History.empty())
   var history = History(batch.read(file)) catch _ { History.empty() }
-
-  // Those with no sent_sequence.txt go last, since each may be a copy of one that has it.
   for saved in folder.find_splits().sorted_by(saved => saved.sent_sequence is none) {
     accepted = folder.read_accepted(saved)
     earlier = check.read_earlier(accepted) catch Fault(fault) {
