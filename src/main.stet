@@ -110,10 +110,10 @@ fn split_file(path: Path, folder: Path, history_path: Path?, sequence: Sequence?
 fn save_outcome(outcome: Outcome, folder: Path) {
   options = system.TreeOptions { max_total_bytes: Size.largest(), mode: 0o666 }
   file_trees.save_tree_with(folder, options, tree => {
-    if outcome.accepted_file is some(file) { tree.add_file(accepted_name, fill: add => add(file)) }
-
-    if outcome.sent_sequence is some(number) {
-      tree.add_file(sent_sequence_name, fill: add => add(split_folder.format_sent_sequence(number)))
+    if outcome.accepted is some(accepted) {
+      sent_sequence = split_folder.format_sent_sequence(accepted.sent_sequence)
+      tree.add_file(accepted_name, fill: add => add(accepted.file))
+      tree.add_file(sent_sequence_name, fill: add => add(sent_sequence))
     }
 
     tree.add_file(returned_name, fill: add => add(outcome.return_file))

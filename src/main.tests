@@ -192,7 +192,7 @@ test "split saves just what split.run made, and check gives the same verdict" (
     write_file("in", file)
     checked = run_command("check in")
     done = run_command("split in out")
-    expect read_file_bytes("out/accepted.rbat") == outcome.accepted_file
+    expect read_file_bytes("out/accepted.rbat") == outcome.accepted?.file
     expect read_file_bytes("out/returned.rret") == outcome.return_file
     expect read_file_bytes("in") == file
 

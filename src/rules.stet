@@ -25,14 +25,14 @@ import ./wire
 pub proof fn the_accepted_file_reads_back(file: [u8], history: History, sequence: Sequence?) {
   claim if batch.read(file) returns _
       and split.run(file, history, sequence) returns outcome
-      and outcome.accepted_file is some(passed_on) {
-    batch.read(passed_on) never fails
+      and outcome.accepted is some(passed_on) {
+    batch.read(passed_on.file) never fails
   }
 
   claim if batch.read(file) returns original
       and split.run(file, history, sequence) returns outcome
-      and outcome.accepted_file is some(passed_on)
-      and batch.read(passed_on) returns accepted {
+      and outcome.accepted is some(passed_on)
+      and batch.read(passed_on.file) returns accepted {
     is_made_of(
       accepted,
       with_sequence(original.header, sequence),
@@ -42,21 +42,21 @@ pub proof fn the_accepted_file_reads_back(file: [u8], history: History, sequence
 
   if batch.read(file) returns original
       and split.run(file, history, sequence) returns outcome
-      and outcome.accepted_file is some(passed_on) {
+      and outcome.accepted is some(passed_on) {
     prove every parts: Parts {
-      if outcome.holds(parts, original, sequence) { batch.read(passed_on) never fails }
+      if outcome.holds(parts, original, sequence) { batch.read(passed_on.file) never fails }
     } by {
-      batch.reads_back(passed_on, parts.accepted)
+      batch.reads_back(passed_on.file, parts.accepted)
     }
 
-    if batch.read(passed_on) returns accepted {
+    if batch.read(passed_on.file) returns accepted {
       spec header = with_sequence(original.header, sequence)
       spec kept = calls_where(original.calls, outcome.report, false)
       prove every parts: Parts {
         if outcome.holds(parts, original, sequence) { is_made_of(accepted, header, kept) }
       } by {
         // Reading it gives the part that was written, at new offsets.
-        batch.reads_back(passed_on, parts.accepted)
+        batch.reads_back(passed_on.file, parts.accepted)
         rebuild.offsets_are_ignored(parts.accepted, accepted, header, kept)
       }
     }
@@ -84,8 +84,8 @@ pub proof fn no_money_appears_or_vanishes(
       and split.run(file, history, sequence) returns outcome
       and wire.decode(outcome.return_file, wire.return_magic) returns returned {
     due = sum_over(original.calls, kind) - sum_over(calls_among(returned), kind)
-    if outcome.accepted_file is some(passed_on) {
-      if batch.read(passed_on) returns accepted { sum_over(accepted.calls, kind) == due }
+    if outcome.accepted is some(passed_on) {
+      if batch.read(passed_on.file) returns accepted { sum_over(accepted.calls, kind) == due }
     } else {
       due == 0
     }
@@ -108,13 +108,13 @@ pub proof fn no_money_appears_or_vanishes(
       }
     }
 
-    if outcome.accepted_file is some(passed_on) and batch.read(passed_on) returns accepted {
+    if outcome.accepted is some(passed_on) and batch.read(passed_on.file) returns accepted {
       prove every parts: Parts {
         if outcome.holds(parts, original, sequence) {
           sum_over(accepted.calls, kind) == sum_over(parts.accepted.calls, kind)
         }
       } by {
-        batch.reads_back(passed_on, parts.accepted)
+        batch.reads_back(passed_on.file, parts.accepted)
         totals.all_alike_have_the_same_sum(parts.accepted.calls, accepted.calls, kind)
       }
     }
@@ -171,8 +171,8 @@ pub proof fn a_fault_names_its_own_call(all_calls: [Record], report: Report, ind
 pub proof fn the_accepted_file_has_no_faults(file: [u8], history: History, sequence: Sequence?) {
   claim if batch.read(file) returns _
       and split.run(file, history, sequence) returns outcome
-      and outcome.accepted_file is some(passed_on)
-      and batch.read(passed_on) returns accepted
+      and outcome.accepted is some(passed_on)
+      and batch.read(passed_on.file) returns accepted
       and check.report(accepted) returns again {
     again.batch_faults.is_empty()
       and again.entry_faults.is_empty()
@@ -182,8 +182,8 @@ pub proof fn the_accepted_file_has_no_faults(file: [u8], history: History, seque
   the_accepted_file_reads_back(file, history, sequence)
   if batch.read(file) returns original
       and split.run(file, history, sequence) returns outcome
-      and outcome.accepted_file is some(passed_on)
-      and batch.read(passed_on) returns accepted {
+      and outcome.accepted is some(passed_on)
+      and batch.read(passed_on.file) returns accepted {
     spec kept = calls_where(original.calls, outcome.report, false)
     only_sound_calls_are_accepted(original.calls, original.header, outcome.report)
     number_changes_no_verdict(original.header, kept, sequence)
@@ -203,19 +203,18 @@ pub proof fn no_batch_is_accepted_twice(file: [u8], history: History, sequence: 
   claim if batch.read(file) returns original
       and history.is_of(original)
       and split.run(file, history, sequence) returns outcome
-      and outcome.accepted_file is some(passed_on)
-      and batch.read(passed_on) returns accepted {
+      and outcome.accepted is some(passed_on)
+      and batch.read(passed_on.file) returns accepted {
     have_same_carriers(original, accepted)
-      and outcome.sent_sequence is some(sent_sequence)
-      and sent_sequence == sequence_of(original)
-      and every digest: Digest { not history.counts(digest, sent_sequence) }
+      and passed_on.sent_sequence == sequence_of(original)
+      and every digest: Digest { not history.counts(digest, passed_on.sent_sequence) }
   }
 
   the_accepted_file_reads_back(file, history, sequence)
   if batch.read(file) returns original
       and split.run(file, history, sequence) returns outcome
-      and outcome.accepted_file is some(passed_on)
-      and batch.read(passed_on) returns accepted {
+      and outcome.accepted is some(passed_on)
+      and batch.read(passed_on.file) returns accepted {
     keeps_its_name(original, accepted, sequence)
   }
 }
@@ -224,16 +223,16 @@ pub proof fn no_batch_is_accepted_twice(file: [u8], history: History, sequence: 
 pub proof fn the_accepted_file_has_my_number(file: [u8], history: History, sequence: Sequence?) {
   claim if batch.read(file) returns original
       and split.run(file, history, sequence) returns outcome
-      and outcome.accepted_file is some(passed_on)
-      and batch.read(passed_on) returns accepted {
+      and outcome.accepted is some(passed_on)
+      and batch.read(passed_on.file) returns accepted {
     sequence_of(accepted) is some(number) and number == (sequence else sequence_of(original))
   }
 
   the_accepted_file_reads_back(file, history, sequence)
   if batch.read(file) returns original
       and split.run(file, history, sequence) returns outcome
-      and outcome.accepted_file is some(passed_on)
-      and batch.read(passed_on) returns accepted {
+      and outcome.accepted is some(passed_on)
+      and batch.read(passed_on.file) returns accepted {
     keeps_its_name(original, accepted, sequence)
   }
 }
@@ -245,19 +244,19 @@ pub proof fn my_number_changes_nothing_else(file: [u8], history: History, sequen
     outcome.return_file == plain.return_file
       and outcome.report == plain.report
       and outcome.balance == plain.balance
-      and (outcome.accepted_file is none) == (plain.accepted_file is none)
+      and (outcome.accepted is none) == (plain.accepted is none)
   }
 
   // The two accepted files are one batch, but for the number in its header.
   claim if split.run(file, history, none) returns plain
       and split.run(file, history, sequence) returns outcome
-      and plain.accepted_file is some(without)
-      and outcome.accepted_file is some(passed_on) {
+      and plain.accepted is some(without)
+      and outcome.accepted is some(passed_on) {
     any written: Batch {
       written.is_parsed()
-        and written.is_written_as(without)
+        and written.is_written_as(without.file)
         and Batch { ..written, header: with_sequence(written.header, sequence) }.is_written_as(
-          passed_on
+          passed_on.file
         )
     }
   }
@@ -280,8 +279,8 @@ pub proof fn no_call_is_paid_twice(
   claim if batch.read(file) returns original
       and history.is_of(original)
       and split.run(file, history, sequence) returns outcome
-      and outcome.accepted_file is some(passed_on)
-      and batch.read(passed_on) returns accepted {
+      and outcome.accepted is some(passed_on)
+      and batch.read(passed_on.file) returns accepted {
     times_paid(history.counted + [accepted], identity) <= 1
   }
 
@@ -336,7 +335,7 @@ pub proof fn no_entry_spoils_the_batch(
   require differ_only_in_entries(original, changed), changed.is_written_as(file)
   claim batch.read(file) never fails
   claim if batch.read(file) returns _ and split.run(file, history, sequence) returns outcome {
-    outcome.accepted_file is not none
+    outcome.accepted is not none
   }
 
   any_entries_are_readable(original, changed, file)

@@ -79,11 +79,13 @@ pub fn divide(take original: Batch, report: Report) -> Parts {
 
 pub data Balance { original: Totals, accepted: Totals, returned: Totals }
 
+// The accepted file, and the partner's number that's saved beside it.
+pub data Accepted { file: List<u8>, sent_sequence: Sequence }
+
 pub data Outcome {
   report: Report,
-  balance: Balance?,         // none if the file can't be read
-  accepted_file: List<u8>?,  // none if the batch is spoiled
-  sent_sequence: Sequence?,  // the partner's number, if there's an accepted file
+  balance: Balance?,    // none if the file can't be read
+  accepted: Accepted?,  // none if the batch is spoiled
   return_file: List<u8>,
 }
 
@@ -92,8 +94,9 @@ pub spec fn Outcome.holds(self, parts: Parts, original: Batch, sequence: Sequenc
   parts.make_up(original, @report, sequence)
     and parts.accepted.is_parsed()
     and parts.returned.is_parsed()
-    and (if @accepted_file is some(file) {
-      parts.accepted.is_written_as(file)
+    and (if @accepted is some(passed_on) {
+      parts.accepted.is_written_as(passed_on.file)
+        and passed_on.sent_sequence == sequence_of(original)
     } else {
       parts.accepted.calls.size == 0
     })
@@ -115,15 +118,13 @@ pub spec fn Outcome.is_split_of(
   sequence: Sequence?,
 ) -> Bool {
   @report.judges(original, history)
-    and (@accepted_file is not none) == (check.is_usable(original) and not history.has_sequence)
-    and @sent_sequence == (if @accepted_file is none { none } else { sequence_of(original) })
+    and (@accepted is not none) == (check.is_usable(original) and not history.has_sequence)
     and any parts: Parts { @holds(parts, original, sequence) }
 }
 
 pub spec fn Outcome.sends_back(self, file: [u8], fault: Fault) -> Bool {
   @report.batch_faults == [fault]
-    and @accepted_file is none
-    and @sent_sequence is none
+    and @accepted is none
     and @return_file
       == wire.return_magic.bytes + encoding.bytes_of_all(returns.records_of_unreadable(file, fault))
 }
@@ -135,18 +136,13 @@ pub fn run(file: [u8], history: History = History.empty(), sequence: Sequence? =
 
   original = batch.read(file) catch fault {
     return_file = returns.file_of_unreadable(file, fault)
-    return Outcome {
-      report: check.unreadable(fault),
-      balance: none,
-      accepted_file: none,
-      sent_sequence: none,
-      return_file,
-    }
+    return Outcome { report: check.unreadable(fault), balance: none, accepted: none, return_file }
   }
 
   report = check.report(original, history)
   original_totals = totals.of(original.calls)
   sent_sequence = sequencing.of(original)
+  proof if not report.is_spoiled() { sequencing.is_in_sound_header(original) }
   spec whole = original
   var parts = divide(take original, report)
   proof if report.is_spoiled() { spoiled_batch_has_nothing_accepted(whole.calls, report) }
@@ -170,16 +166,15 @@ pub fn run(file: [u8], history: History = History.empty(), sequence: Sequence? =
     parts.accepted.header = sequencing.set_in(parts.accepted.header, number)
   }
 
-  accepted_file = if report.is_spoiled() { none } else { some(parts.accepted.bytes()) }
-  return_file = returns.file_of(parts.returned, report)
-  outcome = Outcome {
-    report,
-    balance,
-    accepted_file,
-    sent_sequence: if accepted_file is none { none } else { sent_sequence },
-    return_file,
+  // Only a spoiled batch can lack a sequence number.
+  accepted = if not report.is_spoiled() and sent_sequence is some(number) {
+    some(Accepted { file: parts.accepted.bytes(), sent_sequence: number })
+  } else {
+    none
   }
 
+  return_file = returns.file_of(parts.returned, report)
+  outcome = Outcome { report, balance, accepted, return_file }
   prove parts.make_up(whole, outcome.report, sequence)
   outcome
 }

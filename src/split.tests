@@ -34,7 +34,7 @@ test "a bad entry returns just the call that uses it" {
     [call(30, [charge(1, 20, 2)]), call(30, [charge(5, 10, 7)]), call(30, [charge(-4, 20, -8)])],
   )
   outcome = run(original.bytes())
-  expect outcome.accepted_file
+  expect outcome.accepted?.file
     == batch_of(
       [exchange_rate(1, 2_000_000_000), time_offset(1, 0)],
       [call(1, [charge(1, 1, 2)]), call(1, [charge(-4, 1, -8)])],
@@ -68,7 +68,7 @@ test "a wrong trailer returns every call, with the true totals" {
     batch_of([exchange_rate(1, 1_000_000_000), time_offset(1, 0)], [call(1, [charge(5, 1, 5)])])
   trailer = Totals { calls: 1, charges: 1, amount: 6, tax: 0 }.trailer()
   outcome = run(Batch { ..right, trailer }.bytes())
-  expect outcome.accepted_file is none
+  expect outcome.accepted is none
   expect outcome.return_file == return_file_of(right, [
     fault_of("batch", "wrong_total", "/trailer/total_amount", 252, "is 6, but the calls come to 5"),
   ])
@@ -102,7 +102,7 @@ test "a spoiled batch's return file has every fault, and counts its sound calls 
 test "a file that can't be read goes back whole, in pieces" {
   file = List.filled(1 << 20, u8(7)) + [8]
   outcome = run(file)
-  expect outcome.accepted_file is none and outcome.balance is none
+  expect outcome.accepted is none and outcome.balance is none
   expect outcome.return_file == wire.encode(
     [
       fault_of("batch", "not_a_batch", "/", 0, "doesn't begin with RBAT"),
@@ -115,7 +115,7 @@ test "a file that can't be read goes back whole, in pieces" {
 
 test "a batch with no calls is accepted, and nothing is returned" {
   outcome = run(batch_of([time_offset(1, 0)], []).bytes())
-  expect outcome.accepted_file == batch_of([], []).bytes()
+  expect outcome.accepted?.file == batch_of([], []).bytes()
   expect outcome.return_file == return_file_of(batch_of([], []), [])
 }
 
@@ -135,13 +135,13 @@ fn expect_rules(file: [u8], outcome: Outcome, is_accepted: [Bool]) {
 
   var sum = model.true_totals(outcome.return_file)
   expect model.stated_totals(outcome.return_file) == sum
-  if outcome.accepted_file is some(passed_on) {
+  if outcome.accepted?.file is some(passed_on) {
     expect model.meanings(passed_on) == accepted
     expect model.stated_totals(passed_on) == model.true_totals(passed_on)
     expect_renumbered(passed_on)
     for index, total in model.true_totals(passed_on) { sum[index] += total }
     again = run(passed_on)
-    expect again.report.fault_count() == 0 and again.accepted_file == passed_on
+    expect again.report.fault_count() == 0 and again.accepted?.file == passed_on
   }
 
   expect sum == model.true_totals(file)
@@ -186,7 +186,7 @@ fn expect_as_sent(file: [u8], return_file: [u8], is_accepted: [Bool]) {
 fn expect_faults_point_at(file: [u8], outcome: Outcome, is_accepted: [Bool]) {
   faults = model.faults(outcome.return_file)
   expect faults.size == outcome.report.fault_count()
-  expect faults.any(fault => fault.scope == "batch") == (outcome.accepted_file is none)
+  expect faults.any(fault => fault.scope == "batch") == (outcome.accepted is none)
   for fault in faults {
     if fault.reason == "missing" {
       expect model.offset_at(file, fault.path) is none
@@ -207,7 +207,7 @@ fn expect_faults_point_at(file: [u8], outcome: Outcome, is_accepted: [Bool]) {
   for index, is_passed_on in is_accepted {
     own = faults.filter(fault => fault.path.starts_with("/call[{index + 1}]"))
     if not is_passed_on { position += 1 }
-    if outcome.accepted_file is not none { expect own.is_empty() == is_passed_on }
+    if outcome.accepted is not none { expect own.is_empty() == is_passed_on }
     expect own.all(fault => fault.returned_call == position)
   }
 }
@@ -216,7 +216,7 @@ test "a split agrees with the model" (seed: Int) {
   set_time_limit(120s)
   made = model.make(seed)
   outcome = run(made.file)
-  expect outcome.accepted_file is not none
+  expect outcome.accepted is not none
   duplicates = judge.duplicate_calls(made.file)
   var is_accepted = copy made.is_sound
   for index, call in model.top(made.file, 0x02) {
@@ -232,7 +232,7 @@ test "spoiling a batch returns every call, and loses no fault but a duplicate_ca
   var file = copy made.file
   file[model.top(file, 0x03)[0].tagged(0x82)[0].offset + 6] ^= 1  // Makes total_amount wrong.
   outcome = run(file)
-  expect outcome.accepted_file is none
+  expect outcome.accepted is none
   expect_rules(file, outcome, made.is_sound.map(_ => false))
 
   listed = model.faults(outcome.return_file)
@@ -252,10 +252,13 @@ test "a sequence number changes four bytes of the accepted file, and nothing els
   made = model.make(seed, 41).file
   file = if is_damaged { damage.at_random(made, seed, 40) } else { made }
   plain = run(file)
-  expect plain.sent_sequence == plain.accepted_file.map(_ => judge.sequence(file))
+  if plain.accepted is some(accepted) { expect accepted.sent_sequence == judge.sequence(file) }
   expect run(file, sequence: sequence) == Outcome {
     ..plain,
-    accepted_file: plain.accepted_file.map(accepted => model.with_sequence(accepted, sequence)),
+    accepted: plain.accepted.map(accepted => Accepted {
+      ..accepted,
+      file: model.with_sequence(accepted.file, sequence),
+    }),
   }
 }
 
@@ -282,14 +285,13 @@ fn expect_rules_after_damage(file: [u8]) {
     expect model.faults(outcome.return_file) is [listed]
       and listed.scope == "batch"
       and Finding { offset: listed.offset, reason: listed.reason } == due
-    expect outcome.accepted_file is none
+    expect outcome.accepted is none
     expect model.top(outcome.return_file, 0x05).flat_map(piece => piece.content) == file
     return
   }
 
-  is_accepted = outcome.report.call_faults.map(
-    faults => faults.is_empty() and outcome.accepted_file is not none
-  )
+  is_accepted =
+    outcome.report.call_faults.map(faults => faults.is_empty() and outcome.accepted is not none)
   expect_rules(file, outcome, is_accepted)
 }
 
@@ -339,7 +341,7 @@ test "the rules hold with many fields changed at once" (seed: Int) {
 test "a batch that's cut short anywhere is spoiled" {
   file = model.make(1).file
   for size in 0..file.size {
-    expect run(file[..size]).accepted_file is none
+    expect run(file[..size]).accepted is none
     expect_rules_after_damage(file[..size])
   }
 }
@@ -362,7 +364,7 @@ test "a bad length inside an entry returns just the call that uses it" {
   sound = [exchange_rate(1, 1_000_000_000), time_offset(1, 0)]
   calls = [call(1, [charge(1, 1, 1)]), call(1, [charge(5, 10, 7)])]
   outcome = run(batch_of([broken, sound[0], sound[1]], calls).bytes())
-  expect outcome.accepted_file == batch_of(sound, calls[..1]).bytes()
+  expect outcome.accepted?.file == batch_of(sound, calls[..1]).bytes()
   expect outcome.report.entry_faults.map(fault => fault.line())
     == ["/header/exchange_rate[1] at byte 65: bad_length: a field runs past the end of the entry"]
   expect outcome.report.call_faults[1].map(fault => fault.reason) == [:undefined_code]
@@ -383,7 +385,7 @@ test "a stray in an unused entry keeps the whole header, though no call is retur
   ]
   outcome = run(batch_of(entries, [call(8, [charge(5, 7, 5)])]).bytes())
   expect without_faults(outcome.return_file) == batch_of(entries, []).bytes()
-  expect outcome.accepted_file
+  expect outcome.accepted?.file
     == batch_of([exchange_rate(1, 1_000_000_000), time_offset(1, 0)], [call(1, [charge(5, 1, 5)])])
       .bytes()
 }

@@ -171,8 +171,8 @@ proof fn used_entries_are_sound(header: Record, all_calls: [Record]) {
 proof fn the_accepted_file_has_what_was_booked(file: [u8], history: History, sequence: Sequence?) {
   claim if batch.read(file) returns original
       and split.run(file, history, sequence) returns outcome
-      and outcome.accepted_file is some(passed_on)
-      and batch.read(passed_on) returns accepted {
+      and outcome.accepted is some(passed_on)
+      and batch.read(passed_on.file) returns accepted {
     booking.all_in(accepted.calls, accepted.header)
       == duplicates.accepted_among(original.calls, original.header, history)
   }
@@ -180,8 +180,8 @@ proof fn the_accepted_file_has_what_was_booked(file: [u8], history: History, seq
   the_accepted_file_reads_back(file, history, sequence)
   if batch.read(file) returns original
       and split.run(file, history, sequence) returns outcome
-      and outcome.accepted_file is some(passed_on)
-      and batch.read(passed_on) returns accepted {
+      and outcome.accepted is some(passed_on)
+      and batch.read(passed_on.file) returns accepted {
     spec kept = calls_where(original.calls, outcome.report, false)
     only_sound_calls_are_accepted(original.calls, original.header, outcome.report)
     kept_calls_are_booked(original, original.calls.size, outcome.report, history)

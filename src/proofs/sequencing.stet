@@ -1,5 +1,12 @@
-// Why a header with a new number is the same in every other way.
+// Why a sound header has a number, and is the same in every other way with a new one.
 part of sequencing
+
+pub proof fn is_in_sound_header(sent: Batch) {
+  require sent.is_parsed(), fields.is_sound(sent.header)
+  claim sequence_of(sent) is not none
+
+  fields.has_its_number(sent.header.children(), :header, :sequence)
+}
 
 proof fn entries_are_untouched(own: [Record], sequence: Sequence, code: Code) {
   claim codes.entries_for(all_with_sequence(own, sequence), code) == codes.entries_for(own, code)
