@@ -16,16 +16,27 @@ pub data FaultyHistory { message: Text }
 
 pub type HistoryFolder { path: Path, top: io.Folder }
 
+// A path from the top of the history that has no links.
+type Place = Text
+
+// A link such as `here -> .` leads to the top itself. Its path is empty, so it can neither be
+// opened as a subfolder nor have a slash put after it.
+const top_place = ""
+
 // A folder that the history lists, or has a link to.
 type OpenFolder {
-  name: Text,   // as it's listed
-  place: Text,  // where that leads, without links
+  name: Text,    // as it's listed
+  place: Place,  // where that leads
   folder: io.Folder,
 }
 
+fn OpenFolder.place_of(self, file: Str) -> Place {
+  if @place == top_place { "{file}" } else { "{@place}/{file}" }
+}
+
 type FoundFile {
-  path: Path,   // as the user knows it
-  place: Text,  // where that leads, without links
+  path: Path,    // as the user knows it
+  place: Place,  // where that leads
   stat: io.Stat,
 }
 
@@ -54,10 +65,12 @@ pub fn HistoryFolder.read_accepted(self, split: SavedSplit) -> List<u8> { @read(
 fn HistoryFolder.find_once(self) -> List<SavedSplit> {
   before = @top.stat()
   entries = @top.list()
-  var found = List<SavedSplit>(), places = Set<Text>()
+  var found = List<SavedSplit>(), places = Set<Place>()
 
   // Links come last, so that one such as `latest` doesn't have a split read twice.
   for entry in entries.sorted_by(entry => entry.stat.kind == :link) {
+    // A folder that won't open may hold a split, so it can't be passed over. The failure names its
+    // accepted.rbat, as the file that couldn't be read, and not the place that a link led to.
     opened = @open_entry(entry) catch e {
       fail io.error(@path_of(entry.name, accepted_name), e.reason)
     } else continue
@@ -101,28 +114,33 @@ fn HistoryFolder.open_link(self, name: Str) -> OpenFolder? {
     return none
   }
 
-  folder = if place == "" { io.Folder.open_to_read(@path) } else { @top.subfolder(place) }
+  folder = if place == top_place { io.Folder.open_to_read(@path) } else { @top.subfolder(place) }
   OpenFolder { name, place, folder }
 }
 
-// Returns none if the folder has neither of a split's files.
 fn HistoryFolder.split_in(self, opened: OpenFolder) -> SavedSplit? {
-  accepted = @find_file(opened, accepted_name)
-  sequence_file = @find_file(opened, sent_sequence_name)
-    else return SavedSplit { accepted: try accepted, sent_sequence: none }
-  SavedSplit {
-    accepted: accepted else fail io.error(@path_of(opened.name, accepted_name), :missing),
-    sent_sequence: split_folder.parse_sent_sequence(@read(sequence_file)) else fail FaultyHistory {
-      message: "{sequence_file.path.display()}: isn't a sequence number",
-    },
+  match (@find_file(opened, accepted_name), @find_file(opened, sent_sequence_name)) {
+    (some(accepted), some(file)) => SavedSplit { accepted, sent_sequence: @read_sequence(file) }
+    (some(accepted), none) => SavedSplit { accepted, sent_sequence: none }
+
+    // Its accepted file has been moved out, and to forget that batch could pay for it twice.
+    (none, some(_)) => fail io.error(@path_of(opened.name, accepted_name), :missing)
+
+    // It's a spoiled batch's folder, or not a split at all.
+    (none, none) => none
   }
+}
+
+fn HistoryFolder.read_sequence(self, file: FoundFile) -> Sequence {
+  split_folder.parse_sent_sequence(@read(file))
+    else fail FaultyHistory { message: "{file.path.display()}: isn't a sequence number" }
 }
 
 // Returns none only if nothing has this name. A link to nothing is a failure.
 fn HistoryFolder.find_file(self, opened: OpenFolder, name: Str) -> FoundFile? {
   path = @path_of(opened.name, name)
   {
-    var place = if opened.place == "" { "{name}" } else { "{opened.place}/{name}" }
+    var place = opened.place_of(name)
     var stat = try opened.folder.stat(name)
     if stat.kind == :link {
       place = links.follow(@top, @path, place)

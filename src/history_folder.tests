@@ -100,6 +100,19 @@ test "a sent_sequence.txt that's a link to nothing stops everything" with scenar
   })
 }
 
+test "a link to the history itself makes a split of the files at its top" with scenarios {
+  with_history(() => {
+    bill_and_credit()
+    for name in ["accepted.rbat", "sent_sequence.txt"] {
+      rename("splits/1/{name}", "splits/{name}")
+    }
+
+    expect run_command("check 41 --history splits").exit_code == 0
+    link("splits/here", ".")
+    expect run_command("check 41 --history splits").exit_code == 3
+  })
+}
+
 type FileState = absent | sound | damaged | folder | link_to_nothing | link_to_sound
 
 fn put_in_state(name: Str, state: FileState) {

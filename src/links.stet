@@ -43,9 +43,9 @@ pub fn follow(top: io.Folder, top_path: Path, path: Str) -> Text {
 
 // An absolute target may begin with the folder's real path, or with the one that the user gave.
 fn names_below(folder: Path, target: Str) -> List<Text>? {
-  names = real_names_in(target)
+  names = significant_names_in(target)
   for spelling in [io.real_path(folder), folder.display()] {
-    start = real_names_in(spelling)
+    start = significant_names_in(spelling)
     if spelling.starts_with("/") and names.first_items(start.size) == start {
       return copy names[start.size..]
     }
@@ -56,4 +56,7 @@ fn names_below(folder: Path, target: Str) -> List<Text>? {
 
 fn names_in(path: Str) -> List<Text> { path.split('/').map(name => "{name}") }
 
-fn real_names_in(path: Str) -> List<Text> { names_in(path).filter(name => name is not "" | ".") }
+// Leaves out the names that lead nowhere, so that /a//b/. and /a/b compare as equal.
+fn significant_names_in(path: Str) -> List<Text> {
+  names_in(path).filter(name => name is not "" | ".")
+}
