@@ -4,41 +4,33 @@
 import os
 import random
 import shutil
-import subprocess
 import threading
 import time
 
-
-def run(*arguments):
-    done = subprocess.run([os.environ["PROGRAM"], *arguments], capture_output=True, text=True, timeout=60)
-    return done.returncode, done.stdout
+from common import answers_by, make_batches, make_history, run
 
 
 def keep_renaming(stop):
     rng = random.Random(1)
     while not stop.is_set():
-        first, second = rng.sample(["h/1", "h/2", "h/3"], 2)
-        os.rename(first, "h/aside")
+        first, second = rng.sample(["splits/1", "splits/2", "splits/3"], 2)
+        os.rename(first, "splits/aside")
         if rng.random() < 0.5:
             os.rename(second, first)
             first = second
-        os.rename("h/aside", first)
+        os.rename("splits/aside", first)
         time.sleep(rng.choice([0, 0, 0.0002, 0.002]))
 
 
-os.mkdir("h")
-for sent_as in [41, 42, 43, 44]:
-    run("sample", str(sent_as), "--calls", "1", "--sequence", str(sent_as), *["--credit"] * (sent_as == 42))
-for mine in [1, 2, 3]:
-    assert run("split", str(40 + mine), f"h/{mine}", "--history", "h", "--sequence", str(mine))[0] == 0
-answers = {batch: run("split", batch, "out" + batch, "--history", "h") for batch in ["41", "42", "43", "44"]}
-assert [answer[0] for answer in answers.values()] == [3, 3, 3, 1]
+make_batches()
+make_history("splits")
+answers = answers_by(lambda batch: run("split", batch, "out" + batch, "--history", "splits"))
 
 stop = threading.Event()
 threading.Thread(target=keep_renaming, args=[stop], daemon=True).start()
 for batch, answer in list(answers.items()) * 200:
-    got = run("split", batch, "out", "--history", "h")
-    if got == (2, ""):
+    got = run("split", batch, "out", "--history", "splits")
+    if got[:2] == (2, ""):
         assert not os.path.exists("out")
     else:
         assert got == answer, (batch, got)

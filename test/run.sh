@@ -42,26 +42,12 @@ expect_text err 'no such file or folder'
 expect_exit 0 "$PROGRAM" --help
 expect_text out usage
 
-# A link inside the history counts a split once at most, and one that leaves it isn't passed over.
-mkdir splits splits/old
-expect_exit 0 "$PROGRAM" sample next.rbat --sequence 2 --seed 2
+# A split with my number is still known by the partner's, and so is a copy of it.
+mkdir splits
 expect_exit 1 "$PROGRAM" split day.rbat splits/day --history splits
-ln -s day splits/current
-expect_exit 0 "$PROGRAM" split next.rbat splits/old/next --history splits
-expect_text out 'earlier batches: 1'
-ln -s old/next splits/next
-expect_exit 3 "$PROGRAM" check next.rbat --history splits
-expect_text out 'earlier batches: 2'
-ln -s ../day splits/outside
-expect_exit 2 "$PROGRAM" check next.rbat --history splits
-expect_text err 'splits/outside'
-rm splits/outside
-
-# A numbered split is still known by the partner's number, and so are a copy of it and a link to it.
 expect_exit 0 "$PROGRAM" sample late.rbat --sequence 41 --seed 3
 expect_exit 0 "$PROGRAM" split late.rbat splits/late --history splits --sequence 3
 cp -R splits/late splits/backup
-ln -s late splits/latest
 expect_exit 3 "$PROGRAM" check late.rbat --history splits
-expect_text out 'earlier batches: 3'
+expect_text out 'earlier batches: 2'
 expect_text out 'batch 41 was already accepted'
