@@ -27,9 +27,8 @@
 
 ### The history
 - Every call in an earlier `accepted.rbat` counts as accepted, even one that would now be a `duplicate_call`, since it was paid.
-- The history is judged by its counts and not by its order. So a call whose credit came before its only bill was last a credit: it can be billed once more, and another credit is a duplicate.
 - A batch that's spoiled for another reason still gets its `duplicate_batch`, unless its sequence number is itself faulty.
 - A duplicate's detail names the partner's number for a batch, and never mine, since it goes back to them.
 - If the history's names change while its splits are being found, they're looked for again. After 100 tries, the run stops with exit code 2.
 - Each folder directly inside the history has to be one that I may list, and not just enter.
-- A link to nothing that's directly inside the history is passed over, even if it once led to a split.
+- Any link to nothing that's directly inside the history is passed over, whether or not it ever led to a split.
