@@ -133,6 +133,8 @@ fn History.add(edit self, earlier: Batch, digest: Digest, sent_sequence: Sequenc
 
   claim if was_counted { identical(self, old self) }
 
+  // This ties the claims' words for a copy to the code's.
+  prove was_counted == @is_copy(digest, sent_sequence)
   if @carriers is none or carriers_of(earlier.header) != @carriers { return }
   if @is_copy(digest, sent_sequence) { return }
   own = sequencing.of(earlier) else panic("a batch with no faults has a sequence number")
